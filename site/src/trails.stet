@@ -1,0 +1,142 @@
+// Where a name, or the start of one, can be traced through the letters on a pattern.
+import ./pattern { Bead, Pattern }
+
+// The letter of a bead whose vine has no word yet.
+pub const blank: u8 = '.'
+
+pub type Trail = List<Bead>
+
+// A trail spells some text if it goes from bead to joined bead, never visits one twice, and meets
+// the text's letters in order. Every claim about the name rests on this definition.
+pub spec fn spells(pattern: Pattern, letters: [u8], trail: [Bead], text: [u8]) -> Bool {
+  trail.size == text.size
+    and (every i in 0..trail.size { trail[i] < letters.size and letters[trail[i]] == text[i] })
+    and is_walk(pattern, trail)
+}
+
+pub spec fn is_walk(pattern: Pattern, trail: [Bead]) -> Bool {
+  (every i in 1..trail.size { pattern.joins(trail[i - 1], trail[i]) })
+    and every later in 0..trail.size {
+      every earlier in 0..later { trail[earlier] != trail[later] }
+    }
+}
+
+// Every trail that spells `text`.
+pub fn spelling(pattern: Pattern, letters: [u8], text: [u8]) -> List<Trail> {
+  require letters.size == pattern.bead_count() and text.size >= 1
+  claim every trail: Trail { result.has(trail) == spells(pattern, letters, trail, text) }
+
+  var trails = first_steps(letters, text[0])
+  for length in 1..text.size {
+    invariant every trail: Trail {
+      trails.has(trail) == spells(pattern, letters, trail, text[..length])
+    }
+
+    trails = all_next_steps(pattern, letters, trails, text[length])
+    prove every trail: Trail {
+      trails.has(trail) == spells(pattern, letters, trail, text[..length + 1])
+    } by {
+      one_bead_longer(pattern, letters, trail, text, length)
+    }
+  }
+
+  trails
+}
+
+// A trail's last bead is a fair step from the rest of it, and has this letter.
+pub spec fn ends_well(pattern: Pattern, letters: [u8], trail: [Bead], letter: u8) -> Bool {
+  last = trail.size - 1
+  last >= 1
+    and pattern.joins(trail[last - 1], trail[last])
+    and not trail[..last].has(trail[last])
+    and letters.get(trail[last]) == letter
+}
+
+pub proof fn one_bead_longer(
+  pattern: Pattern,
+  letters: [u8],
+  trail: [Bead],
+  text: [u8],
+  length: Int,
+) {
+  require 1 <= length < text.size
+  claim spells(pattern, letters, trail, text[..length + 1])
+    == (ends_well(pattern, letters, trail, text[length])
+      and spells(pattern, letters, trail[..trail.size - 1], text[..length]))
+}
+
+fn first_steps(letters: [u8], letter: u8) -> List<Trail> {
+  claim every trail: Trail {
+    result.has(trail) == (trail.size == 1 and letters.get(trail[0]) == letter)
+  }
+
+  var trails = List<Trail>()
+  for bead, found in letters {
+    invariant every trail: Trail {
+      trails.has(trail) == (trail.size == 1 and letters[..bead].get(trail[0]) == letter)
+    }
+
+    if found == letter { trails.push([bead]) }
+  }
+
+  trails
+}
+
+fn all_next_steps(pattern: Pattern, letters: [u8], trails: [Trail], letter: u8) -> List<Trail> {
+  claim every trail: Trail {
+    result.has(trail)
+      == (ends_well(pattern, letters, trail, letter) and trails.has(trail[..trail.size - 1]))
+  }
+
+  var longer = List<Trail>()
+  for done, start in trails {
+    invariant every trail: Trail {
+      longer.has(trail)
+        == (ends_well(pattern, letters, trail, letter)
+          and trails[..done].has(trail[..trail.size - 1]))
+    }
+
+    longer.append(next_steps(pattern, letters, start, letter))
+  }
+
+  longer
+}
+
+// The ways to make a trail one bead longer, so that it ends on `letter`.
+fn next_steps(pattern: Pattern, letters: [u8], start: [Bead], letter: u8) -> List<Trail> {
+  claim every trail: Trail {
+    result.has(trail)
+      == (ends_well(pattern, letters, trail, letter) and trail[..trail.size - 1] == start)
+  }
+
+  neighbors = pattern.neighbors[start[start.size - 1]]
+  var longer = List<Trail>()
+  for done, bead in neighbors {
+    invariant every trail: Trail {
+      longer.has(trail)
+        == (ends_well(pattern, letters, trail, letter)
+          and trail[..trail.size - 1] == start
+          and neighbors[..done].has(trail[trail.size - 1]))
+    }
+
+    if letters[bead] == letter and not start.has(bead) { longer.push(start + [bead]) }
+  }
+
+  longer
+}
+
+// The trails that begin to spell the name and then have nowhere to go, with the longest first.
+pub fn false_starts(pattern: Pattern, letters: [u8], name: [u8]) -> List<Trail> {
+  var dead_ends = List<Trail>(), trails = first_steps(letters, name[0])
+  for letter in name[1..] {
+    var longer = List<Trail>()
+    for trail in take trails {
+      onward = next_steps(pattern, letters, trail, letter)
+      if onward.is_empty() { dead_ends.push(trail) } else { longer.append(onward) }
+    }
+
+    trails = longer
+  }
+
+  dead_ends.sorted_by(trail => -trail.size)
+}
