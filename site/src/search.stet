@@ -1,0 +1,48 @@
+// Sends the groom through a design, and works out what the decoys cost him.
+import ./groom { Groom, Step }
+import ./pattern { Bead, Pattern }
+import ./trails { Trail, blank }
+
+pub data Search { steps: List<Step>, found: Trail? }
+
+// This is the only place where the groom meets the letters, and he gets one for each step.
+pub fn search(pattern: Pattern, letters: [u8], name: [u8], round: [Bead]) -> Search {
+  var groom = Groom(name, round), steps = List<Step>()
+  while groom.next_bead() is some(bead) { steps.push(groom.step(pattern, letters[bead])) }
+  Search { steps, found: if groom.has_found_name() { groom.trail } else { none } }
+}
+
+// A search from one starting point. `par` is the steps that he'd have taken with no decoys.
+pub data Attempt { steps: List<Step>, par: Size }
+
+pub fn Attempt.cost(self) -> Int { @steps.size - @par }
+
+// One attempt for each round. He begins each of them knowing nothing.
+pub fn attempts(
+  pattern: Pattern,
+  letters: [u8],
+  name: [u8],
+  path: [Bead],
+  rounds: [List<Bead>],
+) -> List<Attempt> {
+  alone = without_decoys(letters, path)
+  rounds.map(round => Attempt {
+    steps: search(pattern, letters, name, round).steps,
+    par: search(pattern, alone, name, round).steps.size,
+  })
+}
+
+fn without_decoys(letters: [u8], path: [Bead]) -> List<u8> {
+  claim result.size == letters.size
+  claim every bead, letter in result {
+    letter == if path.has(bead) { letters[bead] } else { blank }
+  }
+
+  List.filled_by(letters.size, bead => if path.has(bead) { letters[bead] } else { blank })
+}
+
+pub fn score(attempts: [Attempt]) -> Int {
+  claim result == attempts.sum(attempt => attempt.steps.size) - attempts.sum(attempt => attempt.par)
+
+  attempts.sum(attempt => attempt.cost())
+}
