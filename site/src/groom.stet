@@ -1,7 +1,7 @@
 // How the groom thinks. Nothing here is ever given the design's letters. He says which bead he'll
 // step to next, and is then told the one letter that's on it.
 import ./pattern { Bead, Pattern }
-import ./trails { Trail }
+import ./trails { Trail, is_walk, spells }
 
 pub type Move =
   | scan      // He reads the next bead of his round, hoping for the name's first letter.
@@ -24,6 +24,10 @@ pub type Groom {
 
 // His round is the order in which he reads the beads, when he has no trail to follow.
 pub fn Groom.new(name: [u8], round: [Bead]) -> Groom {
+  claim result.name == name and result.seen.is_empty() and result.trail.is_empty()
+  claim every lead in result.leads { lead.size == 1 }
+  claim every bead in round { result.leads.has([bead]) }
+
   Groom { name, leads: round.reversed().map(bead => [bead]) }
 }
 
@@ -40,8 +44,54 @@ fn Groom.is_at_dead_end(self) -> Bool {
   not @trail.is_empty() and (@leads.last()?.size else 0) <= @trail.size
 }
 
+// What he remembers, what he has traced and what he means to try all agree with the design.
+pub spec fn Groom.is_right_about(self, pattern: Pattern, letters: [u8]) -> Bool {
+  (every bead, letter in @seen { letters.get(bead) == letter })
+    and @trail.size <= @name.size
+    and spells(pattern, letters, @trail, @name[..@trail.size])
+    and every lead in @leads { is_fair_lead(pattern, letters, @name, lead) }
+}
+
+// All but a lead's last bead spell the start of the name.
+pub spec fn is_fair_lead(pattern: Pattern, letters: [u8], name: [u8], lead: [Bead]) -> Bool {
+  1 <= lead.size <= name.size
+    and is_walk(pattern, lead)
+    and every i in 0..lead.size - 1 { letters.get(lead[i]) == name[i] }
+}
+
+pub spec fn Groom.has_lead_to(self, path: [Bead]) -> Bool {
+  any lead in @leads { lead.is_prefix_of(path) }
+}
+
 // Takes the step to `next_bead`, which turns out to have `letter` on it.
 pub fn Groom.step(edit self, pattern: Pattern, letter: u8) -> Step {
+  claim old @next_bead() == result.bead
+  claim @name == old @name
+
+  // He learns the letter of the bead that he steps to, and no other.
+  claim every other, known in @seen {
+    (old @seen).get(other) == known or (other == result.bead and known == letter)
+  }
+
+  // Whatever the design is, so long as he's told the truth about it, he isn't misled, and he never
+  // drops the last lead to a copy of the name.
+  claim every letters: List<u8> {
+    if letters.get(result.bead) == letter and (old self).is_right_about(pattern, letters) {
+      @is_right_about(pattern, letters)
+    }
+  }
+
+  claim every letters: List<u8> {
+    every path: Trail {
+      if letters.get(result.bead) == letter
+          and (old self).is_right_about(pattern, letters)
+          and spells(pattern, letters, path, @name)
+          and (old self).has_lead_to(path) {
+        @has_found_name() or @has_lead_to(path)
+      }
+    }
+  }
+
   bead = @next_bead() else panic("the groom's search is over")
   if @is_at_dead_end() {
     @trail.pop()
@@ -56,13 +106,49 @@ pub fn Groom.step(edit self, pattern: Pattern, letter: u8) -> Step {
     if not @has_found_name() { @leads.append(leads_from(pattern, lead)) }
   }
 
-  @leads.retain(other => not is_ruled_out(@name, @seen, other))
+  prove every letters: List<u8> {
+    every path: Trail {
+      if letters.get(bead) == letter
+          and spells(pattern, letters, path, @name)
+          and (old self).has_lead_to(path)
+          and not @has_found_name() {
+        @has_lead_to(path)
+      }
+    }
+  } by {
+    prove if lead.is_prefix_of(path) { is_promising and @leads.has(lead + [path[lead.size]]) }
+    prove if lead.is_prefix_of(path) { (lead + [path[lead.size]]).is_prefix_of(path) }
+    prove every other in old @leads { other == lead or @leads.has(other) }
+  }
+
+  @drop_ruled_out_leads()
   move: Move = if lead.size == 1 { :scan } else if is_promising { :follow } else { :peek }
   Step { move, bead, trail: @trail }
 }
 
+fn Groom.drop_ruled_out_leads(edit self) {
+  claim identical(self, Groom { ..old self, leads: @leads })
+  claim every lead in @leads { (old @leads).has(lead) }
+  claim every lead in old @leads { is_ruled_out(@name, @seen, lead) or @leads.has(lead) }
+
+  @leads.retain(lead => not is_ruled_out(@name, @seen, lead))
+}
+
 // He tries the lowest bead first, so that one goes last.
 fn leads_from(pattern: Pattern, trail: [Bead]) -> List<Trail> {
+  claim every lead in result {
+    lead.size == trail.size + 1
+      and lead[..trail.size] == trail
+      and pattern.joins(trail[trail.size - 1], lead[trail.size])
+      and not trail.has(lead[trail.size])
+  }
+
+  claim every bead: Bead {
+    if pattern.joins(trail[trail.size - 1], bead) and not trail.has(bead) {
+      result.has(trail + [bead])
+    }
+  }
+
   var leads = List<Trail>()
   for bead in reverse pattern.neighbors[trail[trail.size - 1]] {
     if not trail.has(bead) { leads.push(trail + [bead]) }

@@ -1,14 +1,37 @@
 // Sends the groom through a design, and works out what the decoys cost him.
 import ./groom { Groom, Step }
 import ./pattern { Bead, Pattern }
-import ./trails { Trail, blank }
+import ./trails { Trail, blank, spells }
 
 pub data Search { steps: List<Step>, found: Trail? }
 
 // This is the only place where the groom meets the letters, and he gets one for each step.
 pub fn search(pattern: Pattern, letters: [u8], name: [u8], round: [Bead]) -> Search {
+  require name.size >= 1
+
+  // What he finds is the name, and he doesn't give up while a copy starts on his round.
+  claim if result.found is some(path) { spells(pattern, letters, path, name) }
+  claim every path: Trail {
+    if spells(pattern, letters, path, name) and round.has(path[0]) { result.found is not none }
+  }
+
   var groom = Groom(name, round), steps = List<Step>()
-  while groom.next_bead() is some(bead) { steps.push(groom.step(pattern, letters[bead])) }
+  while groom.next_bead() is some(bead) {
+    invariant groom.name == name and groom.is_right_about(pattern, letters)
+    invariant every path: Trail {
+      if spells(pattern, letters, path, name) and round.has(path[0]) {
+        groom.has_found_name() or groom.has_lead_to(path)
+      }
+    }
+
+    // He knows only the letters that he has inspected.
+    invariant every known, _ in groom.seen {
+      any step in steps { step.bead == known }
+    }
+
+    steps.push(groom.step(pattern, letters[bead]))
+  }
+
   Search { steps, found: if groom.has_found_name() { groom.trail } else { none } }
 }
 
