@@ -1,0 +1,71 @@
+// A name, and the words that the player has put on the hand's vines so far.
+import ./hand
+import ./name { Name }
+import ./pattern { Vine }
+import ./trails { Trail, blank }
+import ./verdict { Verdict, judge }
+import ./words
+
+pub type Design { pub readonly name: Name, pub readonly planted: List<Text?> }
+  claim @planted.size == hand.vine_count
+  claim every vine, word in @planted {
+    if word is some(text) { fits(text, vine) }
+  }
+  // No word is used twice.
+  claim every later in 0..@planted.size {
+    every earlier in 0..later {
+      @planted[later] is none or @planted[earlier] != @planted[later]
+    }
+  }
+
+pub fn Design.new(name: Name) -> Design {
+  Design { name, planted: List.filled(hand.vine_count, none) }
+}
+
+pub fn fits(word: Str, vine: Vine) -> Bool {
+  word.size == hand.length_of(vine) and words.is_built_in(word)
+}
+
+// Returns false, and changes nothing, if the word doesn't fit or is on another vine.
+pub fn Design.plant(edit self, vine: Vine, word: Str) -> Bool {
+  require vine < hand.vine_count
+  claim result == (fits(word, vine) and not (old self).uses_elsewhere(word, vine))
+  claim if result { @planted[vine] == word } else { identical(self, old self) }
+  claim every other, kept in old @planted { other == vine or @planted[other] == kept }
+  claim @name == old @name
+
+  if not fits(word, vine) or @uses_elsewhere(word, vine) { return false }
+  @planted[vine] = word
+  true
+}
+
+pub fn Design.uses_elsewhere(self, word: Str, vine: Vine) -> Bool {
+  for other, planted in @planted {
+    if other != vine and planted == word { return true }
+  }
+
+  false
+}
+
+pub fn Design.clear(edit self, vine: Vine) { @planted[vine] = none }
+
+pub fn Design.bare_count(self) -> Int { @planted.count(word => word is none) }
+
+// The letter on each bead.
+pub fn Design.letters(self) -> List<u8> {
+  var letters = List<u8>()
+  for vine, word in @planted {
+    match word {
+      some(text) => letters.extend(text)
+      none => letters.grow_by(hand.length_of(vine), blank)
+    }
+  }
+
+  letters
+}
+
+pub fn Design.verdict(self) -> Verdict { judge(hand.layout, @letters(), @name) }
+
+pub fn Design.false_starts(self) -> List<Trail> {
+  trails.false_starts(hand.layout, @letters(), @name)
+}
