@@ -1,0 +1,148 @@
+// Helps the player to hide the name. They choose the route that it takes, one bead at a time, and
+// this finds words that put its letters there.
+import random { Rng }
+import ./design { Design }
+import ./hand
+import ./name { Name }
+import ./pattern { Bead, Vine }
+import ./trails { Trail }
+import ./verdict { crosses_vines, is_same_path }
+import ./words
+
+// An awkward name has millions of routes that nearly work, so a search gives up after this many.
+const max_routes_tried = 400
+
+// Words that fit a route may spell the name a second time, so several sets are tried.
+const max_word_sets = 12
+
+// The beads that can take the name's next letter, and still leave a way to finish it.
+pub fn next_beads(name: Name, route: [Bead]) -> List<Bead> {
+  steps_from(route).filter(bead => finish(name, route + [bead]) is not none)
+}
+
+// A whole route, chosen at random. It's none if no way is found to hide the name.
+pub fn random_route(name: Name, edit rng: Rng) -> Trail? {
+  var firsts = steps_from([])
+  rng.shuffle(edit firsts)
+  for first in firsts {
+    if finish(name, [first]) is some(route) { return route }
+  }
+
+  none
+}
+
+// Hides the name along a route, and keeps each of the design's words that doesn't get in the way.
+pub fn hide_along(design: Design, route: [Bead]) -> Design? {
+  claim if result is some(moved) {
+    moved.name == design.name and moved.verdict() is :hidden(path) and is_same_path(path, route)
+  }
+
+  var moved = try plant_route(design.name, route)
+  for vine, planted in design.planted {
+    if planted is some(word) { _ = plant_harmlessly(edit moved, vine, word) }
+  }
+
+  moved
+}
+
+// Puts a random word on each bare vine, and never makes another copy of the name.
+pub fn fill_bare_vines(edit design: Design, edit rng: Rng) {
+  claim design.name == old design.name and design.verdict() == (old design).verdict()
+  claim every vine, word in old design.planted { word is none or design.planted[vine] == word }
+
+  for vine in 0..hand.vine_count {
+    if design.planted[vine] is not none { continue }
+    var shuffled = words.by_length[hand.length_of(vine)]
+    rng.shuffle(edit shuffled)
+    for word in shuffled {
+      if plant_harmlessly(edit design, vine, word) { break }
+    }
+  }
+}
+
+// Plants a word only if that leaves the copies of the name just as they were.
+fn plant_harmlessly(edit design: Design, vine: Vine, word: Str) -> Bool {
+  claim design.name == old design.name and design.verdict() == (old design).verdict()
+  claim every other, kept in old design.planted { other == vine or design.planted[other] == kept }
+
+  var changed = design
+  if not changed.plant(vine, word) or changed.verdict() != design.verdict() { return false }
+  design = changed
+  true
+}
+
+fn steps_from(route: [Bead]) -> List<Bead> {
+  head = route.last() else return List.filled_by(hand.layout.bead_count(), bead => bead)
+  hand.layout.neighbors[head].filter(bead => not route.has(bead))
+}
+
+// Searches depth first for a whole route that begins with `start`. Each part of that route is then
+// sure to be found again, since the search from there is a part of this one.
+fn finish(name: Name, start: [Bead]) -> Trail? {
+  var pending: List<Trail> = [start]
+  for _ in 0..max_routes_tried {
+    route = try pending.pop()
+    if not has_word_for(name, route, hand.layout.vine_of[route[route.size - 1]]) { continue }
+    if route.size < name.size {
+      pending.append(onward_routes(route))
+    } else if plant_route(name, route) is not none {
+      return route
+    }
+  }
+
+  none
+}
+
+// Crossing to another vine asks the least of the words, so those routes go last, to be tried first.
+fn onward_routes(route: [Bead]) -> List<Trail> {
+  steps_from(route)
+    .sorted_by(
+      bead => -route.count(other => hand.layout.vine_of[other] == hand.layout.vine_of[bead])
+    )
+    .map(bead => route + [bead])
+}
+
+// A design with words on just the route's vines. The same route always gets the same words.
+fn plant_route(name: Name, route: [Bead]) -> Design? {
+  claim if result is some(design) {
+    design.name == name and design.verdict() is :hidden(path) and is_same_path(path, route)
+  }
+
+  if not crosses_vines(hand.layout, route) { return none }
+  vines = Set.of(route.map(bead => hand.layout.vine_of[bead]))
+  var rng = random.new(route.sum())
+  for _ in 0..max_word_sets {
+    var design = Design(name)
+    for vine in vines {
+      _ = design.plant(vine, try rng.choice(words_for(name, route, vine)))
+    }
+
+    if design.verdict() is :hidden(path) and is_same_path(path, route) { return design }
+  }
+
+  none
+}
+
+// A letter that a vine's word needs to have.
+data Pin { position: Size, letter: u8 }
+
+fn pins_on(name: Name, route: [Bead], vine: Vine) -> List<Pin> {
+  var pins = List<Pin>()
+  for position, bead in hand.layout.beads_of(vine) {
+    if route.find(bead) is some(at) { pins.push(Pin { position, letter: name[at] }) }
+  }
+
+  pins
+}
+
+fn meets(word: Str, pins: [Pin]) -> Bool { pins.all(pin => word[pin.position] == pin.letter) }
+
+fn has_word_for(name: Name, route: [Bead], vine: Vine) -> Bool {
+  pins = pins_on(name, route, vine)
+  words.by_length[hand.length_of(vine)].any(word => meets(word, pins))
+}
+
+fn words_for(name: Name, route: [Bead], vine: Vine) -> List<Text> {
+  pins = pins_on(name, route, vine)
+  words.by_length[hand.length_of(vine)].filter(word => meets(word, pins))
+}

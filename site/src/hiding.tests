@@ -1,0 +1,49 @@
+import ./name { read_name }
+
+const names = [
+  "Jo", "Al", "Raj", "Bob", "Anna", "Nitin", "Zain", "Qasim", "Aaron", "Xavier", "Tariq", "Rose",
+  "Vivek", "Farooq", "Mohammed", "Siddharth", "Krzysztof", "Christopher", "Muralidharan",
+  "Abdulrazzaq", "Lakshmikanth",
+]
+
+test "all sorts of names can be hidden, and the rest of the hand filled round them" {
+  name = read_name(names[each(0..names.size)])
+  var rng = random.new(1)
+  route = random_route(name, edit rng) else panic("no route for {name}")
+  var design = hide_along(Design(name), route) else panic("no words for {name}")
+  fill_bare_vines(edit design, edit rng)
+  expect design.bare_count() == 0
+  expect design.verdict() is :hidden(_)
+  expect route.map(bead => design.letters()[bead]) == name.bytes
+}
+
+test "taking any bead that's offered always leads to a hidden name" {
+  name = read_name(each("Jo", "Anna", "Qasim", "Siddharth"))
+  var rng = random.new(each(1, 2)), route = Trail()
+  while route.size < name.size {
+    route.push(rng.choice(next_beads(name, route)) else panic("stuck at {route.size} letters"))
+  }
+
+  expect hide_along(Design(name), route) is not none
+}
+
+test "a route along just one vine isn't offered" {
+  // Beads 4 to 9 are the index finger, where only the last one touches another vine.
+  expect next_beads("MARK", [4]).is_empty()
+  expect hide_along(Design("MARK"), [4, 5, 6, 7]) is none
+}
+
+test "a name that the words can't spell has no route" {
+  var rng = random.new(1)
+  expect random_route("QQQQQQQQQQQQ", edit rng) is none
+}
+
+test "moving the name removes the old copy, and keeps the other words" {
+  var rng = random.new(1)
+  var design = hide_along(Design("RAJ"), [26, 32, 38]) else panic("no words")
+  fill_bare_vines(edit design, edit rng)
+  route = finish("RAJ", [91]) else panic("no route from the wrist")
+  moved = hide_along(design, route) else panic("no words")
+  expect moved.verdict() == :hidden(route)
+  expect moved.planted[..5] == design.planted[..5]
+}
