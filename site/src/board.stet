@@ -1,0 +1,56 @@
+// Draws the hand. Its children are drawn on top, in the same coordinates.
+import ./hand
+import ./ornaments { Ornaments, Skin }
+import ./pattern { Bead, Vine }
+import ./picture { Mark, Picture }
+import ./shapes
+import ./trails
+
+pub view Board(picture: Picture, children: view()) {
+  <div class="stage">
+    <svg
+      class="board"
+      viewBox="-425 -590 755 1020"
+      preserveAspectRatio="xMidYMax meet"
+      role="group"
+      aria-label="The bride's hand"
+      style.--stain={picture.stain.round_to(3)}
+    >
+      <g aria-hidden="true">
+        <Skin/>
+        <Ornaments/>
+        <Touches/>
+        for vine in 0..hand.vine_count {
+          <Stem vine={vine} is_bare={picture.marks[hand.layout.beads_of(vine)[0]] == :bare}/>
+        }
+        for i, line in picture.lines key i {
+          <path class="trail is-{line.mark.name}" d={shapes.line(line.trail)}/>
+        }
+        for bead, mark in picture.marks key bead {
+          <Letter bead={bead} letter={picture.letters[bead]} mark={mark}/>
+        }
+      </g>
+      children()
+    </svg>
+  </div>
+}
+
+view Touches() {
+  <path
+    class="touches"
+    d={hand.layout.touches.map(touch => shapes.line([touch.from, touch.to])).join("")}
+  />
+}
+
+view Stem(vine: Vine, is_bare: Bool) {
+  <path class="stem" class.is-bare={is_bare} d={shapes.curve(hand.curves[vine].points)}/>
+}
+
+view Letter(bead: Bead, letter: u8, mark: Mark) {
+  <g class="bead is-{mark.name}" transform="translate({hand.points[bead].svg()})">
+    <circle r="17.5"/>
+    <text y="7.5">
+      if letter != trails.blank { "{Char(letter)}" }
+    </text>
+  </g>
+}

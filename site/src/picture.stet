@@ -1,0 +1,38 @@
+// What the hand shows, as plain data.
+import ./design { Design }
+import ./trails { Trail, blank }
+
+pub type Mark =
+  | bare  // Its vine has no word.
+  | plain
+  | name   // It's on the name's path.
+  | extra  // It's on an extra copy of the name, and not on the first.
+  | decoy  // It's on a false start.
+
+pub data Line { trail: Trail, mark: Mark }
+
+// `stain` runs from 0, for fresh henna, toward 1.
+pub data Picture { letters: List<u8>, marks: List<Mark>, lines: List<Line> = [], stain: F64 = 0.0 }
+
+// The design as a guest sees it, with nothing pointed out.
+pub fn unmarked(design: Design) -> Picture {
+  letters = design.letters()
+  Picture { letters, marks: letters.map(letter => if letter == blank { :bare } else { :plain }) }
+}
+
+// The design as its maker sees it, with each copy of the name and each false start.
+pub fn annotated(design: Design) -> Picture {
+  var picture = unmarked(design)
+  for trail in design.false_starts() { picture.draw(trail, :decoy) }
+  for i, path in reverse design.verdict().copies() {
+    picture.draw(path, if i == 0 { :name } else { :extra })
+  }
+
+  picture
+}
+
+// Draws a trail over whatever is there.
+pub fn Picture.draw(edit self, trail: [Size], mark: Mark) {
+  for bead in trail { @marks[bead] = mark }
+  if trail.size > 1 { @lines.push(Line { trail, mark }) }
+}

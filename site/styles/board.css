@@ -1,0 +1,42 @@
+/* The hand. All of its henna is drawn in currentColor, which darkens with --stain. */
+.stage { min-height: 0; padding-top: 0.75rem }
+
+.board {
+  display: block;
+  width: 100%;
+  height: 100%;
+  color: color-mix(in oklab, #b04a12, #2a0806 calc(var(--stain) * 100%));
+  stroke-linecap: round;
+  stroke-linejoin: round;
+  user-select: none;
+  -webkit-tap-highlight-color: transparent;
+}
+
+.shading { fill: none; stroke: #b9713d; opacity: 0.13 }
+
+.ornaments { fill: none; stroke: currentColor; stroke-width: 1.8 }
+.ornaments .solid { fill: currentColor }
+.ornaments .wash { fill: currentColor; fill-opacity: 0.2 }
+.ornaments .dotted { stroke-width: 4; stroke-dasharray: 0 9 }
+
+.bangles { fill: none; stroke-width: 14 }
+.bangles .gold { stroke: #e2a72e }
+.bangles .red { stroke: #a5122f }
+.bangles .gems { stroke: #fff3cf; stroke-width: 6; stroke-dasharray: 0 14 }
+
+.touches { fill: none; stroke: currentColor; stroke-width: 3.4; stroke-dasharray: 0 5.6 }
+.stem { fill: none; stroke: currentColor; stroke-width: 19 }
+.stem.is-bare { stroke-width: 7; opacity: 0.55 }
+
+.bead circle { fill: currentColor; stroke: currentColor; stroke-width: 2; transition: fill 0.25s }
+.bead text { fill: #fff1d9; font: 700 22px var(--font-heading); text-anchor: middle }
+.bead.is-bare circle { fill: #f9dcb8; stroke-opacity: 0.65 }
+.bead.is-name circle { fill: var(--gold) }
+.bead.is-name text { fill: #3a1405 }
+.bead.is-decoy circle { fill: var(--teal) }
+.bead.is-extra circle { fill: var(--pink) }
+
+.trail { fill: none; stroke-width: 10 }
+.trail.is-name { stroke: var(--gold); filter: drop-shadow(0 0 1.5px #3a1405) }
+.trail.is-decoy { stroke: var(--teal); stroke-width: 8 }
+.trail.is-extra { stroke: var(--pink) }
