@@ -1,5 +1,6 @@
 @import "stet/look";
 @import "./styles/board.css";
+@import "./styles/panel.css";
 
 @palette { color: #9a3412; gray: warm }
 
@@ -26,4 +27,13 @@ body {
   height: 100dvh;
   margin: auto;
   padding: 0 1.5rem;
+  outline: none;
+}
+
+/* On a narrow screen, the card goes under the hand. */
+@media (max-width: 860px) {
+  .screen { grid-template-columns: minmax(0, 1fr); gap: 0; align-content: start; height: auto; padding: 0 0 1rem }
+  .stage { height: min(135vw, 72dvh) }
+  .panel { max-height: none; margin: 0 0.6rem; padding: 1.4rem }
+  .welcome h1 { font-size: 2.3rem }
 }

@@ -1,20 +1,16 @@
-import random
-import ./board { Board }
-import ./design { Design }
-import ./hiding
-import ./picture
-
-fn sample() -> Design {
-  var rng = random.new(3)
-  route = hiding.random_route("ARJUN", edit rng) else panic("ARJUN can be hidden")
-  var design = hiding.hide_along(Design("ARJUN"), route) else panic("the route has words")
-  hiding.fill_bare_vines(edit design, edit rng)
-  design
-}
+import widgets/toasts
+import ./screens/designing { Designing }
+import ./screens/tracing { Tracing }
+import ./screens/welcome { Welcome }
+import ./studio
 
 view Page() {
-  <main class="screen">
-    <Board picture={picture.annotated(sample())}></Board>
-    <section class="panel"><h1>"Hidden in the Henna"</h1></section>
+  <main class="screen light on-{studio.screen.name}" tabindex="-1">
+    match (studio.screen, studio.current) {
+      (:tracing, some(design)) => <Tracing key={design.name} design={design}/>
+      (:designing, some(design)) => <Designing design={design}/>
+      else => <Welcome/>
+    }
+    <toasts.ToastList/>
   </main>
 }

@@ -1,7 +1,56 @@
 import test_tabs { css, open_tab }
+import ./player { begin, letters_marked, trace_sam }
 
-test "the hand shows a letter on every bead, with the name picked out" with test_tabs {
+with test_tabs
+
+test "the first screen has a finished hand, and can point out its name" {
   tab = open_tab("/")
   expect tab.texts(css(".bead")).join("").size == 97
-  expect tab.texts(css(".bead.is-name")).sorted() == ["A", "J", "N", "R", "U"]
+  expect letters_marked(tab, "name") == ""
+  tab.click("Show me where")
+  expect letters_marked(tab, "name") == "AJNRU"
+}
+
+test "a name that can't be used is explained, until it's retyped" {
+  tab = open_tab("/")
+  tab.click("Begin")
+  expect tab.is_visible("A name needs at least two letters.")
+  tab.type("Whose name will you hide?", "q".repeat(12))
+  expect not tab.is_visible("A name needs at least two letters.")
+  tab.click("Begin")
+  expect tab.is_visible("The built-in words can’t hide QQQQQQQQQQQQ. Try another spelling.")
+}
+
+test "the name is hidden along the beads that were picked" {
+  tab = trace_sam()
+  expect tab.is_visible("Plant the decoys")
+  beads = tab.texts(css(".bead"))
+  expect [beads[85], beads[3], beads[2]] == ["S", "A", "M"]
+  expect letters_marked(tab, "name") == "AMS"
+}
+
+test "only the beads beside the last one are offered, and a letter can be taken back" {
+  tab = begin("Sam")
+  expect tab.is_disabled("Take one back")
+  tab.click("Left of the ring, bead 5")
+  expect tab.is_visible("Now pick a glowing bead beside it for the A.")
+  expect tab.count(css(".bead-button")) == 3
+  tab.click("Take one back")
+  expect tab.is_visible("Pick a glowing bead for the S.")
+  expect letters_marked(tab, "name") == ""
+}
+
+test "the page can choose the hiding place" {
+  tab = begin("Zoë")
+  tab.click("Choose for me")
+  expect letters_marked(tab, "name") == "EOZ"
+}
+
+test "giving up halfway through a move leaves the design as it was" {
+  tab = trace_sam()
+  before = tab.texts(css(".bead"))
+  tab.click("Move the name")
+  tab.click("Upper wrist, bead 1")
+  tab.click("Cancel")
+  expect tab.texts(css(".bead")) == before
 }

@@ -21,7 +21,10 @@ pub view Board(picture: Picture, children: view()) {
         <Ornaments/>
         <Touches/>
         for vine in 0..hand.vine_count {
-          <Stem vine={vine} is_bare={picture.marks[hand.layout.beads_of(vine)[0]] == :bare}/>
+          <Stem
+            vine={vine}
+            is_bare={hand.layout.beads_of(vine).any(bead => picture.marks[bead] == :bare)}
+          />
         }
         for i, line in picture.lines key i {
           <path class="trail is-{line.mark.name}" d={shapes.line(line.trail)}/>

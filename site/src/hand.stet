@@ -117,3 +117,9 @@ fn round_from(first: Vine) -> List<Bead> {
     round.extend(nearest)
   }
 }
+
+// What a screen reader calls a bead, such as "Thumb, bead 2".
+pub fn bead_label(bead: Bead) -> Text {
+  vine = layout.vine_of[bead]
+  "{curves[vine].label}, bead {bead - layout.beads_of(vine)[0] + 1}"
+}

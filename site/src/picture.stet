@@ -1,5 +1,7 @@
 // What the hand shows, as plain data.
 import ./design { Design }
+import ./name { Name }
+import ./pattern { Bead }
 import ./trails { Trail, blank }
 
 pub type Mark =
@@ -31,8 +33,16 @@ pub fn annotated(design: Design) -> Picture {
   picture
 }
 
+// A bare hand with the start of the name on it.
+pub fn sketch(name: Name, route: [Bead]) -> Picture {
+  var picture = unmarked(Design(name))
+  for i, bead in route { picture.letters[bead] = name[i] }
+  picture.draw(route, :name)
+  picture
+}
+
 // Draws a trail over whatever is there.
-pub fn Picture.draw(edit self, trail: [Size], mark: Mark) {
+pub fn Picture.draw(edit self, trail: [Bead], mark: Mark) {
   for bead in trail { @marks[bead] = mark }
   if trail.size > 1 { @lines.push(Line { trail, mark }) }
 }

@@ -40,3 +40,7 @@
 .trail.is-name { stroke: var(--gold); filter: drop-shadow(0 0 1.5px #3a1405) }
 .trail.is-decoy { stroke: var(--teal); stroke-width: 8 }
 .trail.is-extra { stroke: var(--pink) }
+
+.bead-button { fill: transparent; cursor: pointer; outline: none }
+.bead-button.is-offered { fill: #ffc93c80; stroke: #e59a00; stroke-width: 2.5 }
+.bead-button:hover, .bead-button:focus-visible { stroke: var(--teal); stroke-width: 5 }

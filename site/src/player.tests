@@ -1,0 +1,21 @@
+// Steps and questions that the page tests share.
+import test_tabs { BrowserTab, css, open_tab }
+
+pub fn begin(name: Str) -> BrowserTab {
+  tab = open_tab("/")
+  tab.type("Whose name will you hide?", name)
+  tab.click("Begin")
+  tab
+}
+
+// Hides SAM from the left of the ring up into the thumb.
+pub fn trace_sam() -> BrowserTab {
+  tab = begin("Sam")
+  for bead in ["Left of the ring, bead 5", "Thumb, bead 4", "Thumb, bead 3"] { tab.click(bead) }
+  tab
+}
+
+// The letters of the beads that have this mark, in alphabetical order.
+pub fn letters_marked(tab: BrowserTab, mark: Str) -> Text {
+  tab.texts(css(".bead.is-{mark}")).sorted().join("")
+}

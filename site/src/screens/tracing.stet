@@ -1,0 +1,65 @@
+// The screen on which the player chooses the path that the name will take.
+import icons { Icon }
+import ../board { Board }
+import ../design { Design }
+import ../hand
+import ../hiding
+import ../parts { BeadButton, NameTiles }
+import ../pattern { Bead }
+import ../picture
+import ../studio
+import ../trails { Trail }
+
+pub view Tracing(design: Design) {
+  var route = Trail()
+  live offered = hiding.next_beads(design.name, @route)
+  live letter = Char(design.name[@route.size])
+
+  fn add(bead: Bead) {
+    if not @offered.has(bead) { return }
+    if @route.size + 1 < design.name.size {
+      @route.push(bead)
+    } else {
+      studio.hide_along(@route + [bead])
+    }
+  }
+
+  <Board picture={picture.sketch(design.name, @route)}>
+    for bead in @offered {
+      <BeadButton bead={bead} label={hand.bead_label(bead)} is_offered={true} on.press={add(bead)}/>
+    }
+  </Board>
+  <section class="panel">
+    <p class="eyebrow">"Step 1 of 3"</p>
+    <h1>"Choose a hiding place"</h1>
+    <NameTiles name={design.name} lit={@route.size}/>
+    <p class="prompt" role="status">
+      if @route.is_empty() {
+        "Pick a glowing bead for the {@letter}."
+      } else {
+        "Now pick a glowing bead beside it for the {@letter}."
+      }
+    </p>
+    <p>
+      "The name can run either way along a vine, and has to cross the dots between two vines at "
+      "least once. Beads only glow if real words can finish it from there."
+    </p>
+    <p class="muted">
+      "The groom will search from each fingertip and from the wrist, so no corner is safe from all six."
+    </p>
+    <div class="row">
+      <button class="primary" on.click={studio.hide_anywhere()}>
+        <Icon name={icons.dices}/>"Choose for me"
+      </button>
+      <button disabled={@route.is_empty()} on.click={@route.pop()}>
+        <Icon name={icons.delete}/>"Take one back"
+      </button>
+      <button
+        class="ghost"
+        on.click={studio.show(if design.verdict() is :missing { :welcome } else { :designing })}
+      >
+        "Cancel"
+      </button>
+    </div>
+  </section>
+}

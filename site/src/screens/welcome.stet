@@ -1,0 +1,71 @@
+// The first screen, which asks for a name.
+import ../board { Board }
+import ../name { read_name }
+import ../picture
+import ../sample
+import ../studio
+
+pub view Welcome() {
+  var is_revealed = false
+
+  <Board
+    picture={
+      if @is_revealed { picture.annotated(sample.arjun) } else { picture.unmarked(sample.arjun) }
+    }
+  ></Board>
+  <section class="panel welcome">
+    <h1>"Hidden " <em>"in the"</em> " Henna"</h1>
+    <p class="lead">
+      "At some weddings, the groom’s name is hidden in the bride’s henna for him to find. "
+      "Hide one among vines of real words, and keep him looking for as long as you can."
+    </p>
+    <NameForm/>
+    <aside class="sample">
+      <p>
+        <strong>"{sample.arjun.name} is on this hand, just once."</strong>
+        " Letters join along a vine, in either direction, and across the dots where vines touch."
+      </p>
+      <div class="row">
+        <button on.click={@is_revealed = not @is_revealed}>
+          if @is_revealed { "Hide it again" } else { "Show me where" }
+        </button>
+      </div>
+    </aside>
+  </section>
+}
+
+view NameForm() {
+  var typed = ""
+  var problem: Text? = none
+
+  fn submit() {
+    name = read_name(@typed) catch error {
+      @problem = error.message
+      return
+    }
+
+    if not studio.begin(name) {
+      @problem = "The built-in words can’t hide {name}. Try another spelling."
+    }
+  }
+
+  <form class="name-form" on.submit={submit()}>
+    <label>
+      "Whose name will you hide?"
+      <input
+        value={edit @typed}
+        on.input={@problem = none}
+        placeholder="Kabir, Omar, Sam…"
+        autocomplete="off"
+        spellcheck="false"
+        aria-invalid={@problem is not none}
+        aria-describedby="name-problem"
+      />
+    </label>
+    <button class="primary">"Begin"</button>
+    <p id="name-problem" class="danger" role="alert">{@problem else ""}</p>
+  </form>
+  if studio.current is some(design) {
+    <button class="link" on.click={studio.show(:designing)}>"Carry on with {design.name}"</button>
+  }
+}
