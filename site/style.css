@@ -1,6 +1,7 @@
 @import "stet/look";
 @import "./styles/board.css";
 @import "./styles/panel.css";
+@import "./styles/designing.css";
 
 @palette { color: #9a3412; gray: warm }
 
@@ -13,6 +14,9 @@
   --gold: #ffc93c;
   --teal: #0c7a70;
   --pink: #d6166b;
+  --secondary: #f3e2c4;
+  --accent: #f7ead2;
+  --muted: #f7ead2;
 }
 
 body {
@@ -27,6 +31,7 @@ body {
   height: 100dvh;
   margin: auto;
   padding: 0 1.5rem;
+  background: none;
   outline: none;
 }
 

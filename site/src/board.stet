@@ -6,7 +6,7 @@ import ./picture { Mark, Picture }
 import ./shapes
 import ./trails
 
-pub view Board(picture: Picture, children: view()) {
+pub view Board(picture: Picture, selected: Vine? = none, children: view()) {
   <div class="stage">
     <svg
       class="board"
@@ -19,6 +19,9 @@ pub view Board(picture: Picture, children: view()) {
       <g aria-hidden="true">
         <Skin/>
         <Ornaments/>
+        if selected is some(vine) {
+          <path class="selection" d={shapes.curve(hand.curves[vine].points)}/>
+        }
         <Touches/>
         for vine in 0..hand.vine_count {
           <Stem

@@ -51,6 +51,16 @@ pub fn Design.clear(edit self, vine: Vine) { @planted[vine] = none }
 
 pub fn Design.bare_count(self) -> Int { @planted.count(word => word is none) }
 
+// The first bare vine from `first` on, going round to the start if need be.
+pub fn Design.next_bare_vine(self, first: Vine) -> Vine? {
+  for offset in 0..hand.vine_count {
+    vine = (first + offset) % hand.vine_count
+    if @planted[vine] is none { return vine }
+  }
+
+  none
+}
+
 // The letter on each bead.
 pub fn Design.letters(self) -> List<u8> {
   var letters = List<u8>()

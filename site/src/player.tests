@@ -19,3 +19,19 @@ pub fn trace_sam() -> BrowserTab {
 pub fn letters_marked(tab: BrowserTab, mark: Str) -> Text {
   tab.texts(css(".bead.is-{mark}")).sorted().join("")
 }
+
+pub fn select(tab: BrowserTab, vine: Str) { tab.click(css(".vine-button[aria-label^='{vine}:']")) }
+
+pub fn plant(tab: BrowserTab, vine: Str, word: Str) {
+  select(tab, vine)
+  tab.type("Search the words", word)
+  tab.press_in("Search the words", "enter")
+}
+
+// SAM runs from the end of ROSES to the end of PUMA, and up the thumb. The other vines are bare.
+pub fn plant_sam() -> BrowserTab {
+  tab = trace_sam()
+  plant(tab, "Thumb", "puma")
+  plant(tab, "Left of the ring", "roses")
+  tab
+}

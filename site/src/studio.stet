@@ -5,7 +5,7 @@ import widgets/toasts
 import ./design { Design }
 import ./hiding
 import ./name { Name }
-import ./pattern { Bead }
+import ./pattern { Bead, Vine }
 
 pub type Screen = welcome | tracing | designing
 
@@ -43,6 +43,30 @@ pub fn hide_anywhere() {
   var rng = new_rng()
   hide_along(hiding.random_route(@current?.name else return, edit rng) else return)
 }
+
+pub fn plant(vine: Vine, word: Str) {
+  var design = copy (@current else return)
+  if design.plant(vine, word) { replace_design(design) }
+}
+
+pub fn clear(vine: Vine) {
+  var design = copy (@current else return)
+  design.clear(vine)
+  replace_design(design)
+}
+
+pub fn fill_bare_vines() {
+  var design = copy (@current else return)
+  var rng = new_rng()
+  hiding.fill_bare_vines(edit design, edit rng)
+  replace_design(design)
+}
+
+pub live can_undo = @history.can_undo()
+pub live can_redo = @history.can_redo()
+
+pub fn undo_change() { @history.undo(edit @current) }
+pub fn redo_change() { @history.redo(edit @current) }
 
 fn replace_design(design: Design) {
   if @current == design { return }

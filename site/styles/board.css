@@ -26,11 +26,11 @@
 
 .touches { fill: none; stroke: currentColor; stroke-width: 3.4; stroke-dasharray: 0 5.6 }
 .stem { fill: none; stroke: currentColor; stroke-width: 19 }
-.stem.is-bare { stroke-width: 7; opacity: 0.55 }
+.stem.is-bare { stroke-width: 11; opacity: 0.75 }
 
-.bead circle { fill: currentColor; stroke: currentColor; stroke-width: 2; transition: fill 0.25s }
+.bead circle { fill: currentColor; stroke: currentColor; stroke-width: 2; transition: fill 0.2s, scale 0.2s }
 .bead text { fill: #fff1d9; font: 700 22px var(--font-heading); text-anchor: middle }
-.bead.is-bare circle { fill: #f9dcb8; stroke-opacity: 0.65 }
+.bead.is-bare circle { fill: #f9dcb8; scale: 0.74; stroke-width: 3.5 }
 .bead.is-name circle { fill: var(--gold) }
 .bead.is-name text { fill: #3a1405 }
 .bead.is-decoy circle { fill: var(--teal) }
@@ -42,5 +42,10 @@
 .trail.is-extra { stroke: var(--pink) }
 
 .bead-button { fill: transparent; cursor: pointer; outline: none }
-.bead-button.is-offered { fill: #ffc93c80; stroke: #e59a00; stroke-width: 2.5 }
+.bead-button.is-offered { fill: #fffbe8aa; stroke: #fff; stroke-width: 2; scale: 0.85; transform-box: fill-box; transform-origin: center; filter: drop-shadow(0 0 4px #ffb700) }
 .bead-button:hover, .bead-button:focus-visible { stroke: var(--teal); stroke-width: 5 }
+
+.selection { fill: none; stroke: #fffdf5; stroke-width: 52; filter: drop-shadow(0 0 3px var(--teal)) }
+.vine-button { fill: none; stroke: #fff; stroke-width: 48; stroke-opacity: 0; cursor: pointer; outline: none }
+.vine-button:hover { stroke-opacity: 0.22 }
+.vine-button:focus-visible { stroke: var(--teal); stroke-opacity: 0.35 }

@@ -1,17 +1,109 @@
 // The screen on which the player fills the vines with words.
+import icons { Icon }
 import ../board { Board }
 import ../design { Design }
+import ../hand
+import ../pattern { Vine }
 import ../picture
+import ../shapes
 import ../studio
+import ./verdict_note { VerdictNote }
+import ./word_picker { WordPicker }
 
 pub view Designing(design: Design) {
-  <Board picture={picture.annotated(design)}></Board>
-  <section class="panel">
+  var vine: Vine = design.next_bare_vine(0) else 0
+
+  // The word that the player is pointing at is tried on the hand, but isn't part of the design.
+  var preview: Text? = none
+  live shown = if @preview is some(word) { with_word(design, @vine, word) } else { design }
+
+  fn select(other: Vine) {
+    @vine = other
+    @preview = none
+  }
+
+  // While there are bare vines, filling one moves on to the next.
+  fn plant(word: Str) {
+    was_bare = design.planted[@vine] is none
+    studio.plant(@vine, word)
+    next_bare = if was_bare { studio.current?.next_bare_vine(@vine) } else { none }
+    select(next_bare else @vine)
+  }
+
+  <Board picture={picture.annotated(@shown)} selected={@vine}>
+    for other, word in design.planted key other {
+      <VineButton vine={other} word={word} is_selected={other == @vine} on.press={select(other)}/>
+    }
+  </Board>
+  <section class="panel designing">
     <p class="eyebrow">"Step 2 of 3"</p>
-    <h1>"Plant the decoys"</h1>
-    <div class="row">
-      <button on.click={studio.show(:tracing)}>"Move the name"</button>
-      <button on.click={studio.show(:welcome)}>"Another name"</button>
-    </div>
+    <Heading/>
+    <VerdictNote design={design} on.select={select(value)}/>
+    <WordPicker
+      design={design}
+      vine={@vine}
+      on.preview={@preview = value}
+      on.pick={plant(value)}
+      on.select={select(value)}
+    />
+    <Footer design={design}/>
   </section>
+}
+
+fn with_word(take design: Design, vine: Vine, word: Str) -> Design {
+  _ = design.plant(vine, word)
+  design
+}
+
+view VineButton(vine: Vine, word: Text?, is_selected: Bool, on.press) {
+  <path
+    class="vine-button"
+    d={shapes.curve(hand.curves[vine].points)}
+    role="button"
+    tabindex="0"
+    aria-label="{hand.curves[vine].label}: {word else "bare"}"
+    aria-pressed={is_selected}
+    on.click={on.press()}
+    on.keydown.enter.prevent={on.press()}
+    on.keydown.space.prevent={on.press()}
+  />
+}
+
+view Heading() {
+  <header>
+    <h1>"Plant the decoys"</h1>
+    <button
+      class="ghost icon"
+      aria-label="Undo"
+      data-tip="Undo"
+      disabled={not studio.can_undo}
+      on.click={studio.undo_change()}
+    >
+      <Icon name={icons.undo_2}/>
+    </button>
+    <button
+      class="ghost icon"
+      aria-label="Redo"
+      data-tip="Redo"
+      disabled={not studio.can_redo}
+      on.click={studio.redo_change()}
+    >
+      <Icon name={icons.redo_2}/>
+    </button>
+  </header>
+}
+
+view Footer(design: Design) {
+  <footer>
+    if design.bare_count() > 0 {
+      <button on.click={studio.fill_bare_vines()}>
+        <Icon name={icons.dices}/>
+        "Fill {design.bare_count().with_noun("bare vine", "bare vines")} at random"
+      </button>
+    }
+    <div class="links">
+      <button class="link" on.click={studio.show(:tracing)}>"Move the name"</button>
+      <button class="link" on.click={studio.show(:welcome)}>"Another name"</button>
+    </div>
+  </footer>
 }

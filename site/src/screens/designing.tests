@@ -1,0 +1,75 @@
+import test_tabs { css }
+import ../player { letters_marked, plant, plant_sam, select }
+
+with test_tabs
+
+test "a planted word shows on its vine, with its false starts counted and marked" {
+  tab = plant_sam()
+  expect tab.texts(css(".verdict p")) == ["SAM appears exactly once.", "1 false start"]
+  plant(tab, "Index finger", "seesaw")
+  expect tab.texts(css(".bead"))[4..10].join("") == "SEESAW"
+  expect tab.texts(css(".verdict p"))[1] == "3 false starts"
+  expect letters_marked(tab, "decoy") == "ASSS"
+}
+
+test "filling a bare vine moves on to the next, with an empty search" {
+  tab = plant_sam()
+  plant(tab, "Index finger", "garden")
+  expect tab.texts(css(".picker h2")) == ["Middle finger"]
+  expect tab.value("Search the words") == "" and tab.is_focused("Search the words")
+}
+
+test "the list says what each word would do" {
+  tab = plant_sam()
+  select(tab, "Index finger")
+  tab.type("Search the words", "seesaw")
+  expect tab.texts(css(".lure")) == ["SA…", "S…"]
+  tab.type("Search the words", "samosa")
+  expect tab.texts(css(".harm")) == ["2 copies"]
+  tab.type("Search the words", "zzzz")
+  expect tab.is_visible("No built-in word for this vine has those letters.")
+  select(tab, "Thumb")
+  tab.type("Search the words", "lace")
+  expect tab.texts(css(".harm")) == ["no SAM"]
+}
+
+test "an extra copy is pointed out, on the hand and by its words" {
+  tab = plant_sam()
+  plant(tab, "Lower wrist", "samosa")
+  expect tab.is_visible("SAM appears 2 times.")
+  expect tab.texts(css(".verdict li button")) == ["ROSES", "PUMA", "SAMOSA"]
+  expect letters_marked(tab, "extra") == "AMS" and letters_marked(tab, "name") == "AMS"
+  tab.click(css(".verdict button", text: "SAMOSA"))
+  tab.click("Remove SAMOSA")
+  expect tab.is_visible("SAM appears exactly once.") and letters_marked(tab, "extra") == ""
+}
+
+test "a word that's pointed at is tried on the hand, but isn't kept" {
+  tab = plant_sam()
+  select(tab, "Index finger")
+  tab.type("Search the words", "garden")
+  tab.hover(css(".choice"))
+  expect tab.texts(css(".bead"))[4..10].join("") == "GARDEN"
+  tab.hover("Another name")
+  expect tab.texts(css(".bead"))[4..10].join("") == ""
+}
+
+test "losing the name is reported, and can be undone and redone" {
+  tab = plant_sam()
+  select(tab, "Thumb")
+  tab.click("Remove PUMA")
+  expect tab.is_visible("SAM isn’t on the hand.")
+  tab.click("Undo")
+  expect tab.is_visible("SAM appears exactly once.")
+  tab.press("ctrl+shift+z")
+  expect tab.is_visible("SAM isn’t on the hand.")
+}
+
+test "filling at random keeps the player's words, and is one step to undo" {
+  tab = plant_sam()
+  tab.click("Fill 16 bare vines at random")
+  expect tab.count(css(".bead.is-bare")) == 0
+  expect tab.is_visible("Thumb: PUMA") and tab.is_visible("SAM appears exactly once.")
+  tab.click("Undo")
+  expect tab.count(css(".bead.is-bare")) == 97 - 9
+}

@@ -1,0 +1,121 @@
+// Lists the words for one vine, with what each would do.
+import icons { Icon }
+import widgets/combobox
+import ../choices { Choice }
+import ../design { Design }
+import ../hand
+import ../pattern { Vine }
+import ../studio
+
+// The rest are found by typing.
+const max_listed = 60
+
+pub view WordPicker(design: Design, vine: Vine, on.preview: Text?, on.pick: Text, on.select: Vine) {
+  var typed = ""
+  live ranked = choices.ranked(design, vine)
+  live listed = @ranked
+    .filter(choice => choice.word.contains(@typed.trim().upper_ascii()))
+    .first_items(max_listed)
+    .list()
+  live list = combobox.choices(@listed, mode: :always_open, on.pick: on.pick(value.word))
+
+  // Giving the picker a key for each vine would clear the search too, but would lose the focus.
+  task start_afresh {
+    restart on vine
+
+    @typed = ""
+    @list.start_over()
+    Window.scroll(@list.id, 0, 0)
+  }
+
+  fn preview_active() { on.preview(@listed.get(@list.active else return)?.word) }
+
+  <div class="picker">
+    <Heading design={design} vine={vine} on.select={on.select(value)}/>
+    <input
+      role="combobox"
+      aria-label="Search the words"
+      placeholder="Search {@ranked.size.with_commas()} words of {hand.length_of(vine)} letters"
+      autocomplete="off"
+      spellcheck="false"
+      aria-expanded="true"
+      aria-controls={@list.id}
+      aria-activedescendant={@list.active_id}
+      value={edit @typed}
+      on.input={
+        @list.start_over()
+        on.preview(none)
+      }
+      on.keydown={if @list.press(event) and event.key != "Enter" { preview_active() }}
+      on.blur={on.preview(none)}
+    />
+    <p class="muted">
+      "Each tag is a false start that the word makes, alone or with its neighbors."
+    </p>
+    <div class="words" on.pointerleave={on.preview(none)}>
+      <combobox.Listbox
+        list={@list}
+        popup_label="Words"
+        no_options="No built-in word for this vine has those letters."
+      >
+        view row(choice) {
+          <span class="choice" on.pointermove={if not event.touch { on.preview(choice.word) }}>
+            <Row
+              choice={choice}
+              name={design.name}
+              is_planted={design.planted[vine] == choice.word}
+            />
+          </span>
+        }
+      </combobox.Listbox>
+    </div>
+  </div>
+}
+
+view Heading(design: Design, vine: Vine, on.select: Vine) {
+  <header>
+    <h2>{hand.curves[vine].label}</h2>
+    if design.planted[vine] is some(word) {
+      <button class="ghost small" on.click={studio.clear(vine)}>"Remove {word}"</button>
+    }
+    <button
+      class="ghost icon"
+      aria-label="Previous vine"
+      data-tip="Previous vine"
+      on.click={on.select((vine + hand.vine_count - 1) % hand.vine_count)}
+    >
+      <Icon name={icons.chevron_left}/>
+    </button>
+    <button
+      class="ghost icon"
+      aria-label="Next vine"
+      data-tip="Next vine"
+      on.click={on.select((vine + 1) % hand.vine_count)}
+    >
+      <Icon name={icons.chevron_right}/>
+    </button>
+  </header>
+}
+
+view Row(choice: Choice, name: Str, is_planted: Bool) {
+  <span class="word">{choice.word}</span>
+  if is_planted { <Icon name={icons.check}/> }
+  <span class="effects">
+    if choice.is_hidden {
+      for i, length in choice.false_starts.first_items(3) key i {
+        <span class="lure">"{name[..length]}…"</span>
+      }
+      if choice.false_starts.size > 3 {
+        <span class="more">"+{choice.false_starts.size - 3}"</span>
+      }
+    } else {
+      <span class="harm">
+        match choice.copies {
+          0 => "no {name}"
+          1 => "in plain sight"
+          else => "{choice.copies} copies"
+        }
+      </span>
+    }
+  </span>
+}

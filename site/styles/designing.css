@@ -1,0 +1,37 @@
+.designing { gap: 0.7rem; height: min(100dvh - 2.5rem, 54rem); padding: 1.5rem }
+.panel header { display: flex; gap: 0.15rem; align-items: center }
+.panel header :is(h1, h2) { flex: 1; margin: 0 }
+.panel footer { display: grid; gap: 0.5rem }
+.links { display: flex; flex-wrap: wrap; gap: 0.25rem 1.25rem; justify-content: center; font-size: 0.875rem }
+
+.verdict { display: flex; flex-wrap: wrap; gap: 0.2rem 1rem; padding: 0.55rem 0.8rem; border-radius: var(--radius); background: #f7ead2 }
+.verdict.is-wrong { background: #fde3ec; color: #6d0a36 }
+.verdict p { margin: 0 }
+.verdict ol { width: 100%; max-height: 5.5rem; overflow-y: auto; margin: 0; padding: 0 }
+
+/* A dot in the color that the hand uses, and then what it means. */
+.key { display: flex; gap: 0.45rem; align-items: center; margin: 0 }
+.key i { flex: none; width: 0.8rem; height: 0.8rem; border: 1px solid #8a3a0e; border-radius: 50% }
+.key .is-name { background: var(--gold) }
+.key .is-decoy { background: var(--teal) }
+.key .is-extra { background: var(--pink) }
+
+.panel > .picker { display: flex; flex: 1; flex-direction: column; gap: 0.4rem; min-height: 13rem }
+.picker h2 { font-size: 1.15rem }
+.picker > p { margin: 0; font-size: 0.8125rem }
+.picker input { flex: none }
+.words { display: flex; flex: 1; flex-direction: column; min-height: 0 }
+.words [role="listbox"] { max-height: none; overflow-y: auto }
+.words [role="option"] { padding: 0 }
+
+.choice { display: flex; flex: 1; gap: 0.4rem; align-items: center; padding: 0.35rem 0.6rem; cursor: pointer }
+.word { color: #5c1d08; font: 700 1.05rem var(--font-heading); letter-spacing: 0.08em }
+.effects { display: flex; flex-wrap: wrap; gap: 0.25rem; justify-content: end; margin-left: auto; font-size: 0.75rem; font-weight: 600 }
+.lure, .harm { padding: 0.05rem 0.45rem; border-radius: 1rem }
+.lure { background: #d5eee7; color: #07524b }
+.harm { background: #fde3ec; color: #8f0c46 }
+
+@media (max-width: 860px) {
+  .designing { height: auto }
+  .words { flex: none; height: 13rem }
+}
