@@ -2,6 +2,7 @@
 @import "./styles/board.css";
 @import "./styles/panel.css";
 @import "./styles/designing.css";
+@import "./styles/hunt.css";
 
 @palette { color: #9a3412; gray: warm }
 

@@ -1,7 +1,9 @@
 import widgets/shortcuts { Command }
 import widgets/toasts
 import widgets/tooltips
+import ./sample
 import ./screens/designing { Designing }
+import ./screens/hunt { Hunt }
 import ./screens/tracing { Tracing }
 import ./screens/welcome { Welcome }
 import ./studio
@@ -29,6 +31,18 @@ view Page() {
     match (studio.screen, studio.current) {
       (:tracing, some(design)) => <Tracing key={design.name} design={design}/>
       (:designing, some(design)) => <Designing design={design}/>
+      (:hunting(puzzle), _) => <Hunt
+        puzzle={puzzle}
+        eyebrow="Step 3 of 3"
+        leave_label="Back to the design"
+        on.leave={studio.show(:designing)}
+      ></Hunt>
+      (:demo, _) => <Hunt
+        puzzle={sample.arjun}
+        eyebrow="An example"
+        leave_label="Hide a name of your own"
+        on.leave={studio.show(:welcome)}
+      ></Hunt>
       else => <Welcome/>
     }
     <toasts.ToastList/>

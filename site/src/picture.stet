@@ -1,15 +1,19 @@
 // What the hand shows, as plain data.
 import ./design { Design }
+import ./groom { Step }
 import ./name { Name }
 import ./pattern { Bead }
+import ./puzzle { Puzzle }
+import ./replay
 import ./trails { Trail, blank }
 
 pub type Mark =
   | bare  // Its vine has no word.
   | plain
-  | name   // It's on the name's path.
-  | extra  // It's on an extra copy of the name, and not on the first.
-  | decoy  // It's on a false start.
+  | unread  // The groom hasn't inspected it.
+  | name    // It's on the name's path.
+  | extra   // It's on an extra copy of the name, and not on the first.
+  | decoy   // It's on a false start.
 
 pub data Line { trail: Trail, mark: Mark }
 
@@ -38,6 +42,25 @@ pub fn sketch(name: Name, route: [Bead]) -> Picture {
   var picture = unmarked(Design(name))
   for i, bead in route { picture.letters[bead] = name[i] }
   picture.draw(route, :name)
+  picture
+}
+
+// What the groom knows after these steps of one search. He has taken `played` steps in all.
+pub fn searching(puzzle: Puzzle, steps: [Step], played: Size) -> Picture {
+  var picture = Picture { ..unmarked(puzzle.design), stain: replay.stain(played) }
+  picture.marks.fill(:unread)
+  for step in steps { picture.marks[step.bead] = :plain }
+  if steps.last() is some(step) {
+    picture.draw(step.trail, if step.trail.size == puzzle.path.size { :name } else { :decoy })
+  }
+
+  picture
+}
+
+// The stain that all his searching has left.
+pub fn searched(puzzle: Puzzle, played: Size) -> Picture {
+  var picture = Picture { ..unmarked(puzzle.design), stain: replay.stain(played) }
+  picture.draw(puzzle.path, :name)
   picture
 }
 

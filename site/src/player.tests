@@ -35,3 +35,6 @@ pub fn plant_sam() -> BrowserTab {
   plant(tab, "Left of the ring", "roses")
   tab
 }
+
+// The score on the groom's screen.
+pub fn score(tab: BrowserTab) -> Text { tab.texts(css(".score strong")).join("") }

@@ -1,14 +1,16 @@
 // The finished design on the first screen.
-import random
 import ./design { Design }
-import ./hiding
+import ./puzzle { Puzzle }
 
-pub const arjun: Design = make_sample()
+const vine_words = [
+  "DEAR", "BAZAAR", "PARADE", "AROMA", "RAJAH", "JAGUAR", "MAROON", "JASPER", "CARAFE", "AURORA",
+  "JUNGLE", "JOYFUL", "SITAR", "RAJA", "AURA", "KARMA", "ALTAR", "ORANGE",
+]
 
-fn make_sample() -> Design {
-  var rng = random.new(3)
-  route = hiding.random_route("ARJUN", edit rng) else panic("ARJUN can be hidden")
-  var design = hiding.hide_along(Design("ARJUN"), route) else panic("the route has words")
-  hiding.fill_bare_vines(edit design, edit rng)
-  design
+pub const arjun: Puzzle = make_sample()
+
+fn make_sample() -> Puzzle {
+  var design = Design("ARJUN")
+  for vine, word in vine_words { _ = design.plant(vine, word) }
+  puzzle.from_design(design) else panic("the sample breaks a rule")
 }

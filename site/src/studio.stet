@@ -6,8 +6,9 @@ import ./design { Design }
 import ./hiding
 import ./name { Name }
 import ./pattern { Bead, Vine }
+import ./puzzle { Puzzle }
 
-pub type Screen = welcome | tracing | designing
+pub type Screen = welcome | demo | tracing | designing | hunting(Puzzle)
 
 pub var screen = Screen.welcome
 pub var current: Design? = none
@@ -61,6 +62,11 @@ pub fn fill_bare_vines() {
   hiding.fill_bare_vines(edit design, edit rng)
   replace_design(design)
 }
+
+// This is none until the design keeps all the rules.
+pub live ready: Puzzle? = if @current is some(design) { puzzle.from_design(design) } else { none }
+
+pub fn send_in_groom() { @screen = :hunting(@ready else return) }
 
 pub live can_undo = @history.can_undo()
 pub live can_redo = @history.can_redo()

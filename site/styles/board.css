@@ -31,6 +31,8 @@
 .bead circle { fill: currentColor; stroke: currentColor; stroke-width: 2; transition: fill 0.2s, scale 0.2s }
 .bead text { fill: #fff1d9; font: 700 22px var(--font-heading); text-anchor: middle }
 .bead.is-bare circle { fill: #f9dcb8; scale: 0.74; stroke-width: 3.5 }
+.bead.is-unread circle { fill: #f3cfa4 }
+.bead.is-unread text { fill: currentColor; opacity: 0.35 }
 .bead.is-name circle { fill: var(--gold) }
 .bead.is-name text { fill: #3a1405 }
 .bead.is-decoy circle { fill: var(--teal) }
@@ -49,3 +51,14 @@
 .vine-button { fill: none; stroke: #fff; stroke-width: 48; stroke-opacity: 0; cursor: pointer; outline: none }
 .vine-button:hover { stroke-opacity: 0.22 }
 .vine-button:focus-visible { stroke: var(--teal); stroke-opacity: 0.35 }
+
+.groom { transition: translate 80ms ease-out; filter: drop-shadow(0 2px 3px #0008) }
+.groom circle { fill: none; stroke: #fff; stroke-width: 5 }
+.groom .turban { fill: #c2123c; stroke: #fff; stroke-width: 2 }
+.groom .folds { fill: none; stroke: var(--gold); stroke-width: 2 }
+.groom .plume { fill: #fff }
+.groom .jewel { fill: var(--gold); stroke-width: 1.5 }
+
+@media (prefers-reduced-motion: reduce) {
+  .groom, .bead circle { transition: none }
+}

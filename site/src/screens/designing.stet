@@ -100,6 +100,10 @@ view Footer(design: Design) {
         <Icon name={icons.dices}/>
         "Fill {design.bare_count().with_noun("bare vine", "bare vines")} at random"
       </button>
+    } else {
+      <button class="primary" disabled={studio.ready is none} on.click={studio.send_in_groom()}>
+        "Send in the groom"<Icon name={icons.arrow_right}/>
+      </button>
     }
     <div class="links">
       <button class="link" on.click={studio.show(:tracing)}>"Move the name"</button>

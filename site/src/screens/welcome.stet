@@ -1,4 +1,5 @@
 // The first screen, which asks for a name.
+import icons { Icon }
 import ../board { Board }
 import ../name { read_name }
 import ../picture
@@ -10,7 +11,11 @@ pub view Welcome() {
 
   <Board
     picture={
-      if @is_revealed { picture.annotated(sample.arjun) } else { picture.unmarked(sample.arjun) }
+      if @is_revealed {
+        picture.annotated(sample.arjun.design)
+      } else {
+        picture.unmarked(sample.arjun.design)
+      }
     }
   ></Board>
   <section class="panel welcome">
@@ -22,10 +27,13 @@ pub view Welcome() {
     <NameForm/>
     <aside class="sample">
       <p>
-        <strong>"{sample.arjun.name} is on this hand, just once."</strong>
+        <strong>"{sample.arjun.design.name} is on this hand, just once."</strong>
         " Letters join along a vine, in either direction, and across the dots where vines touch."
       </p>
       <div class="row">
+        <button on.click={studio.show(:demo)}>
+          <Icon name={icons.play}/>"Watch the groom search"
+        </button>
         <button on.click={@is_revealed = not @is_revealed}>
           if @is_revealed { "Hide it again" } else { "Show me where" }
         </button>

@@ -1,0 +1,13 @@
+fn attempt_at(bead: Size, steps: Size, par: Size) -> Attempt {
+  Attempt { steps: List.filled(steps, Step { move: :scan, bead, trail: [] }), par }
+}
+
+test "the attempts play in turn, and each is scored as it ends" {
+  attempts = [attempt_at(7, 5, 2), attempt_at(8, 12, 2)]
+  expect [0, 4, 5, 16, 17].map(played => score_so_far(attempts, Size(played))) == [0, 0, 3, 3, 13]
+  expect current_steps(attempts, 0).is_empty()
+  expect current_steps(attempts, 5) == attempts[0].steps
+  expect current_steps(attempts, 6).map(step => step.bead) == [8]
+}
+
+expect stain(0) == 0.0 and stain(300) < stain(301) and stain(100_000) <= 1.0

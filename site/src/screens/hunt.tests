@@ -1,0 +1,88 @@
+import test_tabs { BrowserTab, css, open_tab, wait }
+import ../player { letters_marked, plant, plant_sam, score }
+
+with test_tabs
+
+fn watch_sample() -> BrowserTab {
+  tab = open_tab("/")
+  tab.click("Watch the groom search")
+  tab
+}
+
+fn stain(tab: BrowserTab) -> Text { tab.attribute(css(".board"), "style") else "" }
+
+// These figures come from a separate program, which has its own hand and a recursive groom.
+test "the sample's steps and costs are shown for each start, and add up to the score" {
+  tab = watch_sample()
+  tab.click("Skip to the end")
+  expect tab.texts(css(".taken")) == [124, 16, 206, 177, 176, 190].map(steps => "{steps} steps")
+  expect tab.texts(css(".cost")) == ["+66", "+4", "+122", "+109", "+108", "+119"]
+  expect score(tab) == "528"
+  expect letters_marked(tab, "name") == "AJNRU"
+
+  // The bars are scaled to the longest search, of 206 steps, which has a par of 84.
+  bar = ".attempts li:nth-child(3)"
+  expect tab.attribute(css("{bar} .is-par"), "style")?.contains("40.8%") == true
+  expect tab.attribute(css("{bar} .is-cost"), "style")?.contains("59.2%") == true
+}
+
+test "the hand shows just what he has inspected, and the trail that he's on" {
+  tab = watch_sample()
+
+  // He reads the D, E and A of DEAR, and follows the A to the R.
+  tab.type("Steps played", "4")
+  expect tab.count(css(".bead.is-unread")) == 97 - 4
+  expect letters_marked(tab, "plain") == "DE" and letters_marked(tab, "decoy") == "AR"
+  expect tab.is_visible("He’s following AR…")
+  expect tab.texts(css(".tiles .is-lit")) == ["A", "R"]
+
+  // The M and the A of KARMA are both wrong, so he backs out.
+  tab.type("Steps played", "7")
+  expect tab.is_visible("A dead end. He backs out.")
+  expect letters_marked(tab, "plain") == "ADEMR" and letters_marked(tab, "decoy") == "A"
+}
+
+test "he forgets everything between starts, but the henna goes on darkening" {
+  tab = watch_sample()
+  tab.type("Steps played", "124")
+  expect score(tab) == "66" and letters_marked(tab, "name") == "AJNRU"
+  expect stain(tab).contains("0.187")
+  tab.type("Steps played", "125")
+  expect tab.count(css(".bead.is-unread")) == 96
+  expect stain(tab).contains("0.188")
+}
+
+test "he plays by himself, and waits while paused" {
+  tab = watch_sample()
+  wait(1s)
+  tab.click("Pause")
+  wait(10s)
+  expect tab.texts(css(".taken"))[0] == "11 steps"
+  tab.click("Flying")
+  tab.click("Play")
+  wait(25s)
+  expect tab.is_visible("He found ARJUN") and score(tab) == "528"
+}
+
+test "leaving in the middle stops him, and he starts from nothing the next time" {
+  tab = watch_sample()
+  wait(3s)
+  tab.click("Hide a name of your own")
+  wait(3s)
+  tab.click("Watch the groom search")
+  expect tab.count(css(".bead.is-unread")) == 97
+}
+
+test "he can't be sent in until every vine is filled and the name appears just once" {
+  tab = plant_sam()
+  expect not tab.is_visible("Send in the groom")
+  tab.click("Fill 16 bare vines at random")
+  plant(tab, "Index finger", "samosa")
+  expect tab.is_disabled("Send in the groom")
+  tab.click("Undo")
+  tab.click("Send in the groom")
+  tab.click("Skip to the end")
+  expect tab.is_visible("He found SAM")
+  tab.click("Back to the design")
+  expect tab.is_visible("Thumb: PUMA")
+}
