@@ -4,6 +4,7 @@ import widgets/tooltips
 import ./sample
 import ./screens/designing { Designing }
 import ./screens/hunt { Hunt }
+import ./screens/result { Result }
 import ./screens/tracing { Tracing }
 import ./screens/welcome { Welcome }
 import ./studio
@@ -29,14 +30,16 @@ fn press(key: KeyEvent) {
 view Page() {
   <main class="screen light" tabindex="-1" on.keydown={press(event)}>
     match (studio.screen, studio.current) {
-      (:tracing, some(design)) => <Tracing key={design.name} design={design}/>
+      (:tracing(design), _) => <Tracing design={design}/>
       (:designing, some(design)) => <Designing design={design}/>
       (:hunting(puzzle), _) => <Hunt
         puzzle={puzzle}
         eyebrow="Step 3 of 3"
         leave_label="Back to the design"
         on.leave={studio.show(:designing)}
-      ></Hunt>
+      >
+        <Result puzzle={puzzle}/>
+      </Hunt>
       (:demo, _) => <Hunt
         puzzle={sample.arjun}
         eyebrow="An example"

@@ -1,5 +1,7 @@
 // Steps and questions that the page tests share.
 import test_tabs { BrowserTab, css, open_tab }
+import ./code
+import ./sample
 
 pub fn begin(name: Str) -> BrowserTab {
   tab = open_tab("/")
@@ -38,3 +40,16 @@ pub fn plant_sam() -> BrowserTab {
 
 // The score on the groom's screen.
 pub fn score(tab: BrowserTab) -> Text { tab.texts(css(".score strong")).join("") }
+
+// Opens the first screen's design as the player's own, which scores 528.
+pub fn open_sample() -> BrowserTab {
+  tab = open_tab("/")
+  tab.store(:local, "design", "\"{code.encode(sample.arjun.design)}\"")
+  tab.click("Carry on with ARJUN")
+  tab
+}
+
+pub fn see_result(tab: BrowserTab) {
+  tab.click("Send in the groom")
+  tab.click("Skip to the end")
+}

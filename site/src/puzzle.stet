@@ -24,3 +24,5 @@ pub fn Puzzle.attempts(self) -> List<Attempt> {
   rounds = hand.starts.map(start => start.round)
   search.attempts(hand.layout, @design.letters(), @design.name, @path, rounds)
 }
+
+pub fn Puzzle.score(self) -> Int { search.score(@attempts()) }

@@ -1,20 +1,37 @@
 // The design that the player is working on, and which screen they're looking at.
 import random { Rng }
+import storage
 import extra/undo
 import widgets/toasts
+import ./code
 import ./design { Design }
 import ./hiding
 import ./name { Name }
 import ./pattern { Bead, Vine }
 import ./puzzle { Puzzle }
+import ./records
 
-pub type Screen = welcome | demo | tracing | designing | hunting(Puzzle)
+pub type Screen =
+  | welcome
+  | demo
+  // The design that the name is being hidden in. It replaces the current one only if that's done.
+  | tracing(Design)
+  | designing
+  | hunting(Puzzle)
 
 pub var screen = Screen.welcome
-pub var current: Design? = none
 var history = undo.History<Design?>.new()
 
-pub fn show(screen_to_show: Screen) { @screen = screen_to_show }
+live saved = storage.slot("design", "", on.outside_change: @history.clear())
+pub live current: Design? = code.decode(@saved.value)
+
+// This is none until the design keeps all the rules.
+pub live ready: Puzzle? = if @current is some(design) { puzzle.from_design(design) } else { none }
+
+pub live can_undo = @history.can_undo()
+pub live can_redo = @history.can_redo()
+
+pub fn show(next: Screen) { @screen = next }
 
 // Returns false if the built-in words can't hide this name.
 pub fn begin(name: Name) -> Bool {
@@ -25,24 +42,30 @@ pub fn begin(name: Name) -> Bool {
 
   var rng = new_rng()
   if hiding.random_route(name, edit rng) is none { return false }
-  replace_design(Design(name))
-  @screen = :tracing
+  @screen = :tracing(Design(name))
   true
 }
 
-pub fn hide_along(route: [Bead]) {
-  design = @current else return
+pub fn hide_along(design: Design, route: [Bead]) {
   if hiding.hide_along(design, route) is some(moved) {
-    replace_design(moved)
-    @screen = :designing
+    open(moved)
   } else {
     toasts.show("No words were found for that path. Try another.", kind: :warning)
   }
 }
 
-pub fn hide_anywhere() {
+pub fn hide_anywhere(design: Design) {
   var rng = new_rng()
-  hide_along(hiding.random_route(@current?.name else return, edit rng) else return)
+  hide_along(design, hiding.random_route(design.name, edit rng) else [])
+}
+
+pub fn stop_tracing(design: Design) {
+  @screen = if @current?.name == design.name { :designing } else { :welcome }
+}
+
+pub fn open(design: Design) {
+  replace_design(design)
+  @screen = :designing
 }
 
 pub fn plant(vine: Vine, word: Str) {
@@ -63,21 +86,28 @@ pub fn fill_bare_vines() {
   replace_design(design)
 }
 
-// This is none until the design keeps all the rules.
-pub live ready: Puzzle? = if @current is some(design) { puzzle.from_design(design) } else { none }
+pub fn send_in_groom() {
+  finished = copy (@ready else return)
+  records.enter(finished)
+  @screen = :hunting(finished)
+}
 
-pub fn send_in_groom() { @screen = :hunting(@ready else return) }
+pub fn undo_change() {
+  var design = copy @current
+  if @history.undo(edit design) { save(design else return) }
+}
 
-pub live can_undo = @history.can_undo()
-pub live can_redo = @history.can_redo()
-
-pub fn undo_change() { @history.undo(edit @current) }
-pub fn redo_change() { @history.redo(edit @current) }
+pub fn redo_change() {
+  var design = copy @current
+  if @history.redo(edit design) { save(design else return) }
+}
 
 fn replace_design(design: Design) {
   if @current == design { return }
   if @current is not none { @history.record(@current) }
-  @current = design
+  save(design)
 }
+
+fn save(design: Design) { @saved.set(code.encode(design)) }
 
 fn new_rng() -> Rng { random.new(Random.below(1_000_000_000)) }

@@ -19,3 +19,7 @@
 @media (max-width: 860px) {
   .hunt { margin-top: 0 }
 }
+
+.result { display: grid; gap: 0.5rem; padding: 0.75rem 0.9rem; border-radius: var(--radius); background: #f7ead2 }
+.result p { display: flex; gap: 0.55rem; margin: 0 }
+.result p > svg { flex: none; margin-top: 0.15rem; color: #b04a12 }

@@ -106,7 +106,7 @@ view Footer(design: Design) {
       </button>
     }
     <div class="links">
-      <button class="link" on.click={studio.show(:tracing)}>"Move the name"</button>
+      <button class="link" on.click={studio.show(:tracing(design))}>"Move the name"</button>
       <button class="link" on.click={studio.show(:welcome)}>"Another name"</button>
     </div>
   </footer>

@@ -20,7 +20,7 @@ pub view Tracing(design: Design) {
     if @route.size + 1 < design.name.size {
       @route.push(bead)
     } else {
-      studio.hide_along(@route + [bead])
+      studio.hide_along(design, @route + [bead])
     }
   }
 
@@ -48,18 +48,13 @@ pub view Tracing(design: Design) {
       "The groom will search from each fingertip and from the wrist, so no corner is safe from all six."
     </p>
     <div class="row">
-      <button class="primary" on.click={studio.hide_anywhere()}>
+      <button class="primary" on.click={studio.hide_anywhere(design)}>
         <Icon name={icons.dices}/>"Choose for me"
       </button>
       <button disabled={@route.is_empty()} on.click={@route.pop()}>
         <Icon name={icons.delete}/>"Take one back"
       </button>
-      <button
-        class="ghost"
-        on.click={studio.show(if design.verdict() is :missing { :welcome } else { :designing })}
-      >
-        "Cancel"
-      </button>
+      <button class="ghost" on.click={studio.stop_tracing(design)}>"Cancel"</button>
     </div>
   </section>
 }

@@ -1,0 +1,77 @@
+import test_tabs { css, open_tab }
+import ./player { open_sample, plant, plant_sam, score, see_result }
+
+with test_tabs
+
+test "a half-finished design is still there after a reload" {
+  tab = plant_sam()
+  tab.reload()
+  tab.click("Carry on with SAM")
+  expect tab.is_visible("Thumb: PUMA") and tab.is_visible("Index finger: bare")
+  expect tab.is_disabled("Undo")
+}
+
+test "the old design survives starting another name and giving up, or undoing it" {
+  tab = plant_sam()
+  tab.click("Another name")
+  tab.type("Whose name will you hide?", "Omar")
+  tab.click("Begin")
+  tab.click("Cancel")
+  expect tab.is_visible("Carry on with SAM")
+  tab.type("Whose name will you hide?", "Omar")
+  tab.click("Begin")
+  tab.click("Choose for me")
+  expect tab.is_visible("OMAR appears exactly once.")
+  tab.click("Undo")
+  expect tab.is_visible("SAM appears exactly once.")
+}
+
+test "two tabs work on the same design, and neither can undo the other's word" {
+  first = plant_sam()
+  second = open_tab("/")
+  second.click("Carry on with SAM")
+  plant(second, "Index finger", "garden")
+  expect first.is_visible("Index finger: GARDEN") and first.is_disabled("Undo")
+  plant(first, "Middle finger", "bazaar")
+  expect second.is_visible("Index finger: GARDEN") and second.is_visible("Middle finger: BAZAAR")
+}
+
+test "a saved design that can't be read is ignored" {
+  tab = open_sample()
+  tab.store(:local, "design", `"ARJUN-DEAR"`)
+  expect tab.is_visible("Begin") and not tab.is_visible("Carry on with ARJUN")
+}
+
+test "the game can still be played when nothing can be saved" {
+  tab = plant_sam()
+  tab.set_storage_full(true)
+  plant(tab, "Index finger", "garden")
+  expect tab.is_visible("Index finger: GARDEN")
+}
+
+test "a worse design doesn't replace the best, which can be brought back" {
+  tab = open_sample()
+  see_result(tab)
+  expect tab.texts(css(".record")) == ["That’s your best for ARJUN."]
+  tab.click("Back to the design")
+  plant(tab, "Thumb", "mint")
+  see_result(tab)
+  expect score(tab) == "510"
+  expect tab.is_visible("Bring it back") and tab.has_text(css(".record"), "ARJUN is 528.")
+  tab.click("Bring it back")
+  expect tab.is_visible("Thumb: DEAR")
+}
+
+test "a better design becomes the best" {
+  tab = open_sample()
+  plant(tab, "Thumb", "mint")
+  see_result(tab)
+  tab.click("Back to the design")
+  tab.click("Undo")
+  see_result(tab)
+  tab.reload()
+  tab.click("Carry on with ARJUN")
+  plant(tab, "Thumb", "mint")
+  see_result(tab)
+  expect tab.has_text(css(".record"), "ARJUN is 528.")
+}
