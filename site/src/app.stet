@@ -1,10 +1,10 @@
 import widgets/shortcuts { Command }
 import widgets/toasts
 import widgets/tooltips
-import ./sample
 import ./screens/designing { Designing }
 import ./screens/hunt { Hunt }
 import ./screens/result { Result }
+import ./screens/seeking { Seeking }
 import ./screens/tracing { Tracing }
 import ./screens/welcome { Welcome }
 import ./studio
@@ -38,13 +38,14 @@ view Page() {
         leave_label="Back to the design"
         on.leave={studio.show(:designing)}
       >
-        <Result puzzle={puzzle}/>
+        <Result finished={puzzle}/>
       </Hunt>
-      (:demo, _) => <Hunt
-        puzzle={sample.arjun}
-        eyebrow="An example"
+      (:seeking(puzzle), _) => <Seeking puzzle={puzzle}/>
+      (:watching(puzzle), _) => <Hunt
+        puzzle={puzzle}
+        eyebrow="Hidden in the Henna"
         leave_label="Hide a name of your own"
-        on.leave={studio.show(:welcome)}
+        on.leave={studio.go_home()}
       ></Hunt>
       else => <Welcome/>
     }

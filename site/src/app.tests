@@ -7,6 +7,7 @@ test "the first screen has a finished hand, and can point out its name" {
   tab = open_tab("/")
   expect tab.texts(css(".bead")).join("").size == 97
   expect letters_marked(tab, "name") == ""
+  tab.click("Find it yourself")
   tab.click("Show me where")
   expect letters_marked(tab, "name") == "AJNRU"
 }

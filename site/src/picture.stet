@@ -57,6 +57,13 @@ pub fn searching(puzzle: Puzzle, steps: [Step], played: Size) -> Picture {
   picture
 }
 
+// The trail that a person has traced so far.
+pub fn traced(puzzle: Puzzle, trail: [Bead], played: Size) -> Picture {
+  var picture = Picture { ..unmarked(puzzle.design), stain: replay.stain(played) }
+  picture.draw(trail, :decoy)
+  picture
+}
+
 // The stain that all his searching has left.
 pub fn searched(puzzle: Puzzle, played: Size) -> Picture {
   var picture = Picture { ..unmarked(puzzle.design), stain: replay.stain(played) }

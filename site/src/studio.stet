@@ -10,16 +10,19 @@ import ./name { Name }
 import ./pattern { Bead, Vine }
 import ./puzzle { Puzzle }
 import ./records
+import ./sharing
 
 pub type Screen =
   | welcome
-  | demo
   // The design that the name is being hidden in. It replaces the current one only if that's done.
   | tracing(Design)
   | designing
   | hunting(Puzzle)
+  // These two are for a design that isn't the player's, which is the sample or a friend's.
+  | seeking(Puzzle)
+  | watching(Puzzle)
 
-pub var screen = Screen.welcome
+pub var screen: Screen = if sharing.received() is some(sent) { :seeking(sent) } else { :welcome }
 var history = undo.History<Design?>.new()
 
 live saved = storage.slot("design", "", on.outside_change: @history.clear())
@@ -32,6 +35,11 @@ pub live can_undo = @history.can_undo()
 pub live can_redo = @history.can_redo()
 
 pub fn show(next: Screen) { @screen = next }
+
+pub fn go_home() {
+  sharing.forget_link()
+  @screen = :welcome
+}
 
 // Returns false if the built-in words can't hide this name.
 pub fn begin(name: Name) -> Bool {

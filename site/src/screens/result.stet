@@ -1,16 +1,85 @@
 // What the player is told once the groom has finished.
 import icons { Icon }
+import widgets/toasts
+import ../auntie
+import ../hand
+import ../name { Name }
 import ../puzzle { Puzzle }
 import ../records
+import ../sharing
 import ../studio
 
-pub view Result(puzzle: Puzzle) {
-  live score = puzzle.score()
+var aunties_scores = Map<Text, Int>()
+
+pub view Result(finished: Puzzle) {
+  live score = finished.score()
 
   <div class="result">
-    <Record name={puzzle.design.name} score={@score}/>
+    <Rival name={finished.design.name} score={@score}/>
+    <Record name={finished.design.name} score={@score}/>
+    <Share finished={finished}/>
   </div>
 }
+
+view Share(finished: Puzzle) {
+  // If the browser won't copy the link, it's shown for the player to copy.
+  var uncopied: Text? = none
+
+  action copy_link() {
+    skip if running
+
+    link = sharing.link_to(finished)
+    if await Clipboard.write(link) {
+      toasts.show("Copied. Whoever opens the link gets to be the groom.", kind: :success)
+    } else {
+      @uncopied = link
+    }
+  }
+
+  <p>
+    <Icon name={icons.link}/>
+    <button class="link" on.click={copy_link()}>"Copy a link, so a friend can search it"</button>
+  </p>
+  if @uncopied is some(link) {
+    <input readonly aria-label="The link to copy" value={link}/>
+  }
+}
+
+view Rival(name: Name, score: Int) {
+  // She weighs every word for every vine, so the page is given a turn between vines.
+  task draw_aunties_design {
+    if @aunties_scores.has(name) { return }
+    var design = auntie.hide(name) else return
+    for vine in 0..hand.vine_count {
+      await sleep(1ms)
+      auntie.plant_top_word(edit design, vine)
+    }
+
+    @aunties_scores[name] = puzzle.from_design(design)?.score() else return
+  }
+
+  if @aunties_scores.get(name) is some(hers) {
+    <p class="rival"><Icon name={icons.flower}/><span>{compare(score, hers)}</span></p>
+  } else if draw_aunties_design.running {
+    <p class="rival">
+      <Icon name={icons.flower}/><span>"Auntie is drawing a design of her own…"</span>
+    </p>
+  }
+}
+
+fn compare(score: Int, hers: Int) -> Text {
+  told = "Auntie’s design costs him {hers.with_commas()}."
+  if score > hers {
+    return "{told} You beat her by {(score - hers).with_commas()}!"
+  }
+
+  if score == hers { return "{told} It’s a tie." }
+  "{told} To catch her, try longer false starts, or a place that he reaches later."
+}
+
+expect compare(1300, 100) == "Auntie’s design costs him 100. You beat her by 1,200!"
+expect compare(100, 100) == "Auntie’s design costs him 100. It’s a tie."
+expect compare(99, 100).contains("To catch her")
 
 view Record(name: Str, score: Int) {
   live best = records.best_for(name)

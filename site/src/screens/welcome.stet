@@ -4,26 +4,22 @@ import ../board { Board }
 import ../name { read_name }
 import ../picture
 import ../sample
+import ../sharing
 import ../studio
 
 pub view Welcome() {
-  var is_revealed = false
-
-  <Board
-    picture={
-      if @is_revealed {
-        picture.annotated(sample.arjun.design)
-      } else {
-        picture.unmarked(sample.arjun.design)
-      }
-    }
-  ></Board>
+  <Board picture={picture.unmarked(sample.arjun.design)}></Board>
   <section class="panel welcome">
     <h1>"Hidden " <em>"in the"</em> " Henna"</h1>
     <p class="lead">
       "At some weddings, the groom’s name is hidden in the bride’s henna for him to find. "
       "Hide one among vines of real words, and keep him looking for as long as you can."
     </p>
+    if sharing.is_link_broken() {
+      <p class="alert warning">
+        "That link doesn’t hold a finished design. Part of it may be missing."
+      </p>
+    }
     <NameForm/>
     <aside class="sample">
       <p>
@@ -31,12 +27,10 @@ pub view Welcome() {
         " Letters join along a vine, in either direction, and across the dots where vines touch."
       </p>
       <div class="row">
-        <button on.click={studio.show(:demo)}>
+        <button on.click={studio.show(:watching(sample.arjun))}>
           <Icon name={icons.play}/>"Watch the groom search"
         </button>
-        <button on.click={@is_revealed = not @is_revealed}>
-          if @is_revealed { "Hide it again" } else { "Show me where" }
-        </button>
+        <button on.click={studio.show(:seeking(sample.arjun))}>"Find it yourself"</button>
       </div>
     </aside>
   </section>
