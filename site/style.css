@@ -9,15 +9,16 @@
 :root {
   color-scheme: light;
   --font-heading: "Iowan Old Style", "Palatino Linotype", Palatino, Georgia, "Liberation Serif", serif;
+  --font-size: 15px;
   --radius: 10px;
   --silk: #0b3b37;
   --paper: #fff8ec;
   --gold: #ffc93c;
   --teal: #0c7a70;
   --pink: #d6166b;
-  --secondary: #f3e2c4;
-  --accent: #f7ead2;
-  --muted: #f7ead2;
+  --secondary: light-dark(#f7e8cc, #3a2c1e);
+  --accent: light-dark(#f7ead2, #3a2c1e);
+  --muted: light-dark(#f7ead2, #3a2c1e);
 }
 
 body {

@@ -27,8 +27,15 @@ fn press(key: KeyEvent) {
   }
 }
 
+// On a phone, the button that changes the screen is often far below the hand.
+task return_to_top {
+  restart on studio.screen
+
+  Window.scroll_to("screen")
+}
+
 view Page() {
-  <main class="screen light" tabindex="-1" on.keydown={press(event)}>
+  <main id="screen" class="screen light" tabindex="-1" on.keydown={press(event)}>
     match (studio.screen, studio.current) {
       (:tracing(design), _) => <Tracing design={design}/>
       (:designing, some(design)) => <Designing design={design}/>

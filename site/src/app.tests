@@ -1,4 +1,4 @@
-import test_tabs { css, open_tab }
+import test_tabs { css, open_tab, wait }
 import ./player { begin, letters_marked, trace_sam }
 
 with test_tabs
@@ -54,4 +54,20 @@ test "giving up halfway through a move leaves the design as it was" {
   tab.click("Upper wrist, bead 1")
   tab.click("Cancel")
   expect tab.texts(css(".bead")) == before
+}
+
+test "each screen fits a phone, and opens with the hand in view" {
+  tab = open_tab("/")
+  tab.resize(360, 640)
+  tab.type("Whose name will you hide?", "Muralidharan")
+  for button in ["Begin", "Choose for me", "Next vine"] {
+    tab.click(button)
+    expect not tab.overflows_horizontally(css("html"))
+  }
+
+  tab.click(css("footer > button"))
+  tab.click("Send in the groom")
+  wait(1s)
+  expect not tab.overflows_horizontally(css("html"))
+  expect tab.bounding_box(css(".board")).y >= 0.0
 }

@@ -26,7 +26,7 @@ pub view Board(picture: Picture, selected: Vine? = none, children: view()) {
         for vine in 0..hand.vine_count {
           <Stem
             vine={vine}
-            is_bare={hand.layout.beads_of(vine).any(bead => picture.marks[bead] == :bare)}
+            is_bare={hand.layout.beads_of(vine).any(bead => picture.letters[bead] == trails.blank)}
           />
         }
         for i, line in picture.lines key i {

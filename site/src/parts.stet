@@ -12,13 +12,12 @@ pub view NameTiles(name: Str, lit: Int) {
 }
 
 // A button over one bead of the hand.
-pub view BeadButton(bead: Bead, label: Str, is_offered: Bool, on.press) {
+pub view BeadButton(bead: Bead, label: Str, on.press) {
   <circle
     class="bead-button"
-    class.is-offered={is_offered}
     cx={hand.points[bead].x}
     cy={hand.points[bead].y}
-    r="21"
+    r="23"
     role="button"
     tabindex="0"
     aria-label={label}

@@ -8,11 +8,12 @@ import ./replay
 import ./trails { Trail, blank }
 
 pub type Mark =
-  | bare  // Its vine has no word.
+  | bare     // Its vine has no word.
+  | offered  // It's bare, and could take the name's next letter.
   | plain
   | unread  // The groom hasn't inspected it.
   | name    // It's on the name's path.
-  | extra   // It's on an extra copy of the name, and not on the first.
+  | repeat  // It's on one of several copies of the name.
   | decoy   // It's on a false start.
 
 pub data Line { trail: Trail, mark: Mark }
@@ -30,17 +31,19 @@ pub fn unmarked(design: Design) -> Picture {
 pub fn annotated(design: Design) -> Picture {
   var picture = unmarked(design)
   for trail in design.false_starts() { picture.draw(trail, :decoy) }
-  for i, path in reverse design.verdict().copies() {
-    picture.draw(path, if i == 0 { :name } else { :extra })
+  copies = design.verdict().copies()
+  for path in copies {
+    picture.draw(path, if copies.size == 1 { :name } else { :repeat })
   }
 
   picture
 }
 
 // A bare hand with the start of the name on it.
-pub fn sketch(name: Name, route: [Bead]) -> Picture {
+pub fn sketch(name: Name, route: [Bead], offered: [Bead]) -> Picture {
   var picture = unmarked(Design(name))
   for i, bead in route { picture.letters[bead] = name[i] }
+  for bead in offered { picture.marks[bead] = :offered }
   picture.draw(route, :name)
   picture
 }

@@ -31,26 +31,30 @@
 .bead circle { fill: currentColor; stroke: currentColor; stroke-width: 2; transition: fill 0.2s, scale 0.2s }
 .bead text { fill: #fff1d9; font: 700 22px var(--font-heading); text-anchor: middle }
 .bead.is-bare circle { fill: #f9dcb8; scale: 0.74; stroke-width: 3.5 }
+.bead.is-offered circle { fill: #fffbe0; scale: 0.88; stroke: #e08a00; stroke-width: 3.5; filter: drop-shadow(0 0 5px #fff) }
 .bead.is-unread circle { fill: #f3cfa4 }
 .bead.is-unread text { fill: currentColor; opacity: 0.35 }
 .bead.is-name circle { fill: var(--gold) }
 .bead.is-name text { fill: #3a1405 }
 .bead.is-decoy circle { fill: var(--teal) }
-.bead.is-extra circle { fill: var(--pink) }
+.bead.is-repeat circle { fill: var(--pink) }
 
 .trail { fill: none; stroke-width: 10 }
 .trail.is-name { stroke: var(--gold); filter: drop-shadow(0 0 1.5px #3a1405) }
 .trail.is-decoy { stroke: var(--teal); stroke-width: 8 }
-.trail.is-extra { stroke: var(--pink) }
+.trail.is-repeat { stroke: var(--pink) }
 
 .bead-button { fill: transparent; cursor: pointer; outline: none }
-.bead-button.is-offered { fill: #fffbe8aa; stroke: #fff; stroke-width: 2; scale: 0.85; transform-box: fill-box; transform-origin: center; filter: drop-shadow(0 0 4px #ffb700) }
-.bead-button:hover, .bead-button:focus-visible { stroke: var(--teal); stroke-width: 5 }
+.bead-button:focus-visible { stroke: var(--teal); stroke-width: 4 }
 
 .selection { fill: none; stroke: #fffdf5; stroke-width: 52; filter: drop-shadow(0 0 3px var(--teal)) }
 .vine-button { fill: none; stroke: #fff; stroke-width: 48; stroke-opacity: 0; cursor: pointer; outline: none }
-.vine-button:hover { stroke-opacity: 0.22 }
 .vine-button:focus-visible { stroke: var(--teal); stroke-opacity: 0.35 }
+
+@media (hover: hover) {
+  .bead-button:hover { stroke: var(--teal); stroke-width: 4 }
+  .vine-button[aria-pressed="false"]:hover { stroke-opacity: 0.25 }
+}
 
 .groom { transition: translate 80ms ease-out; filter: drop-shadow(0 2px 3px #0008) }
 .groom circle { fill: none; stroke: #fff; stroke-width: 5 }

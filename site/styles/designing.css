@@ -14,14 +14,14 @@
 .key i { flex: none; width: 0.8rem; height: 0.8rem; border: 1px solid #8a3a0e; border-radius: 50% }
 .key .is-name { background: var(--gold) }
 .key .is-decoy { background: var(--teal) }
-.key .is-extra { background: var(--pink) }
+.key .is-repeat { background: var(--pink) }
 
 .panel > .picker { display: flex; flex: 1; flex-direction: column; gap: 0.4rem; min-height: 13rem }
 .picker h2 { font-size: 1.15rem }
 .picker > p { margin: 0; font-size: 0.8125rem }
 .picker input { flex: none }
 .words { display: flex; flex: 1; flex-direction: column; min-height: 0 }
-.words [role="listbox"] { max-height: none; overflow-y: auto }
+.words [role="listbox"] { max-height: none; overflow-y: auto; border: 1px solid #e6d3b3; border-radius: var(--radius); background: #fffdf8 }
 .words [role="option"] { padding: 0 }
 
 .choice { display: flex; flex: 1; gap: 0.4rem; align-items: center; padding: 0.35rem 0.6rem; cursor: pointer }

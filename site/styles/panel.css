@@ -52,7 +52,7 @@
   border: 2px solid #dcc2a0;
   border-radius: 50%;
   color: #80583a;
-  font: 700 1.15rem/1 var(--font-heading);
+  font: 700 min(1.15rem, 4vw)/1 var(--font-heading);
 }
 
 .tiles .is-next { border-color: #b04a12; color: #5c1d08 }

@@ -38,10 +38,10 @@ test "an extra copy is pointed out, on the hand and by its words" {
   plant(tab, "Lower wrist", "samosa")
   expect tab.is_visible("SAM appears 2 times.")
   expect tab.texts(css(".verdict li button")) == ["ROSES", "PUMA", "SAMOSA"]
-  expect letters_marked(tab, "extra") == "AMS" and letters_marked(tab, "name") == "AMS"
+  expect letters_marked(tab, "repeat") == "AAMMSS" and letters_marked(tab, "name") == ""
   tab.click(css(".verdict button", text: "SAMOSA"))
   tab.click("Remove SAMOSA")
-  expect tab.is_visible("SAM appears exactly once.") and letters_marked(tab, "extra") == ""
+  expect tab.is_visible("SAM appears exactly once.") and letters_marked(tab, "repeat") == ""
 }
 
 test "a word that's pointed at is tried on the hand, but isn't kept" {

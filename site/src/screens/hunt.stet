@@ -64,7 +64,6 @@ pub view Hunt(puzzle: Puzzle, eyebrow: Str, leave_label: Str, on.leave, children
         {narrate(puzzle.design.name, @steps.last())}
       }
     </p>
-    <Scoreboard attempts={@attempts} played={@played}/>
     <input
       type="range"
       aria-label="Steps played"
@@ -73,11 +72,11 @@ pub view Hunt(puzzle: Puzzle, eyebrow: Str, leave_label: Str, on.leave, children
       value={edit @played}
       on.input={@is_paused = true}
     />
-    if @is_over {
-      children()
-    } else {
+    if not @is_over {
       <Controls is_paused={edit @is_paused} on.skip={@played = @total}/>
     }
+    <Scoreboard attempts={@attempts} played={@played}/>
+    if @is_over { children() }
     <button class.primary={@is_over} on.click={on.leave()}>{leave_label}</button>
   </section>
 }

@@ -42,7 +42,6 @@ pub view Seeking(puzzle: Puzzle) {
         <BeadButton
           bead={bead}
           label="{hand.bead_label(bead)}: {Char(letter)}"
-          is_offered={false}
           on.press={tap(bead)}
         />
       }

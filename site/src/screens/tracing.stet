@@ -24,9 +24,9 @@ pub view Tracing(design: Design) {
     }
   }
 
-  <Board picture={picture.sketch(design.name, @route)}>
+  <Board picture={picture.sketch(design.name, @route, @offered)}>
     for bead in @offered {
-      <BeadButton bead={bead} label={hand.bead_label(bead)} is_offered={true} on.press={add(bead)}/>
+      <BeadButton bead={bead} label={hand.bead_label(bead)} on.press={add(bead)}/>
     }
   </Board>
   <section class="panel">

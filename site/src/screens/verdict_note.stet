@@ -24,7 +24,7 @@ pub view VerdictNote(design: Design, on.select: Vine) {
         </p>
         <ol>
           for i, path in copies key i {
-            <Copy design={design} path={path} is_extra={i > 0} on.select={on.select(value)}/>
+            <Copy design={design} path={path} on.select={on.select(value)}/>
           }
         </ol>
       }
@@ -40,9 +40,9 @@ view Tally(design: Design) {
 }
 
 // One copy of the name, as the words that it passes through.
-view Copy(design: Design, path: Trail, is_extra: Bool, on.select: Vine) {
+view Copy(design: Design, path: Trail, on.select: Vine) {
   <li class="key">
-    <i class={if is_extra { "is-extra" } else { "is-name" }}></i>
+    <i class="is-repeat"></i>
     for vine in Set.of(path.map(bead => hand.layout.vine_of[bead])) {
       <button class="link" on.click={on.select(vine)}>{design.planted[vine] else ""}</button>
     }

@@ -49,9 +49,7 @@ pub view WordPicker(design: Design, vine: Vine, on.preview: Text?, on.pick: Text
       on.keydown={if @list.press(event) and event.key != "Enter" { preview_active() }}
       on.blur={on.preview(none)}
     />
-    <p class="muted">
-      "Each tag is a false start that the word makes, alone or with its neighbors."
-    </p>
+    <p class="muted">"Tags show the false starts that each word would make."</p>
     <div class="words" on.pointerleave={on.preview(none)}>
       <combobox.Listbox
         list={@list}
