@@ -1,5 +1,5 @@
 import test_tabs { css, open_tab, wait }
-import ./player { begin, letters_marked, trace_sam }
+import ./player { begin, letters_marked, open_sample, trace_sam }
 
 with test_tabs
 
@@ -70,4 +70,27 @@ test "each screen fits a phone, and opens with the hand in view" {
   wait(1s)
   expect not tab.overflows_horizontally(css("html"))
   expect tab.bounding_box(css(".board")).y >= 0.0
+}
+
+test "reading the rules doesn't disturb a half-traced name" {
+  tab = begin("Sam")
+  tab.click("Left of the ring, bead 5")
+  tab.click("How he searches")
+  expect tab.is_visible("Your score")
+  tab.click("Got it")
+  expect not tab.is_visible("Your score") and letters_marked(tab, "name") == "S"
+}
+
+test "a name can be traced with the keyboard" {
+  tab = begin("Sam")
+  tab.press_in("Left of the ring, bead 5", "enter")
+  tab.press_in("Thumb, bead 4", "space")
+  tab.press_in("Thumb, bead 3", "enter")
+  expect tab.is_visible("SAM appears exactly once.")
+}
+
+test "clicking and typing at random never breaks the page" {
+  set_time_limit(120s)
+  tab = if each(true, false) { open_sample() } else { begin("Anna") }
+  tab.run_random_steps(80)
 }

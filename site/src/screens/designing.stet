@@ -7,6 +7,7 @@ import ../pattern { Vine }
 import ../picture
 import ../shapes
 import ../studio
+import ./rules_dialog { RulesLink }
 import ./verdict_note { VerdictNote }
 import ./word_picker { WordPicker }
 
@@ -106,6 +107,7 @@ view Footer(design: Design) {
       </button>
     }
     <div class="links">
+      <RulesLink/>
       <button class="link" on.click={studio.show(:tracing(design))}>"Move the name"</button>
       <button class="link" on.click={studio.show(:welcome)}>"Another name"</button>
     </div>

@@ -9,6 +9,7 @@ import ../pattern { Bead }
 import ../picture
 import ../studio
 import ../trails { Trail }
+import ./rules_dialog { RulesLink }
 
 pub view Tracing(design: Design) {
   var route = Trail()
@@ -44,9 +45,14 @@ pub view Tracing(design: Design) {
       "The name can run either way along a vine, and has to cross the dots between two vines at "
       "least once. Beads only glow if real words can finish it from there."
     </p>
-    <p class="muted">
-      "The groom will search from each fingertip and from the wrist, so no corner is safe from all six."
-    </p>
+    if design.bare_count() < hand.vine_count {
+      <p>"Your words will come back, apart from any that are in the name’s way."</p>
+    }
+    <div class="muted">
+      "The groom will start from each fingertip and from the wrist, so no corner is safe from all "
+      "six searches. "
+      <RulesLink/>
+    </div>
     <div class="row">
       <button class="primary" on.click={studio.hide_anywhere(design)}>
         <Icon name={icons.dices}/>"Choose for me"
