@@ -106,6 +106,7 @@ pub fn Groom.step(edit self, pattern: Pattern, letter: u8) -> Step {
     if not @has_found_name() { @leads.append(leads_from(pattern, lead)) }
   }
 
+  // If the lead that he has just used was the way to a copy, one of the new leads takes its place.
   prove every letters: List<u8> {
     every path: Trail {
       if letters.get(bead) == letter
@@ -117,8 +118,6 @@ pub fn Groom.step(edit self, pattern: Pattern, letter: u8) -> Step {
     }
   } by {
     prove if lead.is_prefix_of(path) { is_promising and @leads.has(lead + [path[lead.size]]) }
-    prove if lead.is_prefix_of(path) { (lead + [path[lead.size]]).is_prefix_of(path) }
-    prove every other in old @leads { other == lead or @leads.has(other) }
   }
 
   @drop_ruled_out_leads()

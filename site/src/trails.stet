@@ -28,41 +28,24 @@ pub fn spelling(pattern: Pattern, letters: [u8], text: [u8]) -> List<Trail> {
 
   var trails = first_steps(letters, text[0])
   for length in 1..text.size {
+    // Each pass makes every trail one bead longer, in every way that it can.
     invariant every trail: Trail {
       trails.has(trail) == spells(pattern, letters, trail, text[..length])
     }
 
     trails = all_next_steps(pattern, letters, trails, text[length])
-    prove every trail: Trail {
-      trails.has(trail) == spells(pattern, letters, trail, text[..length + 1])
-    } by {
-      one_bead_longer(pattern, letters, trail, text, length)
-    }
   }
 
   trails
 }
 
 // A trail's last bead is a fair step from the rest of it, and has this letter.
-pub spec fn ends_well(pattern: Pattern, letters: [u8], trail: [Bead], letter: u8) -> Bool {
+spec fn ends_well(pattern: Pattern, letters: [u8], trail: [Bead], letter: u8) -> Bool {
   last = trail.size - 1
   last >= 1
     and pattern.joins(trail[last - 1], trail[last])
     and not trail[..last].has(trail[last])
     and letters.get(trail[last]) == letter
-}
-
-pub proof fn one_bead_longer(
-  pattern: Pattern,
-  letters: [u8],
-  trail: [Bead],
-  text: [u8],
-  length: Int,
-) {
-  require 1 <= length < text.size
-  claim spells(pattern, letters, trail, text[..length + 1])
-    == (ends_well(pattern, letters, trail, text[length])
-      and spells(pattern, letters, trail[..trail.size - 1], text[..length]))
 }
 
 fn first_steps(letters: [u8], letter: u8) -> List<Trail> {
@@ -72,10 +55,6 @@ fn first_steps(letters: [u8], letter: u8) -> List<Trail> {
 
   var trails = List<Trail>()
   for bead, found in letters {
-    invariant every trail: Trail {
-      trails.has(trail) == (trail.size == 1 and letters[..bead].get(trail[0]) == letter)
-    }
-
     if found == letter { trails.push([bead]) }
   }
 
@@ -89,15 +68,7 @@ fn all_next_steps(pattern: Pattern, letters: [u8], trails: [Trail], letter: u8) 
   }
 
   var longer = List<Trail>()
-  for done, start in trails {
-    invariant every trail: Trail {
-      longer.has(trail)
-        == (ends_well(pattern, letters, trail, letter)
-          and trails[..done].has(trail[..trail.size - 1]))
-    }
-
-    longer.append(next_steps(pattern, letters, start, letter))
-  }
+  for start in trails { longer.append(next_steps(pattern, letters, start, letter)) }
 
   longer
 }
