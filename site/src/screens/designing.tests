@@ -73,3 +73,21 @@ test "filling at random keeps the player's words, and is one step to undo" {
   tab.click("Undo")
   expect tab.count(css(".bead.is-bare")) == 97 - 9
 }
+
+test "the arrows go round the vines in both directions" {
+  tab = plant_sam()
+  select(tab, "Thumb")
+  tab.click("Previous vine")
+  expect tab.texts(css(".picker h2")) == ["Lower wrist"]
+  tab.click("Next vine")
+  expect tab.texts(css(".picker h2")) == ["Thumb"]
+}
+
+test "the arrow keys try words on the hand, until the search is left" {
+  tab = plant_sam()
+  select(tab, "Index finger")
+  tab.press_in("Search the words", "down")
+  expect tab.texts(css(".bead"))[4..10].join("") == tab.texts(css(".word"))[1]
+  tab.focus("Another name")
+  expect tab.texts(css(".bead"))[4..10].join("") == ""
+}

@@ -16,6 +16,8 @@ test "the sample's steps and costs are shown for each start, and add up to the s
   tab = watch_sample()
   tab.click("Skip to the end")
   expect tab.texts(css(".taken")) == [124, 16, 206, 177, 176, 190].map(steps => "{steps} steps")
+  expect tab.texts(css(".attempts li > :first-child"))
+    == ["Thumb", "Index finger", "Middle finger", "Ring finger", "Little finger", "Wrist"]
   expect tab.texts(css(".cost")) == ["+66", "+4", "+122", "+109", "+108", "+119"]
   expect score(tab) == "528"
   expect letters_marked(tab, "name") == "AJNRU"
@@ -85,4 +87,16 @@ test "he can't be sent in until every vine is filled and the name appears just o
   expect tab.is_visible("He found SAM")
   tab.click("Back to the design")
   expect tab.is_visible("Thumb: PUMA")
+}
+
+test "the groom, the name's line and the touches are drawn on the right beads" {
+  tab = watch_sample()
+  tab.type("Steps played", "4")
+  expect tab.attribute(css(".groom"), "style")?.contains("-238px 64px") == true
+  tab.click("Skip to the end")
+  expect tab.attribute(css(".trail"), "d")
+    == "M-181.3 -220.4L-173.9 -173.9L-121.8 -158.7L-72.0 -124.7L-93.6 -84.3"
+  touches = tab.attribute(css(".touches"), "d") else ""
+  expect touches.contains("M-237.6 63.7L-198.3 26.1")
+    and touches.bytes.count(byte => byte == 'M') == 103
 }
