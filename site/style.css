@@ -27,7 +27,7 @@ body {
 
 .screen {
   display: grid;
-  grid-template-columns: minmax(0, 1fr) 27rem;
+  grid-template-columns: minmax(0, 1fr) 28.5rem;
   gap: 1.5rem;
   max-width: 78rem;
   height: 100dvh;
@@ -36,6 +36,8 @@ body {
   background: none;
   outline: none;
 }
+
+.toasts { --toasts-inset: auto auto 1rem 1rem }
 
 /* On a narrow screen, the card goes under the hand. */
 @media (max-width: 860px) {

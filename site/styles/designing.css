@@ -22,7 +22,8 @@
 .picker input { flex: none }
 .words { display: flex; flex: 1; flex-direction: column; min-height: 0 }
 .words [role="listbox"] { max-height: none; overflow-y: auto; border: 1px solid #e6d3b3; border-radius: var(--radius); background: #fffdf8 }
-.words [role="option"] { padding: 0 }
+.words [role="option"] { padding: 0; border-radius: 0; background: none }
+.words [role="option"][aria-selected="true"] { background: var(--accent) }
 
 .choice { display: flex; flex: 1; gap: 0.4rem; align-items: center; padding: 0.35rem 0.6rem; cursor: pointer }
 .word { color: #5c1d08; font: 700 1.05rem var(--font-heading); letter-spacing: 0.08em }

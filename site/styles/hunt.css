@@ -1,5 +1,5 @@
 /* The card hangs from its top, so that the slider stays put when the result appears under it. */
-.hunt { gap: 0.7rem; align-self: start; margin-top: max(1.25rem, 50dvh - 22rem) }
+.hunt { gap: 0.6rem; padding: 1.5rem; align-self: start; margin-top: max(1.25rem, 50dvh - 22rem) }
 .hunt .prompt { font-size: 1rem }
 
 .score { display: flex; gap: 0.6rem; align-items: baseline }

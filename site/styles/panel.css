@@ -58,6 +58,6 @@
 .tiles .is-next { border-color: #b04a12; color: #5c1d08 }
 .tiles .is-lit { border-color: #b04a12; background: var(--gold); color: #3a1405 }
 
-.rules { color: var(--foreground); line-height: 1.5 }
-.rules h2 { font-size: 1.4rem }
+.rules { background: var(--paper); color: var(--foreground); line-height: 1.5 }
+.rules h2 { font: 700 1.5rem var(--font-heading) }
 .rules li + li { margin-top: 0.4rem }

@@ -49,7 +49,7 @@ pub view WordPicker(design: Design, vine: Vine, on.preview: Text?, on.pick: Text
       on.keydown={if @list.press(event) and event.key != "Enter" { preview_active() }}
       on.blur={on.preview(none)}
     />
-    <p class="muted">"Tags show the false starts that each word would make."</p>
+    <p class="muted">"Tap any vine to change it. Tags show each word’s false starts."</p>
     <div class="words" on.pointerleave={on.preview(none)}>
       <combobox.Listbox
         list={@list}
