@@ -64,6 +64,7 @@ The proofs are about calls that return. That a search always ends is only tested
 
 - Which beads touch on the hand, that each round has every bead, and that a design's words are laid
   on the right beads.
+- Looking a word up in the built-in list, and checking its length, which the claims about words use.
 - The groom's exact steps, which are compared with a recursive model on generated designs.
 - The score, and that decoys never save him steps. The sample's figures were checked against a
   separate program.

@@ -22,7 +22,7 @@
 }
 
 body {
-  background: radial-gradient(circle at 35% 50%, #17635a, var(--silk) 55%, #072724) fixed;
+  background: radial-gradient(circle at 35% 50%, #17635a, var(--silk) 55%, #072724) fixed var(--silk);
 }
 
 .screen {
