@@ -61,10 +61,27 @@ pub fn Design.next_bare_vine(self, first: Vine) -> Vine? {
   none
 }
 
+// The vine's beads spell its word from end to end, or are all blank if it has none.
+pub spec fn shows(letters: [u8], vine: Vine, word: Text?) -> Bool {
+  beads = hand.layout.beads_of(vine)
+  match word {
+    some(text) => text.size == beads.size
+      and every position, bead in beads { letters.get(bead) == text[position] }
+    none => every bead in beads { letters.get(bead) == blank }
+  }
+}
+
 // The letter on each bead.
 pub fn Design.letters(self) -> List<u8> {
+  claim result.size == hand.layout.bead_count()
+  claim every vine, word in @planted { shows(result, vine, word) }
+
   var letters = List<u8>()
   for vine, word in @planted {
+    invariant letters.size == hand.first_beads[vine]
+    invariant every done in 0..vine { shows(letters, done, @planted[done]) }
+
+    proof hand.vine_is_one_run(vine)
     match word {
       some(text) => letters.extend(text)
       none => letters.grow_by(hand.length_of(vine), blank)

@@ -95,6 +95,35 @@ fn find_touches() -> List<Touch> {
 
 pub fn length_of(vine: Vine) -> Size { curves[vine].points.size }
 
+// Each vine's first bead, and then the number of beads.
+pub const first_beads: List<Int> =
+  List.filled_by(vine_count + 1, vine => { curves[..vine].sum(curve => curve.points.size) })
+
+// A vine has one bead for each point of its curve, and they follow on from the last vine's.
+pub proof fn vine_is_one_run(vine: Vine) {
+  require vine < vine_count
+  claim first_beads[vine + 1] == first_beads[vine] + length_of(vine)
+  claim every bead, owner in layout.vine_of {
+    (owner == vine) == (first_beads[vine] <= bead < first_beads[vine + 1])
+  }
+
+  claim layout.beads_of(vine).size == length_of(vine)
+  claim every position, bead in layout.beads_of(vine) { bead == first_beads[vine] + position }
+
+  spec beads = layout.beads_of(vine)
+  spec first = first_beads[vine]
+  spec end = first_beads[vine + 1]
+  prove 0 <= first < end <= layout.vine_of.size
+  prove every bead, owner in layout.vine_of { (owner == vine) == (first <= bead < end) } by {
+    cases vine
+  }
+
+  prove beads.has(Bead(first)) and beads.has(Bead(end - 1))
+  prove layout.vine_of.get(beads[0]) == vine and layout.vine_of.get(beads[beads.size - 1]) == vine
+  prove beads[0] == first
+  prove beads[beads.size - 1] == end - 1
+}
+
 // The groom always starts once from each fingertip, and once from the wrist.
 pub data Start { label: Text, round: List<Bead> }
 

@@ -4,6 +4,21 @@ test "the hand has 18 vines of four to six beads" {
   expect layout.bead_count() == 97
 }
 
+test "a vine's beads are drawn along its own curve, in order" {
+  for vine, curve in curves {
+    expect layout.beads_of(vine).map(bead => points[bead]) == curve.points
+  }
+}
+
+test "beads touch exactly where different vines come close" {
+  for to in 0..points.size {
+    for from in 0..points.size {
+      if layout.vine_of[from] == layout.vine_of[to] { continue }
+      expect layout.joins(from, to) == (points[from].distance_to(points[to]) <= 63.0)
+    }
+  }
+}
+
 test "no two beads overlap, and those along a vine are close" {
   for to in 0..points.size {
     for from in 0..to {

@@ -12,6 +12,10 @@ pub type Pattern {
   pub readonly touches: List<Touch>,
   pub readonly neighbors: List<List<Bead>>,
 }
+  // The beads of one vine all come before those of the next.
+  claim every later in 0..@vine_of.size {
+    every earlier in 0..later { @vine_of[earlier] <= @vine_of[later] }
+  }
   // `neighbors` is only a quick way to look up what the vines and the touches say.
   claim @neighbors.size == @vine_of.size
   claim every bead, others in @neighbors {
@@ -32,6 +36,9 @@ pub fn Pattern.bead_count(self) -> Size { @vine_of.size }
 
 // The beads of one vine, in the order that its word is read.
 pub fn Pattern.beads_of(self, vine: Vine) -> List<Bead> {
+  claim every bead: Bead { result.has(bead) == (@vine_of.get(bead) == vine) }
+  claim every i in 1..result.size { result[i] == result[0] + i }
+
   var beads = List<Bead>()
   for bead, owner in @vine_of {
     if owner == vine { beads.push(bead) }
