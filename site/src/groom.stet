@@ -66,7 +66,7 @@ pub spec fn Groom.has_lead_to(self, path: [Bead]) -> Bool {
 // Takes the step to `next_bead`, which turns out to have `letter` on it.
 pub fn Groom.step(edit self, pattern: Pattern, letter: u8) -> Step {
   claim old @next_bead() == result.bead
-  claim @name == old @name
+  claim @name == old @name and result.trail == @trail
 
   // He learns the letter of the bead that he steps to, and no other.
   claim every other, known in @seen {

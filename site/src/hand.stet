@@ -132,6 +132,19 @@ pub const starts: List<Start> = List.filled_by(Finger.all.size, vine => Start {
   round: round_from(vine),
 }) + [Start { label: "Wrist", round: round_from(vine_count - 1) }]
 
+// The rounds begin on different vines, and none of them leaves a bead out.
+pub proof fn rounds_are_fair() {
+  claim every later in 0..starts.size {
+    every earlier in 0..later {
+      layout.vine_of[starts[earlier].round[0]] != layout.vine_of[starts[later].round[0]]
+    }
+  }
+
+  claim every start in starts {
+    every bead in 0..layout.bead_count() { start.round.has(Bead(bead)) }
+  }
+}
+
 // He reads a whole vine, and then moves to the nearest end of one that he hasn't read.
 fn round_from(first: Vine) -> List<Bead> {
   var round = layout.beads_of(first)

@@ -1,9 +1,9 @@
 // A design that's ready for the groom. The page can't score anything else.
 import ./design { Design }
-import ./hand
-import ./search { Attempt }
-import ./trails { Trail }
-import ./verdict { is_only_copy }
+import ./hand { Start }
+import ./search { Attempt, Search }
+import ./trails { Trail, spells }
+import ./verdict { is_only_copy, is_same_path }
 
 pub type Puzzle { pub readonly design: Design, pub readonly path: Trail }
   claim every word in @design.planted { word is not none }
@@ -19,10 +19,58 @@ pub fn from_design(design: Design) -> Puzzle? {
   Puzzle { design, path }
 }
 
+// A search of the hand by a groom who knows nothing yet, as it is and with the name alone on it.
+spec fn Puzzle.with_decoys(self, start: Start) -> Search {
+  search.search(hand.layout, @design.letters(), @design.name, start.round)
+}
+
+spec fn Puzzle.name_alone(self, start: Start) -> Search {
+  alone = search.without_decoys(@design.letters(), @path)
+  search.search(hand.layout, alone, @design.name, start.round)
+}
+
 // The groom's search from each of `hand.starts`.
 pub fn Puzzle.attempts(self) -> List<Attempt> {
+  claim result.size == hand.starts.size == 6
+  claim every i, attempt in result {
+    attempt.steps == @with_decoys(hand.starts[i]).steps
+      and attempt.par == @name_alone(hand.starts[i]).steps.size
+  }
+
+  // He never gives up, and never ends anywhere but on the name.
+  claim every attempt in result {
+    attempt.steps.last() is some(step) and is_same_path(step.trail, @path)
+  }
+
+  // Nor is he compared with a search that gave up.
+  claim every start in hand.starts {
+    @name_alone(start).found is some(found) and is_same_path(found, @path)
+  }
+
+  proof hand.rounds_are_fair()
+
+  // Taking the decoys away leaves the name, and can't make another copy of it.
+  spec letters = @design.letters()
+  spec alone = search.without_decoys(letters, @path)
+  prove spells(hand.layout, alone, @path, @design.name)
+  prove every i in 0..@design.name.size { @design.name.bytes[i] != trails.blank }
+  prove every trail: Trail {
+    if spells(hand.layout, alone, trail, @design.name) {
+      spells(hand.layout, letters, trail, @design.name)
+    }
+  }
+
+  prove is_only_copy(hand.layout, alone, @design.name, @path)
+  prove every start in hand.starts { start.round.has(@path[0]) }
+
   rounds = hand.starts.map(start => start.round)
   search.attempts(hand.layout, @design.letters(), @design.name, @path, rounds)
 }
 
-pub fn Puzzle.score(self) -> Int { search.score(@attempts()) }
+// The steps that the decoys cost him, over all of his starts.
+pub fn Puzzle.score(self) -> Int {
+  claim result
+    == hand.starts.sum(start => @with_decoys(start).steps.size - @name_alone(start).steps.size)
+
+  search.score(@attempts())
+}

@@ -17,8 +17,16 @@ pub fn search(pattern: Pattern, letters: [u8], name: [u8], round: [Bead]) -> Sea
     if spells(pattern, letters, path, name) and round.has(path[0]) { result.found is not none }
   }
 
+  // His last step is the first on which he has traced the whole name.
+  claim if result.found is some(path) { result.steps.last()?.trail == path }
+  claim every i, step in result.steps {
+    (step.trail.size == name.size) == (result.found is not none and i == result.steps.size - 1)
+  }
+
   var groom = Groom(name, round), steps = List<Step>()
   while groom.next_bead() is some(bead) {
+    invariant groom.trail == (steps.last()?.trail else [])
+    invariant every i in 0..steps.size - 1 { steps[i].trail.size < name.size }
     invariant groom.name == name and groom.is_right_about(pattern, letters)
     invariant every path: Trail {
       if spells(pattern, letters, path, name) and round.has(path[0]) {
@@ -50,6 +58,15 @@ pub fn attempts(
   path: [Bead],
   rounds: [List<Bead>],
 ) -> List<Attempt> {
+  claim result.size == rounds.size
+  claim every i, attempt in result {
+    attempt.steps == search(pattern, letters, name, rounds[i]).steps
+  }
+
+  claim every i, attempt in result {
+    attempt.par == search(pattern, without_decoys(letters, path), name, rounds[i]).steps.size
+  }
+
   alone = without_decoys(letters, path)
   rounds.map(round => Attempt {
     steps: search(pattern, letters, name, round).steps,
@@ -57,7 +74,8 @@ pub fn attempts(
   })
 }
 
-fn without_decoys(letters: [u8], path: [Bead]) -> List<u8> {
+// The letters with the name left alone on its path.
+pub fn without_decoys(letters: [u8], path: [Bead]) -> List<u8> {
   claim result.size == letters.size
   claim every bead, letter in result {
     letter == if path.has(bead) { letters[bead] } else { blank }
