@@ -63,6 +63,24 @@ pub spec fn Groom.has_lead_to(self, path: [Bead]) -> Bool {
   any lead in @leads { lead.is_prefix_of(path) }
 }
 
+// This falls with each step forward, which is why a search always ends.
+pub spec fn Groom.work_left(self, pattern: Pattern) -> Int {
+  claim result >= 0
+
+  @leads.sum(lead => most_leads(pattern, @name.size - lead.size))
+}
+
+// The most leads that can grow from one that's this many letters short, counting that one too.
+spec fn most_leads(pattern: Pattern, letters_left: Int) -> Int {
+  claim result >= 1
+
+  if letters_left <= 0 {
+    1
+  } else {
+    1 + pattern.bead_count() * most_leads(pattern, letters_left - 1)
+  }
+}
+
 // Takes the step to `next_bead`, which turns out to have `letter` on it.
 pub fn Groom.step(edit self, pattern: Pattern, letter: u8) -> Step {
   claim old @next_bead() == result.bead
@@ -90,6 +108,12 @@ pub fn Groom.step(edit self, pattern: Pattern, letter: u8) -> Step {
         @has_found_name() or @has_lead_to(path)
       }
     }
+  }
+
+  // Each step uses up some of his leads, or else shortens his trail.
+  claim if every lead in old @leads { lead.size <= @name.size } {
+    @work_left(pattern) < (old self).work_left(pattern)
+      or (@leads == old @leads and @trail.size < old @trail.size)
   }
 
   bead = @next_bead() else panic("the groom's search is over")
@@ -120,6 +144,17 @@ pub fn Groom.step(edit self, pattern: Pattern, letter: u8) -> Step {
     prove if lead.is_prefix_of(path) { is_promising and @leads.has(lead + [path[lead.size]]) }
   }
 
+  // The new leads are each a letter longer, so together they're less work than the one he used.
+  prove if lead.size <= @name.size { @work_left(pattern) < (old self).work_left(pattern) } by {
+    spec each_one = most_leads(pattern, @name.size - lead.size - 1)
+    spec added = @leads[(old @leads).size - 1..]
+    prove added.size <= pattern.bead_count()
+    prove every longer in added { most_leads(pattern, @name.size - longer.size) == each_one }
+    prove added.sum(longer => most_leads(pattern, @name.size - longer.size))
+      == added.size * each_one
+    prove added.size * each_one <= pattern.bead_count() * each_one
+  }
+
   @drop_ruled_out_leads()
   move: Move = if lead.size == 1 { :scan } else if is_promising { :follow } else { :peek }
   Step { move, bead, trail: @trail }
@@ -127,6 +162,7 @@ pub fn Groom.step(edit self, pattern: Pattern, letter: u8) -> Step {
 
 fn Groom.drop_ruled_out_leads(edit self) {
   claim identical(self, Groom { ..old self, leads: @leads })
+  claim every pattern: Pattern { @work_left(pattern) <= (old self).work_left(pattern) }
   claim every lead in @leads { (old @leads).has(lead) }
   claim every lead in old @leads { is_ruled_out(@name, @seen, lead) or @leads.has(lead) }
 
@@ -135,6 +171,7 @@ fn Groom.drop_ruled_out_leads(edit self) {
 
 // He tries the lowest bead first, so that one goes last.
 fn leads_from(pattern: Pattern, trail: [Bead]) -> List<Trail> {
+  claim result.size <= pattern.bead_count()
   claim every lead in result {
     lead.size == trail.size + 1
       and lead[..trail.size] == trail

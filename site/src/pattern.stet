@@ -18,6 +18,7 @@ pub type Pattern {
   }
   // `neighbors` is only a quick way to look up what the vines and the touches say.
   claim @neighbors.size == @vine_of.size
+  claim every others in @neighbors { others.size <= @vine_of.size }
   claim every bead, others in @neighbors {
     every other: Bead {
       others.has(other) == are_joined(@vine_of, @touches, bead, other)
@@ -59,6 +60,7 @@ fn are_joined(vine_of: [Vine], touches: [Touch], from: Bead, to: Bead) -> Bool {
 }
 
 fn find_neighbors(vine_of: [Vine], touches: [Touch], bead: Bead) -> List<Bead> {
+  claim result.size <= vine_of.size
   claim every other: Bead {
     result.has(other) == are_joined(vine_of, touches, bead, other)
   }

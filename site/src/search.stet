@@ -10,6 +10,7 @@ pub data Search { steps: List<Step>, found: Trail? }
 // This is the only place where the groom meets the letters, and he gets one for each step.
 pub fn search(pattern: Pattern, letters: [u8], name: [u8], round: [Bead]) -> Search {
   require name.size >= 1
+  claim terminates
 
   // What he finds is the name, and he doesn't give up while a copy starts on his round.
   claim if result.found is some(path) { spells(pattern, letters, path, name) }
@@ -38,6 +39,8 @@ pub fn search(pattern: Pattern, letters: [u8], name: [u8], round: [Bead]) -> Sea
     invariant every known, _ in groom.seen {
       any step in steps { step.bead == known }
     }
+
+    decreases (groom.work_left(pattern), groom.trail.size)
 
     steps.push(groom.step(pattern, letters[bead]))
   }
