@@ -25,7 +25,7 @@ pub type Groom {
 // His round is the order in which he reads the beads, when he has no trail to follow.
 pub fn Groom.new(name: [u8], round: [Bead]) -> Groom {
   claim result.name == name and result.seen.is_empty() and result.trail.is_empty()
-  claim every lead in result.leads { lead.size == 1 }
+  claim every lead in result.leads { lead.size == 1 and round.has(lead[0]) }
   claim every bead in round { result.leads.has([bead]) }
 
   Groom { name, leads: round.reversed().map(bead => [bead]) }
@@ -59,6 +59,13 @@ pub spec fn is_fair_lead(pattern: Pattern, letters: [u8], name: [u8], lead: [Bea
     and every i in 0..lead.size - 1 { letters.get(lead[i]) == name[i] }
 }
 
+// Every bead that he may step to is one of the pattern's.
+pub spec fn Groom.stays_on(self, pattern: Pattern) -> Bool {
+  (every bead in @trail { bead < pattern.bead_count() }) and every lead in @leads {
+    1 <= lead.size <= @name.size and every bead in lead { bead < pattern.bead_count() }
+  }
+}
+
 pub spec fn Groom.has_lead_to(self, path: [Bead]) -> Bool {
   any lead in @leads { lead.is_prefix_of(path) }
 }
@@ -83,6 +90,9 @@ spec fn most_leads(pattern: Pattern, letters_left: Int) -> Int {
 
 // Takes the step to `next_bead`, which turns out to have `letter` on it.
 pub fn Groom.step(edit self, pattern: Pattern, letter: u8) -> Step {
+  proved require @next_bead() is not none and @stays_on(pattern)
+  claim never panics
+  claim @stays_on(pattern)
   claim old @next_bead() == result.bead
   claim @name == old @name and result.trail == @trail
 
@@ -111,10 +121,8 @@ pub fn Groom.step(edit self, pattern: Pattern, letter: u8) -> Step {
   }
 
   // Each step uses up some of his leads, or else shortens his trail.
-  claim if every lead in old @leads { lead.size <= @name.size } {
-    @work_left(pattern) < (old self).work_left(pattern)
-      or (@leads == old @leads and @trail.size < old @trail.size)
-  }
+  claim @work_left(pattern) < (old self).work_left(pattern)
+    or (@leads == old @leads and @trail.size < old @trail.size)
 
   bead = @next_bead() else panic("the groom's search is over")
   if @is_at_dead_end() {
@@ -145,7 +153,7 @@ pub fn Groom.step(edit self, pattern: Pattern, letter: u8) -> Step {
   }
 
   // The new leads are each a letter longer, so together they're less work than the one he used.
-  prove if lead.size <= @name.size { @work_left(pattern) < (old self).work_left(pattern) } by {
+  prove @work_left(pattern) < (old self).work_left(pattern) by {
     spec each_one = most_leads(pattern, @name.size - lead.size - 1)
     spec added = @leads[(old @leads).size - 1..]
     prove added.size <= pattern.bead_count()
@@ -161,6 +169,8 @@ pub fn Groom.step(edit self, pattern: Pattern, letter: u8) -> Step {
 }
 
 fn Groom.drop_ruled_out_leads(edit self) {
+  proved require every lead in @leads { lead.size <= @name.size }
+  claim never panics
   claim identical(self, Groom { ..old self, leads: @leads })
   claim every pattern: Pattern { @work_left(pattern) <= (old self).work_left(pattern) }
   claim every lead in @leads { (old @leads).has(lead) }
@@ -171,6 +181,8 @@ fn Groom.drop_ruled_out_leads(edit self) {
 
 // He tries the lowest bead first, so that one goes last.
 fn leads_from(pattern: Pattern, trail: [Bead]) -> List<Trail> {
+  proved require trail.size >= 1 and trail[trail.size - 1] < pattern.bead_count()
+  claim never panics
   claim result.size <= pattern.bead_count()
   claim every lead in result {
     lead.size == trail.size + 1

@@ -31,6 +31,8 @@ spec fn Puzzle.name_alone(self, start: Start) -> Search {
 
 // The groom's search from each of `hand.starts`.
 pub fn Puzzle.attempts(self) -> List<Attempt> {
+  claim terminates
+  claim never panics
   claim result.size == hand.starts.size == 6
   claim every i, attempt in result {
     attempt.steps == @with_decoys(hand.starts[i]).steps
@@ -69,6 +71,8 @@ pub fn Puzzle.attempts(self) -> List<Attempt> {
 
 // The steps that the decoys cost him, over all of his starts.
 pub fn Puzzle.score(self) -> Int {
+  claim terminates
+  claim never panics
   claim result
     == hand.starts.sum(start => @with_decoys(start).steps.size - @name_alone(start).steps.size)
 

@@ -9,8 +9,10 @@ pub data Search { steps: List<Step>, found: Trail? }
 
 // This is the only place where the groom meets the letters, and he gets one for each step.
 pub fn search(pattern: Pattern, letters: [u8], name: [u8], round: [Bead]) -> Search {
-  require name.size >= 1
+  require name.size >= 1 and letters.size == pattern.bead_count()
+  require round.all(bead => bead < letters.size)
   claim terminates
+  claim never panics
 
   // What he finds is the name, and he doesn't give up while a copy starts on his round.
   claim if result.found is some(path) { spells(pattern, letters, path, name) }
@@ -26,6 +28,7 @@ pub fn search(pattern: Pattern, letters: [u8], name: [u8], round: [Bead]) -> Sea
 
   var groom = Groom(name, round), steps = List<Step>()
   while groom.next_bead() is some(bead) {
+    invariant groom.stays_on(pattern)
     invariant groom.trail == (steps.last()?.trail else [])
     invariant every i in 0..steps.size - 1 { steps[i].trail.size < name.size }
     invariant groom.name == name and groom.is_right_about(pattern, letters)
