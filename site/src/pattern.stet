@@ -18,12 +18,18 @@ pub type Pattern {
   }
   // `neighbors` is only a quick way to look up what the vines and the touches say.
   claim @neighbors.size == @vine_of.size
-  claim every others in @neighbors { others.size <= @vine_of.size }
+  claim every others in @neighbors { others.size <= @vine_of.size and is_rising(others) }
   claim every bead, others in @neighbors {
     every other: Bead {
       others.has(other) == are_joined(@vine_of, @touches, bead, other)
     }
   }
+
+pub spec fn is_rising(beads: [Bead]) -> Bool {
+  every later in 0..beads.size {
+    every earlier in 0..later { beads[earlier] < beads[later] }
+  }
+}
 
 pub fn Pattern.new(vine_lengths: [Size], take touches: List<Touch>) -> Pattern {
   var vine_of = List<Vine>()
@@ -60,7 +66,7 @@ fn are_joined(vine_of: [Vine], touches: [Touch], from: Bead, to: Bead) -> Bool {
 }
 
 fn find_neighbors(vine_of: [Vine], touches: [Touch], bead: Bead) -> List<Bead> {
-  claim result.size <= vine_of.size
+  claim result.size <= vine_of.size and is_rising(result)
   claim every other: Bead {
     result.has(other) == are_joined(vine_of, touches, bead, other)
   }

@@ -48,7 +48,14 @@ spec fn ends_well(pattern: Pattern, letters: [u8], trail: [Bead], letter: u8) ->
     and letters.get(trail[last]) == letter
 }
 
+pub spec fn has_no_repeats(trails: [Trail]) -> Bool {
+  every later in 0..trails.size {
+    every earlier in 0..later { trails[earlier] != trails[later] }
+  }
+}
+
 fn first_steps(letters: [u8], letter: u8) -> List<Trail> {
+  claim has_no_repeats(result)
   claim every trail: Trail {
     result.has(trail) == (trail.size == 1 and letters.get(trail[0]) == letter)
   }
@@ -75,6 +82,7 @@ fn all_next_steps(pattern: Pattern, letters: [u8], trails: [Trail], letter: u8) 
 
 // The ways to make a trail one bead longer, so that it ends on `letter`.
 fn next_steps(pattern: Pattern, letters: [u8], start: [Bead], letter: u8) -> List<Trail> {
+  claim has_no_repeats(result)
   claim every trail: Trail {
     result.has(trail)
       == (ends_well(pattern, letters, trail, letter) and trail[..trail.size - 1] == start)
@@ -83,6 +91,7 @@ fn next_steps(pattern: Pattern, letters: [u8], start: [Bead], letter: u8) -> Lis
   neighbors = pattern.neighbors[start[start.size - 1]]
   var longer = List<Trail>()
   for done, bead in neighbors {
+    invariant has_no_repeats(longer)
     invariant every trail: Trail {
       longer.has(trail)
         == (ends_well(pattern, letters, trail, letter)
@@ -96,13 +105,64 @@ fn next_steps(pattern: Pattern, letters: [u8], start: [Bead], letter: u8) -> Lis
   longer
 }
 
-// The trails that begin to spell the name and then have nowhere to go, with the longest first.
+// A false start spells the first few letters of the name, and no bead can add the next one.
+pub spec fn is_false_start(pattern: Pattern, letters: [u8], name: [u8], trail: [Bead]) -> Bool {
+  1 <= trail.size < name.size
+    and spells(pattern, letters, trail, name[..trail.size])
+    and every bead: Bead {
+      not spells(pattern, letters, trail + [bead], name[..trail.size + 1])
+    }
+}
+
+// Every false start, once each, with the longest first.
 pub fn false_starts(pattern: Pattern, letters: [u8], name: [u8]) -> List<Trail> {
+  require letters.size == pattern.bead_count() and name.size >= 1
+  claim every trail: Trail {
+    result.has(trail) == is_false_start(pattern, letters, name, trail)
+  }
+
+  claim has_no_repeats(result)
+  claim every i in 1..result.size { result[i - 1].size >= result[i].size }
+
   var dead_ends = List<Trail>(), trails = first_steps(letters, name[0])
-  for letter in name[1..] {
+  for length in 1..name.size {
+    invariant has_no_repeats(trails) and has_no_repeats(dead_ends)
+    invariant every trail: Trail {
+      trails.has(trail) == spells(pattern, letters, trail, name[..length])
+    }
+
+    invariant every trail: Trail {
+      dead_ends.has(trail)
+        == (trail.size < length and is_false_start(pattern, letters, name, trail))
+    }
+
+    spec shorter = trails
     var longer = List<Trail>()
-    for trail in take trails {
-      onward = next_steps(pattern, letters, trail, letter)
+    for done, trail in take trails {
+      invariant has_no_repeats(longer) and has_no_repeats(dead_ends)
+      invariant every other: Trail {
+        longer.has(other)
+          == (ends_well(pattern, letters, other, name[length])
+            and shorter[..done].has(other[..other.size - 1]))
+      }
+
+      invariant every other: Trail {
+        dead_ends.has(other)
+          == ((other.size < length or shorter[..done].has(other))
+            and is_false_start(pattern, letters, name, other))
+      }
+
+      onward = next_steps(pattern, letters, trail, name[length])
+      prove not shorter[..done].has(trail)
+      prove spells(pattern, letters, trail, name[..length])
+      prove onward.is_empty() == is_false_start(pattern, letters, name, trail) by {
+        prove every bead: Bead {
+          spells(pattern, letters, trail + [bead], name[..length + 1]) == onward.has(trail + [bead])
+        }
+
+        prove if not onward.is_empty() { onward[0] == trail + [onward[0][length]] }
+      }
+
       if onward.is_empty() { dead_ends.push(trail) } else { longer.append(onward) }
     }
 

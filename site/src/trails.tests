@@ -18,3 +18,11 @@ test "false starts are the dead ends, longest first, and leave out the name itse
   letters = "RAVI" + "A..." + "V.R."
   expect false_starts(ladder(), letters, "RAVI") == [[0, 4, 8], [10]]
 }
+
+test "a wrong turn off the name's own path is a false start, but the path's first beads aren't" {
+  expect false_starts(ladder(), "RAJ." + "A..." + "....", "RAJ") == [[0, 4]]
+}
+
+test "a trail is a false start if its next letter is only on a bead that it has used" {
+  expect false_starts(ladder(), "AM.." + "...." + "....", "AMAR") == [[0, 1]]
+}
