@@ -1,8 +1,8 @@
 // A name, and the words that the player has put on the hand's vines so far.
 import ./hand
 import ./name { Name }
-import ./pattern { Vine }
-import ./trails { Trail, blank }
+import ./pattern { Bead, Vine }
+import ./trails { Trail, blank, spells }
 import ./verdict { Verdict, judge }
 import ./words
 
@@ -89,6 +89,15 @@ pub fn Design.letters(self) -> List<u8> {
   }
 
   letters
+}
+
+// The trail is a copy of the name.
+pub spec fn Design.has_copy(self, trail: [Bead]) -> Bool {
+  spells(hand.layout, @letters(), trail, @name)
+}
+
+pub spec fn Design.has_false_start(self, trail: [Bead]) -> Bool {
+  trails.is_false_start(hand.layout, @letters(), @name, trail)
 }
 
 pub fn Design.verdict(self) -> Verdict { judge(hand.layout, @letters(), @name) }

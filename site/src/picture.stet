@@ -6,6 +6,7 @@ import ./pattern { Bead }
 import ./puzzle { Puzzle }
 import ./replay
 import ./trails { Trail, blank }
+import ./verdict { is_same_path }
 
 pub type Mark =
   | bare     // Its vine has no word.
@@ -23,17 +24,62 @@ pub data Picture { letters: List<u8>, marks: List<Mark>, lines: List<Line> = [],
 
 // The design as a guest sees it, with nothing pointed out.
 pub fn unmarked(design: Design) -> Picture {
+  claim result.letters == design.letters() and result.lines.is_empty()
+  claim result.marks.size == result.letters.size
+  claim every bead, mark in result.marks {
+    mark == if result.letters[bead] == blank { :bare } else { :plain }
+  }
+
   letters = design.letters()
   Picture { letters, marks: letters.map(letter => if letter == blank { :bare } else { :plain }) }
 }
 
 // The design as its maker sees it, with each copy of the name and each false start.
 pub fn annotated(design: Design) -> Picture {
+  claim result.letters == design.letters() and result.marks.size == result.letters.size
+
+  // Every copy is drawn and marked from end to end, as a repeat if there's more than one.
+  spec copy_mark = if design.verdict() is :repeated(_) { Mark.repeat } else { Mark.name }
+  claim every path: Trail {
+    if design.has_copy(path) {
+      (every bead in path { result.marks[bead] == copy_mark })
+        and any line in result.lines { line.mark == copy_mark and is_same_path(path, line.trail) }
+    }
+  }
+
+  // So is every false start, apart from its beads that a copy uses too.
+  claim every trail: Trail {
+    if design.has_false_start(trail) {
+      every bead in trail {
+        result.marks[bead] == :decoy or result.marks[bead] == copy_mark
+      }
+    }
+  }
+
+  // Nothing else is pointed out.
+  claim every bead, mark in result.marks {
+    match mark {
+      :name | :repeat => any path: Trail { design.has_copy(path) and path.has(bead) }
+      :decoy => any trail: Trail { design.has_false_start(trail) and trail.has(bead) }
+      else => mark == unmarked(design).marks[bead]
+    }
+  }
+
+  claim every line in result.lines {
+    if line.mark == :decoy {
+      design.has_false_start(line.trail)
+    } else {
+      line.mark == copy_mark and design.has_copy(line.trail)
+    }
+  }
+
   var picture = unmarked(design)
-  for trail in design.false_starts() { picture.draw(trail, :decoy) }
+  picture.draw_each(design.false_starts(), :decoy)
   copies = design.verdict().copies()
-  for path in copies {
-    picture.draw(path, if copies.size == 1 { :name } else { :repeat })
+  picture.draw_each(copies, if copies.size == 1 { :name } else { :repeat })
+  prove every path in copies { picture.lines.has(Line { trail: path, mark: copy_mark }) }
+  prove every path in copies {
+    any line in picture.lines { line.mark == copy_mark and line.trail == path }
   }
 
   picture
@@ -50,6 +96,12 @@ pub fn sketch(name: Name, route: [Bead], offered: [Bead]) -> Picture {
 
 // What the groom knows after these steps of one search. He has taken `played` steps in all.
 pub fn searching(puzzle: Puzzle, steps: [Step], played: Size) -> Picture {
+  claim result.letters == puzzle.design.letters() and result.marks.size == result.letters.size
+  claim every bead, mark in result.marks {
+    (mark != :unread)
+      == (steps.any(step => step.bead == bead) or steps.last()?.trail.has(bead) == true)
+  }
+
   var picture = Picture { ..unmarked(puzzle.design), stain: replay.stain(played) }
   picture.marks.fill(:unread)
   for step in steps { picture.marks[step.bead] = :plain }
@@ -69,6 +121,9 @@ pub fn traced(puzzle: Puzzle, trail: [Bead], played: Size) -> Picture {
 
 // The stain that all his searching has left.
 pub fn searched(puzzle: Puzzle, played: Size) -> Picture {
+  claim result.letters == puzzle.design.letters() and result.marks.size == result.letters.size
+  claim every bead, mark in result.marks { (mark == :name) == puzzle.path.has(bead) }
+
   var picture = Picture { ..unmarked(puzzle.design), stain: replay.stain(played) }
   picture.draw(puzzle.path, :name)
   picture
@@ -76,6 +131,33 @@ pub fn searched(puzzle: Puzzle, played: Size) -> Picture {
 
 // Draws a trail over whatever is there.
 pub fn Picture.draw(edit self, trail: [Bead], mark: Mark) {
+  claim identical(self, Picture { ..old self, marks: @marks, lines: @lines })
+  claim @marks.size == old @marks.size
+  claim every bead, shown in @marks {
+    shown == if trail.has(bead) { mark } else { (old @marks)[bead] }
+  }
+
+  claim every line: Line {
+    @lines.has(line)
+      == ((old @lines).has(line) or (trail.size > 1 and line.trail == trail and line.mark == mark))
+  }
+
   for bead in trail { @marks[bead] = mark }
   if trail.size > 1 { @lines.push(Line { trail, mark }) }
+}
+
+fn Picture.draw_each(edit self, all: [Trail], mark: Mark) {
+  claim identical(self, Picture { ..old self, marks: @marks, lines: @lines })
+  claim @marks.size == old @marks.size
+  claim every bead, shown in @marks {
+    shown == if all.any(trail => trail.has(bead)) { mark } else { (old @marks)[bead] }
+  }
+
+  claim every line: Line {
+    @lines.has(line)
+      == ((old @lines).has(line)
+        or (line.trail.size > 1 and all.has(line.trail) and line.mark == mark))
+  }
+
+  for trail in all { @draw(trail, mark) }
 }

@@ -1,6 +1,7 @@
 // Steps and questions that the page tests share.
 import test_tabs { BrowserTab, css, open_tab }
 import ./code
+import ./hand
 import ./sample
 
 pub fn begin(name: Str) -> BrowserTab {
@@ -20,6 +21,16 @@ pub fn trace_sam() -> BrowserTab {
 // The letters of the beads that have this mark, in alphabetical order.
 pub fn letters_marked(tab: BrowserTab, mark: Str) -> Text {
   tab.texts(css(".bead.is-{mark}")).sorted().join("")
+}
+
+// The numbers of the beads that have this mark.
+pub fn beads_marked(tab: BrowserTab, mark: Str) -> List<Int> {
+  List
+    .filled_by(97, bead => Int(bead))
+    .filter(
+      bead => tab.count(css(".bead.is-{mark}[transform='translate({hand.points[bead].svg()})']"))
+        == 1
+    )
 }
 
 pub fn select(tab: BrowserTab, vine: Str) { tab.click(css(".vine-button[aria-label^='{vine}:']")) }

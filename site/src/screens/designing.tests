@@ -1,5 +1,5 @@
 import test_tabs { css }
-import ../player { letters_marked, plant, plant_sam, select }
+import ../player { beads_marked, letters_marked, plant, plant_sam, select }
 
 with test_tabs
 
@@ -42,6 +42,29 @@ test "an extra copy is pointed out, on the hand and by its words" {
   tab.click(css(".verdict button", text: "SAMOSA"))
   tab.click("Remove SAMOSA")
   expect tab.is_visible("SAM appears exactly once.") and letters_marked(tab, "repeat") == ""
+}
+
+test "copies that share beads are each drawn and listed, and marked over any false start" {
+  tab = plant_sam()
+
+  // Both of the last two beads of DRESS touch the A of PUMA.
+  plant(tab, "Left of the ring", "dress")
+  expect tab.is_visible("SAM appears 2 times.")
+  expect beads_marked(tab, "repeat") == [2, 3, 84, 85] and beads_marked(tab, "decoy").is_empty()
+  expect tab.count(css(".trail.is-repeat")) == 2
+  expect tab.texts(css(".verdict li button")) == ["DRESS", "PUMA", "DRESS", "PUMA"]
+}
+
+test "a name that lies along one vine is marked, but the groom can't be sent in" {
+  tab = plant_sam()
+  tab.click("Fill 16 bare vines at random")
+  plant(tab, "Index finger", "samosa")
+  select(tab, "Thumb")
+  tab.type("Search the words", "lace")
+  expect tab.texts(css(".harm")) == ["in plain sight"]
+  tab.press_in("Search the words", "enter")
+  expect tab.is_visible("SAM is in plain sight.") and tab.is_disabled("Send in the groom")
+  expect beads_marked(tab, "name") == [4, 5, 6]
 }
 
 test "a word that's pointed at is tried on the hand, but isn't kept" {
