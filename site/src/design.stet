@@ -39,7 +39,15 @@ pub fn Design.plant(edit self, vine: Vine, word: Str) -> Bool {
   true
 }
 
+// The design as it would be if the player picked this word.
+pub fn Design.with_word(take self, vine: Vine, word: Str) -> Design {
+  _ = @plant(vine, word)
+  self
+}
+
 pub fn Design.uses_elsewhere(self, word: Str, vine: Vine) -> Bool {
+  claim result == any other, planted in @planted { other != vine and planted == word }
+
   for other, planted in @planted {
     if other != vine and planted == word { return true }
   }

@@ -29,6 +29,8 @@ pub fn judge(pattern: Pattern, letters: [u8], name: [u8]) -> Verdict {
     :repeated(copies) => copies.size >= 2 and lists_each_copy(pattern, letters, name, copies)
   }
 
+  claim lists_each_copy(pattern, letters, name, result.copies())
+
   copies = without_reversals(trails.spelling(pattern, letters, name))
   if copies.size > 1 { return :repeated(copies) }
   path = copies.first() else return :missing

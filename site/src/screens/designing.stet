@@ -16,7 +16,7 @@ pub view Designing(design: Design) {
 
   // The word that the player is pointing at is tried on the hand, but isn't part of the design.
   var preview: Text? = none
-  live shown = if @preview is some(word) { with_word(design, @vine, word) } else { design }
+  live shown = if @preview is some(word) { design.with_word(@vine, word) } else { design }
 
   fn select(other: Vine) {
     @vine = other
@@ -49,11 +49,6 @@ pub view Designing(design: Design) {
     />
     <Footer design={design}/>
   </section>
-}
-
-fn with_word(take design: Design, vine: Vine, word: Str) -> Design {
-  _ = design.plant(vine, word)
-  design
 }
 
 view VineButton(vine: Vine, word: Text?, is_selected: Bool, on.press) {
