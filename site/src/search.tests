@@ -1,4 +1,5 @@
 import ./ladder { Letter, ladder, spell }
+import ./plain_groom { plain_steps }
 import ./verdict { judge }
 
 const downward: List<Bead> = [0, 1, 2, 3, 4, 5, 6, 7, 8, 9, 10, 11]
@@ -32,28 +33,6 @@ test "he gives up at the end of his round if the name isn't there" {
 
 type Start = Int where 0 <= it < 12
 
-// The same search written the obvious way, by recursion.
-type PlainGroom { letters: Text, name: Text, known: Set<Bead> = Set(), log: List<Text> = [] }
-
-fn PlainGroom.trace(edit self, trail: [Bead]) -> Bool {
-  if trail.size == @name.size { return true }
-  head = trail[trail.size - 1]
-  for bead in downward {
-    if not ladder().joins(head, bead) or trail.has(bead) { continue }
-    if @letters[bead] == @name[trail.size] {
-      @known.add(bead)
-      @log.push("follow {bead}")
-      if @trace(trail + [bead]) { return true }
-    } else if not @known.has(bead) {
-      @known.add(bead)
-      @log.push("peek {bead}")
-    }
-  }
-
-  @log.push("back_out {head}")
-  false
-}
-
 test "he searches as a recursive model does" (
   grid: [Letter; 12],
   typed: [Letter; 5],
@@ -61,14 +40,7 @@ test "he searches as a recursive model does" (
 ) {
   (letters, name) = (spell(grid), spell(typed))
   round = downward[first..] + downward[..first]
-  var plain = PlainGroom { letters, name }
-  for bead in round {
-    plain.known.add(bead)
-    plain.log.push("scan {bead}")
-    if letters[bead] == name[0] and plain.trace([bead]) { break }
-  }
-
-  expect describe(search(ladder(), letters, name, round).steps) == plain.log.join(", ")
+  expect search(ladder(), letters, name, round).steps == plain_steps(ladder(), letters, name, round)
 }
 
 test "letters that he hasn't inspected make no difference to him" (
