@@ -75,3 +75,27 @@ test "a better design becomes the best" {
   see_result(tab)
   expect tab.has_text(css(".record"), "ARJUN is 528.")
 }
+
+test "each name has a best of its own, which another tab's designs don't disturb" {
+  first = open_sample()
+  see_result(first)
+  second = plant_sam()
+  second.click("Fill 16 bare vines at random")
+  see_result(second)
+  expect second.texts(css(".record")) == ["That’s your best for SAM."]
+  expect first.texts(css(".record")) == ["That’s your best for ARJUN."]
+
+  third = open_sample()
+  plant(third, "Thumb", "mint")
+  see_result(third)
+  expect third.has_text(css(".record"), "ARJUN is 528.")
+}
+
+test "a tab that's showing a result hears of a better design from another" {
+  first = open_sample()
+  plant(first, "Thumb", "mint")
+  see_result(first)
+  expect first.texts(css(".record")) == ["That’s your best for ARJUN."]
+  see_result(open_sample())
+  expect score(first) == "510" and first.has_text(css(".record"), "ARJUN is 528.")
+}

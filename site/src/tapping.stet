@@ -13,6 +13,11 @@ pub fn tap(letters: [u8], name: [u8], trail: [Bead], bead: Bead) -> Trail fails 
     result.size <= name.size and spells(hand.layout, letters, result, name[..result.size])
   }
 
+  // A tap that would carry the name on is never refused.
+  claim if spells(hand.layout, letters, trail + [bead], name[..trail.size + 1]) {
+    succeeds and result == trail + [bead]
+  }
+
   if trail.find(bead) is some(at) {
     return trail[..if at == trail.size - 1 { at } else { at + 1 }]
   }
