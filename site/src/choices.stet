@@ -63,24 +63,14 @@ pub fn ranked(design: Design, vine: Vine) -> List<Choice> {
   beads = hand.layout.beads_of(vine)
   var letters = design.letters(), choices = List<Choice>()
   for done, word in words.by_length[beads.size] {
+    // Each word is written over the last one, so the other vines keep the design's letters.
     invariant agree_off(vine, letters, design.letters())
-    invariant every choice in choices {
-      can_plant(design, vine, choice.word)
-        and describes(choice, vine, design.with_word(vine, choice.word))
-        and (not choice.is_hidden or choice.copies == 1)
-    }
-
     invariant every other in words.by_length[beads.size][..done] {
       design.uses_elsewhere(other, vine) or any choice in choices { choice.word == other }
     }
 
     if design.uses_elsewhere(word, vine) { continue }
-    for position, bead in beads {
-      invariant agree_off(vine, letters, design.letters())
-      invariant every i in 0..position { letters[beads[i]] == word[i] }
-
-      letters[bead] = word[position]
-    }
+    for position, bead in beads { letters[bead] = word[position] }
 
     proof only_its_vine_changes(design, vine, word, letters)
     choices.push(weigh(word, vine, letters, design.name))
@@ -125,10 +115,7 @@ proof fn only_its_vine_changes(design: Design, vine: Vine, word: Str, letters: [
   spec planted = design.with_word(vine, word)
   prove every bead, letter in letters { letter == planted.letters()[bead] } by {
     spec owner = hand.layout.vine_of[bead]
-    prove owner < hand.vine_count
     hand.vine_is_one_run(owner)
     prove hand.layout.beads_of(owner)[bead - hand.first_beads[owner]] == bead
-    prove shows(planted.letters(), owner, planted.planted[owner])
-    prove shows(design.letters(), owner, design.planted[owner])
   }
 }

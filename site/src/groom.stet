@@ -156,8 +156,6 @@ pub fn Groom.step(edit self, pattern: Pattern, letter: u8) -> Step {
   prove @work_left(pattern) < (old self).work_left(pattern) by {
     spec each_one = most_leads(pattern, @name.size - lead.size - 1)
     spec added = @leads[(old @leads).size - 1..]
-    prove added.size <= pattern.bead_count()
-    prove every longer in added { most_leads(pattern, @name.size - longer.size) == each_one }
     prove added.sum(longer => most_leads(pattern, @name.size - longer.size))
       == added.size * each_one
     prove added.size * each_one <= pattern.bead_count() * each_one

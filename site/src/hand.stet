@@ -114,14 +114,8 @@ pub proof fn vine_is_one_run(vine: Vine) {
   spec first = first_beads[vine]
   spec end = first_beads[vine + 1]
   prove 0 <= first < end <= layout.vine_of.size
-  prove every bead, owner in layout.vine_of { (owner == vine) == (first <= bead < end) } by {
-    cases vine
-  }
-
+  prove every bead, owner in layout.vine_of { (owner == vine) == (first <= bead < end) }
   prove beads.has(Bead(first)) and beads.has(Bead(end - 1))
-  prove layout.vine_of.get(beads[0]) == vine and layout.vine_of.get(beads[beads.size - 1]) == vine
-  prove beads[0] == first
-  prove beads[beads.size - 1] == end - 1
 }
 
 // The groom always starts once from each fingertip, and once from the wrist.

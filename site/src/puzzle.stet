@@ -49,21 +49,15 @@ pub fn Puzzle.attempts(self) -> List<Attempt> {
     @name_alone(start).found is some(found) and is_same_path(found, @path)
   }
 
+  // Wherever the name begins, it's on each of his rounds.
   proof hand.rounds_are_fair()
+  prove every start in hand.starts { start.round.has(@path[0]) }
 
   // Taking the decoys away leaves the name, and can't make another copy of it.
   spec letters = @design.letters()
   spec alone = search.without_decoys(letters, @path)
   prove spells(hand.layout, alone, @path, @design.name)
-  prove every i in 0..@design.name.size { @design.name.bytes[i] != trails.blank }
-  prove every trail: Trail {
-    if spells(hand.layout, alone, trail, @design.name) {
-      spells(hand.layout, letters, trail, @design.name)
-    }
-  }
-
   prove is_only_copy(hand.layout, alone, @design.name, @path)
-  prove every start in hand.starts { start.round.has(@path[0]) }
 
   rounds = hand.starts.map(start => start.round)
   search.attempts(hand.layout, @design.letters(), @design.name, @path, rounds)

@@ -28,7 +28,6 @@ pub fn search(pattern: Pattern, letters: [u8], name: [u8], round: [Bead]) -> Sea
 
   var groom = Groom(name, round), steps = List<Step>()
   while groom.next_bead() is some(bead) {
-    invariant groom.stays_on(pattern)
     invariant groom.trail == (steps.last()?.trail else [])
     invariant every i in 0..steps.size - 1 { steps[i].trail.size < name.size }
     invariant groom.name == name and groom.is_right_about(pattern, letters)

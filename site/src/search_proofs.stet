@@ -23,6 +23,7 @@ pub proof fn letters_are_ignored_until_seen(
   claim taken <= others.size and others[..taken] == steps[..taken]
   claim others.get(taken)?.bead == steps.get(taken)?.bead
 
+  // On each design, the steps that are returned are the passes of the loop.
   each_pass_is_a_step(pattern, letters, name, round)
   each_pass_is_a_step(pattern, changed, name, round)
 

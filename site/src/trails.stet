@@ -91,7 +91,6 @@ fn next_steps(pattern: Pattern, letters: [u8], start: [Bead], letter: u8) -> Lis
   neighbors = pattern.neighbors[start[start.size - 1]]
   var longer = List<Trail>()
   for done, bead in neighbors {
-    invariant has_no_repeats(longer)
     invariant every trail: Trail {
       longer.has(trail)
         == (ends_well(pattern, letters, trail, letter)
@@ -131,6 +130,7 @@ pub fn false_starts(pattern: Pattern, letters: [u8], name: [u8]) -> List<Trail> 
       trails.has(trail) == spells(pattern, letters, trail, name[..length])
     }
 
+    // The false starts that are shorter than these trails have all been found.
     invariant every trail: Trail {
       dead_ends.has(trail)
         == (trail.size < length and is_false_start(pattern, letters, name, trail))
