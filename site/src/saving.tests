@@ -76,6 +76,25 @@ test "a better design becomes the best" {
   expect tab.has_text(css(".record"), "ARJUN is 528.")
 }
 
+test "one more step is enough to become the best, but a tie isn't" {
+  (vine, word, best, kept) = each(
+    ("Little finger", "arena", 529, "Little finger: ARENA"),
+    ("Thumb", "pear", 528, "Thumb: DEAR"),
+  )
+  tab = open_sample()
+  see_result(tab)
+  tab.click("Back to the design")
+  plant(tab, vine, word)
+  see_result(tab)
+  expect score(tab) == "{best}"
+  tab.click("Back to the design")
+  plant(tab, "Thumb", "mint")
+  see_result(tab)
+  expect tab.has_text(css(".record"), "ARJUN is {best}.")
+  tab.click("Bring it back")
+  expect tab.is_visible(kept)
+}
+
 test "each name has a best of its own, which another tab's designs don't disturb" {
   first = open_sample()
   see_result(first)

@@ -1,5 +1,5 @@
 import test_tabs { css }
-import ../player { beads_marked, letters_marked, plant, plant_sam, select }
+import ../player { beads_marked, letters_marked, open_sample, plant, plant_sam, select }
 
 with test_tabs
 
@@ -33,6 +33,13 @@ test "the list says what each word would do" {
   expect tab.texts(css(".harm")) == ["no SAM"]
 }
 
+test "a word's three longest false starts are shown, and the rest are counted" {
+  tab = open_sample()
+  select(tab, "Swirl 3")
+  tab.type("Search the words", "jasper")
+  expect tab.texts(css(".lure")) == ["ARJ…", "ARJ…", "ARJ…"] and tab.texts(css(".more")) == ["+2"]
+}
+
 test "an extra copy is pointed out, on the hand and by its words" {
   tab = plant_sam()
   plant(tab, "Lower wrist", "samosa")
@@ -53,6 +60,18 @@ test "copies that share beads are each drawn and listed, and marked over any fal
   expect beads_marked(tab, "repeat") == [2, 3, 84, 85] and beads_marked(tab, "decoy").is_empty()
   expect tab.count(css(".trail.is-repeat")) == 2
   expect tab.texts(css(".verdict li button")) == ["DRESS", "PUMA", "DRESS", "PUMA"]
+}
+
+test "a third copy is warned of, counted and listed too" {
+  tab = plant_sam()
+  plant(tab, "Lower wrist", "samosa")
+  select(tab, "Index finger")
+  tab.type("Search the words", "masque")
+  expect tab.texts(css(".harm")) == ["3 copies"]
+  tab.press_in("Search the words", "enter")
+  expect tab.is_visible("SAM appears 3 times.")
+  expect tab.texts(css(".verdict li button")) == ["MASQUE", "ROSES", "PUMA", "SAMOSA"]
+  expect beads_marked(tab, "repeat") == [2, 3, 4, 5, 6, 85, 91, 92, 93]
 }
 
 test "a name that lies along one vine is marked, but the groom can't be sent in" {

@@ -54,6 +54,20 @@ test "he forgets everything between starts, but the henna goes on darkening" {
   expect stain(tab).contains("0.188")
 }
 
+test "a search adds nothing to the score, and isn't shown as the name, until its last step" {
+  tab = watch_sample()
+  tab.type("Steps played", "123")
+  expect score(tab) == "0" and tab.texts(css(".cost")).join("") == ""
+  expect letters_marked(tab, "decoy") == "AJRU" and letters_marked(tab, "name") == ""
+
+  // The six searches have 889 steps in all.
+  tab.type("Steps played", "888")
+  expect score(tab) == "409" and tab.texts(css(".cost")).join("") == "+66+4+122+109+108"
+  tab.type("Steps played", "889")
+  expect score(tab) == "528" and tab.is_visible("He found ARJUN")
+  expect stain(tab).contains("0.773")
+}
+
 test "he plays by himself, and waits while paused" {
   tab = watch_sample()
   wait(1s)
