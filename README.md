@@ -10,7 +10,7 @@ hide a name among vines of real words, and plant false starts to keep a computer
 3. **Send in the groom.** The henna darkens as he searches. Try to beat Auntie, who always takes the
    top word on the list. Then copy a link, and let a friend be the groom.
 
-The design, and your best one for each name, are saved in the browser.
+The design, and your best one for each name, are saved in the browser. A tie keeps the older one.
 
 It's written in Stet, whose pages are experimental. It has only been tried in Chromium, and needs
 Node 22.15 or later to build.
@@ -43,34 +43,71 @@ The brief leaves some things open, and these are the choices that were made:
 
 ## What's proved
 
-The proofs are about calls that return. That a search always ends is only tested.
+Working out a puzzle's searches and its score is proved to end without a panic, so long as memory
+lasts. The other proofs are about calls that return. They all stop at the views, so page tests check
+that each screen passes the right values to these rules, and draws what it gets back.
+
+**The name appears once**
 
 - **The count of copies is right.** For any letters, "exactly once" means that one path spells the
   name and no other does. "Isn't on the hand" means that none does, and a list of copies has each of
   them once (verdict.stet, trails.stet).
+- **The letters are the player's words.** Each vine's beads spell its word from end to end, and a
+  bare vine's are blank (design.stet, hand.stet).
 - **Only a fair design can be scored.** The page scores only a `Puzzle`, which has a word on every
   vine and just one copy of the name, across at least two vines (puzzle.stet). Every word in a design
   is built in, fits its vine and is used once, even if it came from a link (design.stet).
-- **The groom doesn't cheat.** Changing any letters that he never inspects leaves every one of his
-  steps the same (search_proofs.stet), and he remembers only beads that he has stepped to.
-- **He doesn't miss the name.** If a copy starts on a bead in his round, he doesn't give up, and what
-  he finds does spell the name (search.stet).
+- **Extra copies are pointed out.** The designer's picture has a line along every copy, and marks
+  each of its beads, as a repeat if there's more than one copy. It marks the other beads of every
+  false start as decoys, and points out nothing else (picture.stet). The false starts are all the
+  trails that begin the name and can't go on, once each and longest first (trails.stet).
+- **The word list tells the truth.** It has every word that can be planted on the vine, and no other.
+  A word's copies and false starts are those that the design would have once it was planted. Words
+  that leave the name hidden come first, with the most decoy letters at the top (choices.stet).
+
+**The groom knows only what he has inspected**
+
+- **He doesn't cheat, at any step.** If two designs agree on the beads that he has inspected so far,
+  he has taken the same steps on both, and picks the same bead next or stops on both. So letters that
+  he never inspects change nothing (search_proofs.stet). He remembers only beads that he has stepped
+  to (groom.stet).
+- **He doesn't miss the name.** Every search ends. If a copy starts on a bead in his round, he finds
+  one, and stops on the step that completes it (search.stet). Each round on the hand has every bead,
+  so all six searches of a puzzle end on its path, with the decoys or without (puzzle.stet).
+
+**The score is a total over fixed starts**
+
+- **The score** adds up the steps of one fresh search from each of six starts, less those of the same
+  search with only the name on the hand (puzzle.stet). The starts are on six different vines, and
+  don't depend on the design (hand.stet).
+- **The replay** plays those searches in turn, and its running score counts just the ones that are
+  over. It ends on the same score that's compared with Auntie's and the saved best (replay.stet).
+
+**The helpers**
+
 - **Filling at random** keeps the words that you chose, and never adds or removes a copy. Hiding a
   name along a path leaves just that copy. Both rules are checked on every call, and what's proved is
   that no result gets past the check (hiding.stet).
-- **A friend's taps** only ever trace a fair path that spells the start of the name (tapping.stet).
+- **A friend's taps** only ever trace a fair path that spells the start of the name, and a tap that
+  would carry it on is always taken (tapping.stet).
 
 ## What's only tested
 
-- Which beads touch on the hand, that each round has every bead, and that a design's words are laid
-  on the right beads.
-- Looking a word up in the built-in list, and checking its length, which the claims about words use.
-- The groom's exact steps, which are compared with a recursive model on generated designs.
-- The score, and that decoys never save him steps. The sample's figures were checked against a
+- Which beads touch on the hand and where they're drawn, that the starts are the fingertips and the
+  wrist, and the order of each round.
+- Looking a word up in the built-in list, which the claims about words use, and that the list has no
+  word twice.
+- The groom's exact steps, and so what the score counts as one. They're compared with a recursive
+  model on generated letters, on a small ladder and from all six starts on the hand. The score is
+  compared with that model's on generated puzzles, and the sample's figures were checked against a
   separate program.
-- That words are found for all sorts of names, and that a glowing bead always leads somewhere.
-- The false starts, the order of the word list, and Auntie.
-- Everything that's drawn, and saving, links and undo. Page tests read these back.
+- That decoys never save him steps, so a score is never negative. That's tried on the same ladder,
+  hand and puzzles.
+- That words are found for all sorts of names, that filling at random leaves no vine bare, and that a
+  glowing bead always leads somewhere.
+- Auntie's design, and how the henna darkens.
+- Everything that's drawn, and saving, links and undo. Page tests read these back, and try two tabs
+  on the same design and the same bests.
 
 ## The code
 
@@ -85,7 +122,8 @@ It's all in site/src. These files have the rules, and no vars or views:
 | hiding, choices, auntie, tapping | Finding and ranking words, the rival, and a friend's search |
 
 studio, records and sharing have the state. picture says what the hand shows, board and ornaments
-draw it, and screens/ has the screens.
+draw it, and screens/ has the screens. plain_groom.tests has the model that the groom is tested
+against. proofs/found, at the project's top, is written by `stet prove` to save long searches.
 
 The page uses Stet's look, icons, combobox, dialog, toasts, tooltips, shortcuts and undo. It leaves
 out two parts that might have fitted:
