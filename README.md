@@ -95,6 +95,8 @@ that each screen passes the right values to these rules, and draws what it gets 
 
 - Which beads touch on the hand and where they're drawn, that the starts are the fingertips and the
   wrist, and the order of each round.
+- What it means for two beads to be joined, and for two trails to be the same path. The code and the
+  claims share those two definitions.
 - Looking a word up in the built-in list, which the claims about words use, and that the list has no
   word twice.
 - The groom's exact steps, and so what the score counts as one. They're compared with a recursive
