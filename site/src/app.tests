@@ -1,5 +1,5 @@
 import test_tabs { css, open_tab, wait }
-import ./player { begin, letters_marked, open_sample, trace_sam }
+import ./player { begin, letters_marked, open_sample, pick_sams_beads, plant, plant_sam, trace_sam }
 
 with test_tabs
 
@@ -53,6 +53,15 @@ test "giving up halfway through a move leaves the design as it was" {
   tab.click("Move the name")
   tab.click("Upper wrist, bead 1")
   tab.click("Cancel")
+  expect tab.texts(css(".bead")) == before
+}
+
+test "moving the name to where it already is leaves every word in place" {
+  tab = plant_sam()
+  plant(tab, "Ring finger", "rings")
+  before = tab.texts(css(".bead"))
+  tab.click("Move the name")
+  pick_sams_beads(tab)
   expect tab.texts(css(".bead")) == before
 }
 

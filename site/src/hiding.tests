@@ -47,3 +47,10 @@ test "moving the name removes the old copy, and keeps the other words" {
   expect moved.verdict() == :hidden(route)
   expect moved.planted[..5] == design.planted[..5]
 }
+
+test "a word isn't taken from a finger to make a hiding place in the palm" {
+  var design = Design("RAJ")
+  expect design.plant(1, "RABBIT")
+  moved = hide_along(design, [26, 32, 38]) else panic("no words")
+  expect moved.planted[1] == "RABBIT"
+}

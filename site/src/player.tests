@@ -12,9 +12,13 @@ pub fn begin(name: Str) -> BrowserTab {
 }
 
 // Hides SAM from the left of the ring up into the thumb.
+pub fn pick_sams_beads(tab: BrowserTab) {
+  for bead in ["Left of the ring, bead 5", "Thumb, bead 4", "Thumb, bead 3"] { tab.click(bead) }
+}
+
 pub fn trace_sam() -> BrowserTab {
   tab = begin("Sam")
-  for bead in ["Left of the ring, bead 5", "Thumb, bead 4", "Thumb, bead 3"] { tab.click(bead) }
+  pick_sams_beads(tab)
   tab
 }
 
