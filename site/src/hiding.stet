@@ -37,6 +37,17 @@ pub fn hide_along(design: Design, route: [Bead]) -> Design? {
     moved.name == design.name and moved.verdict() is :hidden(path) and is_same_path(path, route)
   }
 
+  // A word is only lost if it would make or break a copy, or is now on another vine.
+  claim if result is some(moved) {
+    every vine, planted in design.planted {
+      if planted is some(word) and moved.planted[vine] != word {
+        moved.uses_elsewhere(word, vine) or moved.with_word(vine, word).verdict() != moved.verdict()
+      }
+    }
+  }
+
+  claim if design.verdict() is :hidden(path) and is_same_path(path, route) { result == design }
+
   var moved = try plant_route(design.name, route)
   for vine, planted in design.planted {
     if planted is some(word) { _ = plant_harmlessly(edit moved, vine, word) }

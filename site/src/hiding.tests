@@ -1,3 +1,4 @@
+import ./auntie
 import ./name { read_name }
 
 const names = [
@@ -53,4 +54,34 @@ test "a word isn't taken from a finger to make a hiding place in the palm" {
   expect design.plant(1, "RABBIT")
   moved = hide_along(design, [26, 32, 38]) else panic("no words")
   expect moved.planted[1] == "RABBIT"
+}
+
+// Whether a word could go back on its vine, if the page chose again for one of the vines it filled.
+fn could_return(design: Design, moved: Design, vine: Vine, word: Str) -> Bool {
+  var tries: List<Design> = [moved.with_word(vine, word)]
+  for other, chosen in moved.planted {
+    if other == vine or chosen is none or chosen == design.planted[other] { continue }
+    for stand_in in words_for(design.name, moved.verdict().copies()[0], other) {
+      tries.push(moved.with_word(other, stand_in).with_word(vine, word))
+    }
+  }
+
+  tries.any(tried => tried.planted[vine] == word and tried.verdict() == moved.verdict())
+}
+
+// The best decoys are full of the name's letters, so they're the words that a move may clash with.
+test "a move loses no word that the page could have made room for" (seed: u32) {
+  var rng = random.new(seed)
+  name = read_name(rng.choice(["Al", "Raj", "Anna", "Qasim", "Xavier"]) else panic("no names"))
+  var design = auntie.hide(name) else panic("no route for {name}")
+  for vine in 0..hand.vine_count { auntie.plant_top_word(edit design, vine) }
+
+  for _ in 0..4 {
+    route = random_route(name, edit rng) else panic("no route for {name}")
+    moved = hide_along(design, route) else panic("no words for {name}")
+    for vine, planted in design.planted {
+      word = planted else continue
+      expect moved.planted[vine] == word or not could_return(design, moved, vine, word)
+    }
+  }
 }
