@@ -31,29 +31,77 @@ pub fn random_route(name: Name, edit rng: Rng) -> Trail? {
   none
 }
 
+// A word is only lost if it would make or break a copy, or is now on another vine.
+spec fn is_back_or_blocked(moved: Design, vine: Vine, planted: Text?) -> Bool {
+  word = planted else return true
+  moved.planted[vine] == word
+    or moved.uses_elsewhere(word, vine)
+    or moved.with_word(vine, word).verdict() != moved.verdict()
+}
+
 // Hides the name along a route, and keeps each of the design's words that doesn't get in the way.
 pub fn hide_along(design: Design, route: [Bead]) -> Design? {
   claim if result is some(moved) {
     moved.name == design.name and moved.verdict() is :hidden(path) and is_same_path(path, route)
   }
 
-  // A word is only lost if it would make or break a copy, or is now on another vine.
   claim if result is some(moved) {
-    every vine, planted in design.planted {
-      if planted is some(word) and moved.planted[vine] != word {
-        moved.uses_elsewhere(word, vine) or moved.with_word(vine, word).verdict() != moved.verdict()
-      }
-    }
+    every vine, planted in design.planted { is_back_or_blocked(moved, vine, planted) }
   }
 
   claim if design.verdict() is :hidden(path) and is_same_path(path, route) { result == design }
 
+  if design.verdict() is :hidden(path) and is_same_path(path, route) { return design }
   var moved = try plant_route(design.name, route)
+
+  // Each turn brings one more word back, and none is taken away again.
+  loop {
+    if not bring_back_word(edit moved, design)
+        and not make_room_for_word(edit moved, design, route) {
+      return moved
+    }
+  }
+}
+
+// Plants one more of the player's words. Returns false if each that's missing is in the way.
+fn bring_back_word(edit moved: Design, design: Design) -> Bool {
+  claim moved.name == old moved.name and moved.verdict() == (old moved).verdict()
+  claim result or every vine, planted in design.planted { is_back_or_blocked(moved, vine, planted) }
+
   for vine, planted in design.planted {
-    if planted is some(word) { _ = plant_harmlessly(edit moved, vine, word) }
+    word = planted else continue
+    if moved.planted[vine] != word and plant_harmlessly(edit moved, vine, word) { return true }
   }
 
-  moved
+  false
+}
+
+// The route's words were picked without regard to the player's. So one of them may be the very word
+// that's missing, or spell the name again with it. This looks for another to take its place.
+fn make_room_for_word(edit moved: Design, design: Design, route: [Bead]) -> Bool {
+  claim moved.name == old moved.name and moved.verdict() == (old moved).verdict()
+  claim result or identical(moved, old moved)
+
+  verdict = moved.verdict()
+  for vine, planted in design.planted {
+    word = planted else continue
+    if moved.planted[vine] == word or not meets(word, pins_on(design.name, route, vine)) {
+      continue
+    }
+
+    for other, picked in copy moved.planted {
+      if other == vine or picked is none or picked == design.planted[other] { continue }
+      for stand_in in words_for(design.name, route, other) {
+        var changed = moved.with_word(other, stand_in)
+        if changed.plant(vine, word) and changed.verdict() == verdict {
+          moved = changed
+          return true
+        }
+      }
+    }
+  }
+
+  false
 }
 
 // Puts a random word on each bare vine, and never makes another copy of the name.
