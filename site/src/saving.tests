@@ -26,6 +26,18 @@ test "the old design survives starting another name and giving up, or undoing it
   expect tab.is_visible("SAM appears exactly once.")
 }
 
+test "a half-finished design is still there after hiding another name and reloading" {
+  tab = plant_sam()
+  tab.click("Another name")
+  tab.type("Whose name will you hide?", "Omar")
+  tab.click("Begin")
+  tab.click("Choose for me")
+  tab.reload()
+  tab.type("Whose name will you hide?", "Sam")
+  tab.click("Begin")
+  expect tab.is_visible("Thumb: PUMA") and tab.is_visible("Left of the ring: ROSES")
+}
+
 test "two tabs work on the same design, and neither can undo the other's word" {
   first = plant_sam()
   second = open_tab("/")
