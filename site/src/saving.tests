@@ -1,4 +1,4 @@
-import test_tabs { css, open_tab }
+import test_tabs { BrowserTab, css, open_tab }
 import ./player { open_sample, plant, plant_sam, score, see_result }
 
 with test_tabs
@@ -129,4 +129,46 @@ test "a tab that's showing a result hears of a better design from another" {
   expect first.texts(css(".record")) == ["That’s your best for ARJUN."]
   see_result(open_sample())
   expect score(first) == "510" and first.has_text(css(".record"), "ARJUN is 528.")
+}
+
+type Suitor = sam | omar | raj
+type Act = hide(Suitor) | plant | undo | redo | reload
+type Session = List<(Bool, Act)> where it.size <= 10
+
+fn name_shown(tab: BrowserTab) -> Text { tab.texts(css(".verdict strong"))[0].cut(' ').0 }
+
+// Asks for a name. If there's no design for it, the page is left to choose a hiding place.
+fn turn_to(tab: BrowserTab, name: Str) {
+  tab.click("Another name")
+  tab.type("Whose name will you hide?", name)
+  tab.click("Begin")
+  if tab.is_visible("Choose for me") { tab.click("Choose for me") }
+}
+
+test "whatever is done in two tabs, each name's design comes back as it was left" (
+  session: Session,
+) {
+  tabs = [plant_sam(), open_tab("/")]
+  tabs[1].click("Carry on with SAM")
+  var name = "SAM", left = Map<Text, List<Text>>()
+  left[name] = tabs[0].texts(css(".bead"))
+  for (is_second, act) in session + Suitor.all.map(suitor => (false, Act.hide(suitor))) {
+    tab = tabs[Int(is_second)]
+    match act {
+      :hide(suitor) => turn_to(tab, suitor.name)
+      :plant => tab.press_in("Search the words", "enter")
+      :undo => if tab.is_enabled("Undo") { tab.click("Undo") }
+      :redo => if tab.is_enabled("Redo") { tab.click("Redo") }
+      :reload => {
+        tab.reload()
+        tab.click("Carry on with {name}")
+      }
+    }
+
+    (now, letters) = (name_shown(tab), tab.texts(css(".bead")))
+    is_edit = now == name and act is :plant | :undo | :redo
+    if not is_edit and left.get(now) is some(before) { expect letters == before }
+    name = now
+    left[name] = letters
+  }
 }
