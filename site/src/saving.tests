@@ -1,5 +1,6 @@
+import random
 import test_tabs { BrowserTab, css, open_tab }
-import ./player { open_sample, plant, plant_sam, score, see_result }
+import ./player { open_sample, plant, plant_sam, score, see_result, trace_sam }
 
 with test_tabs
 
@@ -36,6 +37,29 @@ test "a half-finished design is still there after hiding another name and reload
   tab.type("Whose name will you hide?", "Sam")
   tab.click("Begin")
   expect tab.is_visible("Thumb: PUMA") and tab.is_visible("Left of the ring: ROSES")
+}
+
+test "the first screen offers each name's design once, with the open one first" {
+  tab = plant_sam()
+  for name in ["Omar", "Raj", "Omar"] { turn_to(tab, name) }
+  tab.reload()
+  expect tab.texts(css(".drafts button"))
+    == ["OMAR", "SAM", "RAJ"].map(name => "Carry on with {name}")
+  tab.click("Carry on with SAM")
+  expect tab.is_visible("Thumb: PUMA")
+}
+
+test "bringing the best back can be undone, even if another tab has turned to another name" {
+  first = open_sample()
+  see_result(first)
+  first.click("Back to the design")
+  plant(first, "Thumb", "mint")
+  see_result(first)
+  _ = trace_sam()
+  first.click("Bring it back")
+  expect first.is_visible("Thumb: DEAR")
+  first.click("Undo")
+  expect first.is_visible("Thumb: MINT")
 }
 
 test "two tabs work on the same design, and neither can undo the other's word" {
@@ -131,9 +155,10 @@ test "a tab that's showing a result hears of a better design from another" {
   expect score(first) == "510" and first.has_text(css(".record"), "ARJUN is 528.")
 }
 
-type Suitor = sam | omar | raj
-type Act = hide(Suitor) | plant | undo | redo | reload
-type Session = List<(Bool, Act)> where it.size <= 10
+type Act = hide(Text) | plant | undo | redo | reload
+
+const turns: List<Act> = [:hide("Sam"), :hide("Omar"), :hide("Raj")]
+const acts: List<Act> = turns + [:plant, :plant, :undo, :redo, :reload]
 
 fn name_shown(tab: BrowserTab) -> Text { tab.texts(css(".verdict strong"))[0].cut(' ').0 }
 
@@ -145,17 +170,19 @@ fn turn_to(tab: BrowserTab, name: Str) {
   if tab.is_visible("Choose for me") { tab.click("Choose for me") }
 }
 
-test "whatever is done in two tabs, each name's design comes back as it was left" (
-  session: Session,
-) {
+// A session takes several seconds, so a few long ones are drawn.
+test "whatever is done in two tabs, each name's design comes back as it was left" {
+  set_time_limit(120s)
+  var rng = random.new(each(1..=4))
+  session = List.filled_by(20, _ => acts[rng.below(acts.size)]) + turns
   tabs = [plant_sam(), open_tab("/")]
   tabs[1].click("Carry on with SAM")
   var name = "SAM", left = Map<Text, List<Text>>()
   left[name] = tabs[0].texts(css(".bead"))
-  for (is_second, act) in session + Suitor.all.map(suitor => (false, Act.hide(suitor))) {
-    tab = tabs[Int(is_second)]
+  for act in session {
+    tab = tabs[rng.below(2)]
     match act {
-      :hide(suitor) => turn_to(tab, suitor.name)
+      :hide(other) => turn_to(tab, other)
       :plant => tab.press_in("Search the words", "enter")
       :undo => if tab.is_enabled("Undo") { tab.click("Undo") }
       :redo => if tab.is_enabled("Redo") { tab.click("Redo") }

@@ -1,10 +1,11 @@
-// The design that the player is working on, and which screen they're looking at.
+// The designs that the player is working on, and which screen they're looking at.
 import random { Rng }
 import storage
 import extra/undo
 import widgets/toasts
 import ./code
 import ./design { Design }
+import ./drafts
 import ./hiding
 import ./name { Name }
 import ./pattern { Bead, Vine }
@@ -28,6 +29,12 @@ var history = undo.History<Design?>.new()
 live saved = storage.slot("design", "", on.outside_change: @history.clear())
 pub live current: Design? = code.decode(@saved.value)
 
+// The latest design for each name, with the one that's open first.
+pub live designs: List<Design> = match @current {
+  some(design) => [design] + drafts.all.filter(draft => draft.name != design.name)
+  none => drafts.all
+}
+
 // This is none until the design keeps all the rules.
 pub live ready: Puzzle? = if @current is some(design) { puzzle.from_design(design) } else { none }
 
@@ -43,8 +50,8 @@ pub fn go_home() {
 
 // Returns false if the built-in words can't hide this name.
 pub fn begin(name: Name) -> Bool {
-  if @current?.name == name {
-    @screen = :designing
+  if design_for(name) is some(design) {
+    open(design)
     return true
   }
 
@@ -72,6 +79,8 @@ pub fn stop_tracing(design: Design) {
 }
 
 pub fn open(design: Design) {
+  // If this takes the place of a design that was set aside, Undo has to lead back to that one.
+  if design_for(design.name) is some(latest) { replace_design(latest) }
   replace_design(design)
   @screen = :designing
 }
@@ -110,12 +119,17 @@ pub fn redo_change() {
   if @history.redo(edit design) { save(design else return) }
 }
 
+fn design_for(name: Name) -> Design? { @designs.first_where(design => design.name == name) }
+
 fn replace_design(design: Design) {
   if @current == design { return }
   if @current is not none { @history.record(@current) }
   save(design)
 }
 
-fn save(design: Design) { @saved.set(code.encode(design)) }
+fn save(design: Design) {
+  if @current is some(outgoing) and outgoing.name != design.name { drafts.set_aside(outgoing) }
+  @saved.set(code.encode(design))
+}
 
 fn new_rng() -> Rng { random.new(Random.below(1_000_000_000)) }

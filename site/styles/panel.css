@@ -17,7 +17,6 @@
 .panel > * { flex: none; margin: 0 }
 .panel h1, .panel h2 { color: #5c1d08; letter-spacing: 0 }
 .panel h1 { font-size: 1.75rem; line-height: 1.1 }
-.panel > .link { align-self: start }
 
 .eyebrow {
   color: var(--teal);
@@ -39,6 +38,8 @@
 .name-form input, .name-form button { height: 2.9rem; font-size: 1.1rem }
 .name-form button { align-self: end }
 .name-form p { grid-column: 1 / -1; margin: 0 }
+
+.drafts { display: flex; flex-wrap: wrap; gap: 0.25rem 1.25rem }
 
 .sample { display: grid; gap: 0.75rem; padding-top: 1.25rem; border-top: 1.5px dotted #c98a4b }
 

@@ -67,7 +67,11 @@ view NameForm() {
     <button class="primary">"Begin"</button>
     <p id="name-problem" class="danger" role="alert">{@problem else ""}</p>
   </form>
-  if studio.current is some(design) {
-    <button class="link" on.click={studio.show(:designing)}>"Carry on with {design.name}"</button>
+  if not studio.designs.is_empty() {
+    <div class="drafts">
+      for design in studio.designs key design.name {
+        <button class="link" on.click={studio.open(design)}>"Carry on with {design.name}"</button>
+      }
+    </div>
   }
 }

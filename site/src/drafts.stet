@@ -1,0 +1,17 @@
+// The designs that the player has set aside to work on another name. The entry for the name that's
+// open may be out of date, since studio saves that design.
+import json { Json }
+import storage
+import ./code
+import ./design { Design }
+
+data Drafts { by_name: Map<Text, Text> = Map() }
+Drafts is Json
+
+live saved = storage.slot("drafts", Drafts {})
+
+pub live all: List<Design> = @saved.value.by_name.values().filter_map(line => code.decode(line))
+
+pub fn set_aside(draft: Design) {
+  @saved.change(it => it.by_name[draft.name] = code.encode(draft))
+}
