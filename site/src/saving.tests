@@ -1,6 +1,6 @@
 import random
 import test_tabs { BrowserTab, css, open_tab }
-import ./player { open_sample, plant, plant_sam, score, see_result, trace_sam }
+import ./player { open_sample, pick_sams_beads, plant, plant_sam, score, see_result, trace_sam }
 
 with test_tabs
 
@@ -70,6 +70,16 @@ test "two tabs work on the same design, and neither can undo the other's word" {
   expect first.is_visible("Index finger: GARDEN") and first.is_disabled("Undo")
   plant(first, "Middle finger", "bazaar")
   expect second.is_visible("Index finger: GARDEN") and second.is_visible("Middle finger: BAZAAR")
+}
+
+test "moving the name keeps a word that another tab planted meanwhile" {
+  first = plant_sam()
+  first.click("Move the name")
+  second = open_tab("/")
+  second.click("Carry on with SAM")
+  plant(second, "Index finger", "garden")
+  pick_sams_beads(first)
+  expect second.is_visible("Index finger: GARDEN")
 }
 
 test "a saved design that can't be read is ignored" {
