@@ -1,6 +1,8 @@
 import random
 import test_tabs { BrowserTab, css, open_tab }
-import ./player { open_sample, pick_sams_beads, plant, plant_sam, score, see_result, trace_sam }
+import ./player {
+  begin, open_sample, pick_sams_beads, plant, plant_sam, score, see_result, trace_sam,
+}
 
 with test_tabs
 
@@ -80,6 +82,44 @@ test "moving the name keeps a word that another tab planted meanwhile" {
   plant(second, "Index finger", "garden")
   pick_sams_beads(first)
   expect second.is_visible("Index finger: GARDEN")
+}
+
+type Wait = designing | at_home | moving | on_new_name | hunting | seeking
+
+// Leaves a tab on one of its screens, on the way to working on SAM.
+fn leave_waiting(wait: Wait) -> BrowserTab {
+  if wait == :on_new_name { return begin("Sam") }
+  tab = plant_sam()
+  tab.click("Fill 16 bare vines at random")
+  match wait {
+    :moving => tab.click("Move the name")
+    :hunting => see_result(tab)
+    :at_home | :seeking => tab.click("Another name")
+    else => {}
+  }
+
+  if wait == :seeking { tab.click("Find it yourself") }
+  tab
+}
+
+test "whichever screen a tab was left on, it carries on from what another has done since" {
+  wait = each(Wait.all)
+  first = leave_waiting(wait)
+  second = begin("Sam")
+  if wait == :on_new_name { pick_sams_beads(second) }
+  plant(second, "Index finger", "garden")
+  latest = second.texts(css(".bead"))
+  if each(true, false) { turn_to(second, "Omar") }
+
+  match wait {
+    :moving | :on_new_name => pick_sams_beads(first)
+    :hunting => first.click("Back to the design")
+    :seeking => first.click("Hide a name of your own")
+    else => {}
+  }
+
+  if first.is_visible("Begin") { first.click("Carry on with SAM") } else { turn_to(first, "Sam") }
+  expect first.texts(css(".bead")) == latest
 }
 
 test "a saved design that can't be read is ignored" {
