@@ -37,7 +37,7 @@ task return_to_top {
 view Page() {
   <main id="screen" class="screen light" tabindex="-1" on.keydown={press(event)}>
     match (studio.screen, studio.current) {
-      (:tracing(design), _) => <Tracing design={design}/>
+      (:tracing(name), _) => <Tracing name={name}/>
       (:designing, some(design)) => <Designing design={design}/>
       (:hunting(puzzle), _) => <Hunt
         puzzle={puzzle}

@@ -15,8 +15,8 @@ import ./sharing
 
 pub type Screen =
   | welcome
-  // The design that the name is being hidden in. It replaces the current one only if that's done.
-  | tracing(Design)
+  // This holds no design, since another tab may change it before the path is finished.
+  | tracing(Name)
   | designing
   | hunting(Puzzle)
   // These two are for a design that isn't the player's, which is the sample or a friend's.
@@ -41,6 +41,8 @@ pub live ready: Puzzle? = if @current is some(design) { puzzle.from_design(desig
 pub live can_undo = @history.can_undo()
 pub live can_redo = @history.can_redo()
 
+pub fn design_for(name: Name) -> Design? { @designs.first_where(design => design.name == name) }
+
 pub fn show(next: Screen) { @screen = next }
 
 pub fn go_home() {
@@ -57,25 +59,25 @@ pub fn begin(name: Name) -> Bool {
 
   var rng = new_rng()
   if hiding.random_route(name, edit rng) is none { return false }
-  @screen = :tracing(Design(name))
+  @screen = :tracing(name)
   true
 }
 
-pub fn hide_along(design: Design, route: [Bead]) {
-  if hiding.hide_along(design, route) is some(moved) {
+pub fn hide_along(name: Name, route: [Bead]) {
+  if hiding.hide_along(design_for(name) else Design(name), route) is some(moved) {
     open(moved)
   } else {
     toasts.show("No words were found for that path. Try another.", kind: :warning)
   }
 }
 
-pub fn hide_anywhere(design: Design) {
+pub fn hide_anywhere(name: Name) {
   var rng = new_rng()
-  hide_along(design, hiding.random_route(design.name, edit rng) else [])
+  hide_along(name, hiding.random_route(name, edit rng) else [])
 }
 
-pub fn stop_tracing(design: Design) {
-  @screen = if @current?.name == design.name { :designing } else { :welcome }
+pub fn stop_tracing(name: Name) {
+  @screen = if @current?.name == name { :designing } else { :welcome }
 }
 
 pub fn open(design: Design) {
@@ -118,8 +120,6 @@ pub fn redo_change() {
   var design = copy @current
   if @history.redo(edit design) { save(design else return) }
 }
-
-fn design_for(name: Name) -> Design? { @designs.first_where(design => design.name == name) }
 
 fn replace_design(design: Design) {
   if @current == design { return }

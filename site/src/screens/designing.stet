@@ -103,7 +103,7 @@ view Footer(design: Design) {
     }
     <div class="links">
       <RulesLink/>
-      <button class="link" on.click={studio.show(:tracing(design))}>"Move the name"</button>
+      <button class="link" on.click={studio.show(:tracing(design.name))}>"Move the name"</button>
       <button class="link" on.click={studio.show(:welcome)}>"Another name"</button>
     </div>
   </footer>

@@ -1,9 +1,9 @@
 // The screen on which the player chooses the path that the name will take.
 import icons { Icon }
 import ../board { Board }
-import ../design { Design }
 import ../hand
 import ../hiding
+import ../name { Name }
 import ../parts { BeadButton, NameTiles }
 import ../pattern { Bead }
 import ../picture
@@ -11,21 +11,21 @@ import ../studio
 import ../trails { Trail }
 import ./rules_dialog { RulesLink }
 
-pub view Tracing(design: Design) {
+pub view Tracing(name: Name) {
   var route = Trail()
-  live offered = hiding.next_beads(design.name, @route)
-  live letter = Char(design.name[@route.size])
+  live offered = hiding.next_beads(name, @route)
+  live letter = Char(name[@route.size])
 
   fn add(bead: Bead) {
     if not @offered.has(bead) { return }
-    if @route.size + 1 < design.name.size {
+    if @route.size + 1 < name.size {
       @route.push(bead)
     } else {
-      studio.hide_along(design, @route + [bead])
+      studio.hide_along(name, @route + [bead])
     }
   }
 
-  <Board picture={picture.sketch(design.name, @route, @offered)}>
+  <Board picture={picture.sketch(name, @route, @offered)}>
     for bead in @offered {
       <BeadButton bead={bead} label={hand.bead_label(bead)} on.press={add(bead)}/>
     }
@@ -33,7 +33,7 @@ pub view Tracing(design: Design) {
   <section class="panel">
     <p class="eyebrow">"Step 1 of 3"</p>
     <h1>"Choose a hiding place"</h1>
-    <NameTiles name={design.name} lit={@route.size}/>
+    <NameTiles name={name} lit={@route.size}/>
     <p class="prompt" role="status">
       if @route.is_empty() {
         "Pick a glowing bead for the {@letter}."
@@ -45,7 +45,7 @@ pub view Tracing(design: Design) {
       "The name can run either way along a vine, and has to cross the dots between two vines at "
       "least once. Beads only glow if real words can finish it from there."
     </p>
-    if design.bare_count() < hand.vine_count {
+    if studio.design_for(name) is some(design) and design.bare_count() < hand.vine_count {
       <p>"Your words will come back, apart from any that are in the name’s way."</p>
     }
     <div class="muted">
@@ -54,13 +54,13 @@ pub view Tracing(design: Design) {
       <RulesLink/>
     </div>
     <div class="row">
-      <button class="primary" on.click={studio.hide_anywhere(design)}>
+      <button class="primary" on.click={studio.hide_anywhere(name)}>
         <Icon name={icons.dices}/>"Choose for me"
       </button>
       <button disabled={@route.is_empty()} on.click={@route.pop()}>
         <Icon name={icons.delete}/>"Take one back"
       </button>
-      <button class="ghost" on.click={studio.stop_tracing(design)}>"Cancel"</button>
+      <button class="ghost" on.click={studio.stop_tracing(name)}>"Cancel"</button>
     </div>
   </section>
 }
