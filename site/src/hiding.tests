@@ -85,3 +85,13 @@ test "a move loses no word that the page could have made room for" (seed: u32) {
     }
   }
 }
+
+// The page is frozen until these are found. They share one run, so that a slow search overruns it.
+test "the glowing beads are found quickly for names that repeat themselves" {
+  expect next_beads("ANANTHANARAY", []).size == 74
+  for first in ["A", "E", "I", "O"] {
+    for second in ["A", "B", "E", "L", "N", "R", "S", "T"] {
+      expect not next_beads(read_name((first + second).repeat(6)), []).is_empty()
+    }
+  }
+}
