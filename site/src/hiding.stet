@@ -5,8 +5,8 @@ import ./design { Design }
 import ./hand
 import ./name { Name }
 import ./pattern { Bead, Vine }
-import ./trails { Trail }
-import ./verdict { crosses_vines, is_same_path }
+import ./trails { Trail, blank }
+import ./verdict { crosses_vines, is_same_path, judge }
 import ./words
 
 // An awkward name has millions of routes that nearly work, so a search gives up after this many.
@@ -168,13 +168,18 @@ fn plant_route(name: Name, route: [Bead]) -> Design? {
   }
 
   if not crosses_vines(hand.layout, route) { return none }
+
+  // If the route's own letters spell the name twice, as ANANTH's may, no words can help.
+  var alone = List.filled(hand.layout.bead_count(), blank)
+  for i, bead in route { alone[bead] = name[i] }
+  if judge(hand.layout, alone, name) is :repeated(_) { return none }
+
   vines = Set.of(route.map(bead => hand.layout.vine_of[bead]))
+  fitting = Map.of(vines.keys(), vine => (vine, words_for(name, route, vine)))
   var rng = random.new(route.sum())
   for _ in 0..max_word_sets {
     var design = Design(name)
-    for vine in vines {
-      _ = design.plant(vine, try rng.choice(words_for(name, route, vine)))
-    }
+    for vine, candidates in fitting { _ = design.plant(vine, try rng.choice(candidates)) }
 
     if design.verdict() is :hidden(path) and is_same_path(path, route) { return design }
   }
