@@ -55,7 +55,12 @@ pub fn Design.uses_elsewhere(self, word: Str, vine: Vine) -> Bool {
   false
 }
 
-pub fn Design.clear(edit self, vine: Vine) { @planted[vine] = none }
+pub fn Design.clear(edit self, vine: Vine) {
+  claim @planted[vine] is none and @name == old @name
+  claim every other, kept in old @planted { other == vine or @planted[other] == kept }
+
+  @planted[vine] = none
+}
 
 pub fn Design.bare_count(self) -> Int { @planted.count(word => word is none) }
 
