@@ -11,6 +11,14 @@ pub fn begin(name: Str) -> BrowserTab {
   tab
 }
 
+// Goes on to another name. If there's no design for it, the page is left to choose a hiding place.
+pub fn turn_to(tab: BrowserTab, name: Str) {
+  tab.click("Another name")
+  tab.type("Whose name will you hide?", name)
+  tab.click("Begin")
+  if tab.is_visible("Choose for me") { tab.click("Choose for me") }
+}
+
 // Hides SAM from the left of the ring up into the thumb.
 pub fn pick_sams_beads(tab: BrowserTab) {
   for bead in ["Left of the ring, bead 5", "Thumb, bead 4", "Thumb, bead 3"] { tab.click(bead) }

@@ -1,7 +1,7 @@
 import random
 import test_tabs { BrowserTab, css, open_tab }
 import ./player {
-  begin, open_sample, pick_sams_beads, plant, plant_sam, score, see_result, trace_sam,
+  begin, open_sample, pick_sams_beads, plant, plant_sam, score, see_result, trace_sam, turn_to,
 }
 
 with test_tabs
@@ -211,14 +211,6 @@ const turns: List<Act> = [:hide("Sam"), :hide("Omar"), :hide("Raj")]
 const acts: List<Act> = turns + [:plant, :plant, :undo, :redo, :reload]
 
 fn name_shown(tab: BrowserTab) -> Text { tab.texts(css(".verdict strong"))[0].cut(' ').0 }
-
-// Asks for a name. If there's no design for it, the page is left to choose a hiding place.
-fn turn_to(tab: BrowserTab, name: Str) {
-  tab.click("Another name")
-  tab.type("Whose name will you hide?", name)
-  tab.click("Begin")
-  if tab.is_visible("Choose for me") { tab.click("Choose for me") }
-}
 
 // A session takes several seconds, so a few long ones are drawn.
 test "whatever is done in two tabs, each name's design comes back as it was left" {
