@@ -10,7 +10,7 @@ hide a name among vines of real words, and plant false starts to keep a computer
 3. **Send in the groom.** The henna darkens as he searches. Try to beat Auntie, who always takes the
    top word on the list. Then copy a link, and let a friend be the groom.
 
-The design, and your best one for each name, are saved in the browser. A tie keeps the older one.
+For each name, your latest design and your best one are saved in the browser.
 
 It's written in Stet, whose pages are experimental. It has only been tried in Chromium, and needs
 Node 22.15 or later to build.
@@ -19,6 +19,23 @@ Node 22.15 or later to build.
     stet test           # runs the tests
     stet prove          # proves the claims
     stet release        # writes the site to site/dist
+
+## Questions for the owner
+
+- **Should ANNA count as one path?** It reads from both ends of the same beads, and that's taken as
+  one. If it were two, no such name could be hidden.
+- **Should a tie replace the saved best?** The older design is kept, though the page says "That's
+  your best", so the tied one is gone once it's edited.
+- **Is the quick search for a hiding place enough?** It's cut short, so a bead may not glow although
+  words could finish the name from it. A search 50 times as long found up to 3% more openings for
+  the names that were tried. A name is refused if no bead glows, as QU is.
+- **Should a name's design be removable?** Each stays on the first screen, and typing the name opens
+  it again. To start afresh, the player has to remove its words.
+- **Should saves outlast a crash?** A browser that's killed can lose its last minute of them. Stet's
+  `:unsent` area would keep them, but what people have saved would have to be moved there.
+- **May the words or the hand ever change?** Designs, bests and links are saved as their words. If a
+  word is removed or a vine resized, those that depend on it can't be read, and a saved one is
+  replaced without warning. Adding words is safe, though it changes Auntie's scores.
 
 ## The rules
 
@@ -35,11 +52,10 @@ Node 22.15 or later to build.
 The brief leaves some things open, and these are the choices that were made:
 
 - The one path has to cross between vines. ROSE inside ROSES is a copy, but isn't hidden.
-- A name such as ANNA reads from both ends of the same beads, and that counts as one path.
 - A word can be used only once, and every vine needs one before the groom is sent in.
 - A name has 2 to 12 letters from A to Z. Accents, spaces, hyphens, dots and apostrophes are dropped.
-- The search for a hiding place is cut short for the sake of speed. So for an awkward name, a bead
-  may not glow although some words could have finished the name from it.
+- Moving the name keeps every word that isn't in its way, unless the new path needs it.
+- All tabs show the same design. Undo and a half-traced path last only until a reload.
 
 ## What's proved
 
@@ -62,8 +78,9 @@ that each screen passes the right values to these rules, and draws what it gets 
   false start as decoys, and points out nothing else (picture.stet). The false starts are all the
   trails that begin the name and can't go on, once each and longest first (trails.stet).
 - **The word list tells the truth.** It has every word that can be planted on the vine, and no other.
-  A word's copies and false starts are those that the design would have once it was planted. Words
-  that leave the name hidden come first, with the most decoy letters at the top (choices.stet).
+  A word's copies, and the false starts through its vine, are those that the design would have once
+  it was planted. Words that leave the name hidden come first, with the most decoy letters at the
+  top (choices.stet). The screen shows the first 60 that match the search.
 
 **The groom knows only what he has inspected**
 
@@ -88,6 +105,9 @@ that each screen passes the right values to these rules, and draws what it gets 
 - **Filling at random** keeps the words that you chose, and never adds or removes a copy. Hiding a
   name along a path leaves just that copy. Both rules are checked on every call, and what's proved is
   that no result gets past the check (hiding.stet).
+- **Moving the name** loses a word only if putting it back would make or break a copy, or if it's now
+  on another vine. Moving it to where it's already hidden changes nothing (hiding.stet). Planting or
+  removing a word leaves the other vines alone (design.stet).
 - **A friend's taps** only ever trace a fair path that spells the start of the name, and a tap that
   would carry it on is always taken (tapping.stet).
 
@@ -106,10 +126,12 @@ that each screen passes the right values to these rules, and draws what it gets 
 - That decoys never save him steps, so a score is never negative. That's tried on the same ladder,
   hand and puzzles.
 - That words are found for all sorts of names, that filling at random leaves no vine bare, and that a
-  glowing bead always leads somewhere.
+  glowing bead always leads somewhere, and is found quickly.
+- That a move doesn't lose a word, or take it to another vine, when the page could have picked a
+  different word for one of the route's vines.
 - Auntie's design, and how the henna darkens.
 - Everything that's drawn, and saving, links and undo. Page tests read these back, and try two tabs
-  on the same design and the same bests.
+  on the same designs and the same bests, with one of them left waiting on each screen.
 
 ## The code
 
@@ -123,9 +145,9 @@ It's all in site/src. These files have the rules, and no vars or views:
 | name, words, design, puzzle, code | What the player makes, and its form as text |
 | hiding, choices, auntie, tapping | Finding and ranking words, the rival, and a friend's search |
 
-studio, records and sharing have the state. picture says what the hand shows, board and ornaments
-draw it, and screens/ has the screens. plain_groom.tests has the model that the groom is tested
-against. proofs/found, at the project's top, is written by `stet prove` to save long searches.
+studio, drafts, records and sharing have the state. picture says what the hand shows, board and
+ornaments draw it, and screens/ has the screens. plain_groom.tests has the model that the groom is
+tested against. proofs/found, at the project's top, is written by `stet prove` to save long searches.
 
 The page uses Stet's look, icons, combobox, dialog, toasts, tooltips, shortcuts and undo. It leaves
 out two parts that might have fitted:
