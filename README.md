@@ -20,29 +20,12 @@ Node 22.15 or later to build.
     stet prove          # proves the claims
     stet release        # writes the site to site/dist
 
-## Questions for the owner
-
-- **Should ANNA count as one path?** It reads from both ends of the same beads, and that's taken as
-  one. If it were two, no such name could be hidden.
-- **Should a tie replace the saved best?** The older design is kept, though the page says "That's
-  your best", so the tied one is gone once it's edited.
-- **Is the quick search for a hiding place enough?** It's cut short, so a bead may not glow although
-  words could finish the name from it. A search 50 times as long found up to 3% more openings for
-  the names that were tried. A name is refused if no bead glows, as QU is.
-- **Should a name's design be removable?** Each stays on the first screen, and typing the name opens
-  it again. To start afresh, the player has to remove its words.
-- **Should saves outlast a crash?** A browser that's killed can lose its last minute of them. Stet's
-  `:unsent` area would keep them, but what people have saved would have to be moved there.
-- **May the words or the hand ever change?** Designs, bests and links are saved as their words. If a
-  word is removed or a vine resized, those that depend on it can't be read, and a saved one is
-  replaced without warning. Adding words is safe, though it changes Auntie's scores.
-
 ## The rules
 
 - A path goes from bead to bead, either way along a vine or across the dots where two vines touch.
   It never uses a bead twice.
 - The name has to appear along exactly one path. If there are more, all of them are marked on the
-  hand and listed by their words.
+  hand and listed by their words. ANNA, read from both ends of the same beads, is one path.
 - The groom reads vine by vine. At the name's first letter he tries each bead that joins it, follows
   the letters that fit, and backs out of dead ends. Each of those moves is a step.
 - He knows the shape of the pattern, but only the letters that he has inspected.
@@ -56,6 +39,25 @@ The brief leaves some things open, and these are the choices that were made:
 - A name has 2 to 12 letters from A to Z. Accents, spaces, hyphens, dots and apostrophes are dropped.
 - Moving the name keeps every word that isn't in its way, unless the new path needs it.
 - All tabs show the same design. Undo and a half-traced path last only until a reload.
+
+These are the rules for what's saved:
+
+- Only a higher score replaces a name's best. After a tie, the earlier design is still the best.
+- A name leaves the first screen only when the player confirms its removal. Its design then stays
+  gone, whatever is reloaded, undone or done in another tab, and typing the name starts afresh. Its
+  best is kept, and so is every other name's design.
+- A removal empties Undo and Redo in every tab, and a tab that's planting decoys in that design goes
+  to the first screen.
+- **What people have saved or sent must always open, with the same score.** Designs, bests and links
+  are kept as their words. So words may be added, though that can change Auntie's scores, but none is
+  ever removed, and the hand never changes.
+
+## Limits
+
+- The search for a hiding place is a quick one, so a bead may not glow although words could finish
+  the name from it. A search 50 times as long found up to 3% more openings for the names that were
+  tried. A name is refused if no bead glows, as QU is.
+- A browser that's killed can lose its last minute of saves.
 
 ## What's proved
 
