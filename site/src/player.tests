@@ -45,6 +45,14 @@ pub fn beads_marked(tab: BrowserTab, mark: Str) -> List<Int> {
     )
 }
 
+// The word on each vine, or "bare". A word that's only being tried on the hand isn't among them.
+pub fn words_planted(tab: BrowserTab) -> List<Text> {
+  hand.curves.map(curve => {
+    label = tab.name_of(css(".vine-button[aria-label^='{curve.label}:']"))
+    Text(label[curve.label.size + 2..])
+  })
+}
+
 pub fn select(tab: BrowserTab, vine: Str) { tab.click(css(".vine-button[aria-label^='{vine}:']")) }
 
 pub fn plant(tab: BrowserTab, vine: Str, word: Str) {

@@ -1,5 +1,5 @@
 import test_tabs { BrowserTab, css, wait }
-import ../player { trace_sam }
+import ../player { select, trace_sam, words_planted }
 
 with test_tabs
 
@@ -29,4 +29,68 @@ test "separate clicks or taps on one spot, and Enter pressed again, fill vine af
   tab.press_in("Search the words", "enter")
   tab.press("enter")
   expect tab.is_visible("Fill 12 bare vines at random")
+}
+
+type Press = click | double_click | tap | double_tap | enter | held_enter
+
+fn touch(tab: BrowserTab, x: F64, y: F64) {
+  tab.finger_down(css("html"), x, y)
+  tab.finger_up()
+}
+
+// The second tap comes a moment later and a little to one side, on whatever is there by then.
+fn double_tap(tab: BrowserTab, target: Str) {
+  box = tab.bounding_box(target)
+  (x, y) = (box.x + box.width / 2.0, box.y + box.height / 2.0)
+  touch(tab, x, y)
+  wait(250ms)
+  touch(tab, x + 6.0, y + 6.0)
+}
+
+fn pick_first_word(tab: BrowserTab, press: Press) {
+  first = css("[role=option]:first-child")
+  match press {
+    :click => tab.click(first)
+    :double_click => tab.double_click(first)
+    :tap => tab.tap(first)
+    :double_tap => double_tap(tab, first)
+    :enter => tab.press("enter")
+    :held_enter => {
+      tab.key_down("enter")
+      tab.key_repeat("enter")
+      tab.key_up("enter")
+    }
+  }
+}
+
+// Filling a bare vine changes the list, and a word that repeats the name moves it down the screen.
+test "however a word is picked, it's the only change, and is one step of Undo" {
+  set_time_limit(120s)
+  (vine, label, typed) = each(
+    (1, "Index finger", ""),
+    (1, "Index finger", "samosa"),
+    (16, "Upper wrist", "henna"),
+    (15, "Left of the ring", "ess"),
+  )
+  tab = trace_sam()
+  select(tab, label)
+  tab.type("Search the words", typed)
+  before = words_planted(tab)
+  var wanted = copy before
+  wanted[vine] = tab.texts(css(".word"))[0]
+  expect wanted != before
+
+  pick_first_word(tab, each(Press.all))
+  expect words_planted(tab) == wanted
+  tab.click("Undo")
+  expect words_planted(tab) == before
+}
+
+test "a double press on a button that opens the word list plants nothing" {
+  (away, back) = each(("Another name", "Carry on with SAM"), ("Move the name", "Cancel"))
+  tab = trace_sam()
+  before = words_planted(tab)
+  tab.click(away)
+  if each(false, true) { double_tap(tab, back) } else { tab.double_click(back) }
+  expect words_planted(tab) == before
 }
