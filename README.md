@@ -36,6 +36,7 @@ The brief leaves some things open, and these are the choices that were made:
 
 - The one path has to cross between vines. ROSE inside ROSES is a copy, but isn't hidden.
 - A word can be used only once, and every vine needs one before the groom is sent in.
+- A double click, a double tap or a held Enter plants one word, in one step of Undo.
 - A name has 2 to 12 letters from A to Z. Accents, spaces, hyphens, dots and apostrophes are dropped.
 - Moving the name keeps every word that isn't in its way, unless the new path needs it.
 - All tabs show the same design. Undo and a half-traced path last only until a reload.

@@ -25,10 +25,15 @@ pub view WordPicker(design: Design, vine: Vine, on.preview: Text?, on.pick: Text
 
     @typed = ""
     @list.start_over()
-    Window.scroll(@list.id, 0, 0)
   }
 
   fn preview_active() { on.preview(@listed.get(@list.active else return)?.word) }
+
+  fn press(key: KeyEvent) {
+    // If Enter is held down, it plants just one word.
+    if key.key == "Enter" and key.repeat { return }
+    if @list.press(key) and key.key != "Enter" { preview_active() }
+  }
 
   <div class="picker">
     <Heading design={design} vine={vine} on.select={on.select(value)}/>
@@ -46,12 +51,14 @@ pub view WordPicker(design: Design, vine: Vine, on.preview: Text?, on.pick: Text
         @list.start_over()
         on.preview(none)
       }
-      on.keydown={if @list.press(event) and event.key != "Enter" { preview_active() }}
+      on.keydown={press(event)}
       on.blur={on.preview(none)}
     />
     <p class="muted">"Tap any vine to change it. Tags show each word’s false starts."</p>
     <div class="words" on.pointerleave={on.preview(none)}>
+      // Each vine gets new rows, so Stet drops the second half of a double click or tap.
       <combobox.Listbox
+        key={vine}
         list={@list}
         popup_label="Words"
         no_options="No built-in word for this vine has those letters."

@@ -94,3 +94,11 @@ test "a double press on a button that opens the word list plants nothing" {
   if each(false, true) { double_tap(tab, back) } else { tab.double_click(back) }
   expect words_planted(tab) == before
 }
+
+test "the next vine's list starts at the top" {
+  tab = trace_sam()
+  first = css("[role=option]:first-child")
+  top = tab.bounding_box(first).y
+  tab.click(css("[role=option]:nth-child(40)"))
+  expect tab.bounding_box(first).y == top
+}
