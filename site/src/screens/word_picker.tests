@@ -1,4 +1,6 @@
 import test_tabs { BrowserTab, css, wait }
+import ../hand
+import ../pattern { Vine }
 import ../player { select, trace_sam, words_planted }
 
 with test_tabs
@@ -101,4 +103,21 @@ test "the next vine's list starts at the top" {
   top = tab.bounding_box(first).y
   tab.click(css("[role=option]:nth-child(40)"))
   expect tab.bounding_box(first).y == top
+}
+
+fn highlighted(tab: BrowserTab) -> List<Text> { tab.texts(css("[aria-selected=true] .word")) }
+
+fn on_the_hand(tab: BrowserTab, vine: Vine) -> Text {
+  tab.texts(css(".bead"))[hand.first_beads[vine]..hand.first_beads[vine + 1]].join("")
+}
+
+test "Enter plants the word that the mouse is on, or that an arrow has moved to since" {
+  (has_moved_down, word) = each((false, "QUASAR"), (true, "WASABI"))
+  tab = trace_sam()
+  tab.focus("Search the words")
+  tab.hover(listed("QUASAR"))
+  if has_moved_down { tab.press("down") }
+  expect highlighted(tab) == [word] and on_the_hand(tab, 1) == word
+  tab.press("enter")
+  expect tab.is_visible("Index finger: {word}")
 }
