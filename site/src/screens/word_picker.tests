@@ -1,7 +1,8 @@
-import test_tabs { BrowserTab, css, wait }
+import random
+import test_tabs { BrowserTab, css, open_tab, wait }
 import ../hand
 import ../pattern { Vine }
-import ../player { select, trace_sam, words_planted }
+import ../player { plant, select, trace_sam, words_planted }
 
 with test_tabs
 
@@ -120,4 +121,51 @@ test "Enter plants the word that the mouse is on, or that an arrow has moved to 
   expect highlighted(tab) == [word] and on_the_hand(tab, 1) == word
   tab.press("enter")
   expect tab.is_visible("Index finger: {word}")
+}
+
+type Move = point | up | down | leave | search | escape | enter | change_elsewhere
+
+// A session takes about a second, so a few long ones are drawn.
+test "whatever moved last, a word on trial is the highlighted one, and Enter plants it" {
+  set_time_limit(120s)
+  var rng = random.new(each(1..=6))
+  (tab, other) = (trace_sam(), open_tab("/"))
+  other.click("Carry on with SAM")
+  tab.focus("Search the words")
+  for _ in 0..30 {
+    vine = selected_vine(tab)
+    words = tab.texts(css(".word"))
+    move = Move.all[rng.below(Move.all.size)]
+    match move {
+      :point => {
+        word = words[rng.below(words.size)]
+        tab.hover(listed(word))
+        expect highlighted(tab) == [word]
+      }
+      :up | :down | :escape => tab.press(move.name)
+      :leave => tab.hover("Another name")
+      :search => tab.type("Search the words", ["", "a", "s"][rng.below(3)])
+      :enter => {
+        word = highlighted(tab)[0]
+        tab.press("enter")
+        expect words_planted(tab)[vine] == word
+      }
+      // This takes the highlighted word off the list, if the other tab's vine has room for it.
+      :change_elsewhere => {
+        word = highlighted(tab)[0]
+        plant(other, ["Lower wrist", "Upper wrist"][rng.below(2)], word)
+      }
+    }
+
+    expect highlighted(tab).size == 1
+    shown = on_the_hand(tab, selected_vine(tab))
+    is_as_planted = words_planted(tab)[selected_vine(tab)]
+      == if shown == "" { "bare" } else { shown }
+    if move is :point | :up | :down or not is_as_planted { expect highlighted(tab) == [shown] }
+  }
+}
+
+fn selected_vine(tab: BrowserTab) -> Vine {
+  label = tab.texts(css(".picker h2"))[0]
+  hand.curves.find_where(curve => curve.label == label) else panic("no vine is called {label}")
 }
