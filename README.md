@@ -36,6 +36,8 @@ The brief leaves some things open, and these are the choices that were made:
 
 - The one path has to cross between vines. ROSE inside ROSES is a copy, but isn't hidden.
 - A word can be used only once, and every vine needs one before the groom is sent in.
+- A word that's being tried on the hand is the highlighted one, whether the mouse or the arrow keys
+  moved last, and Enter plants it.
 - A double click, a double tap or a held Enter plants one word, in one step of Undo.
 - A name has 2 to 12 letters from A to Z. Accents, spaces, hyphens, dots and apostrophes are dropped.
 - Moving the name keeps every word that isn't in its way, unless the new path needs it.

@@ -18,34 +18,29 @@ pub view Designing(design: Design) {
   var preview: Text? = none
   live shown = if @preview is some(word) { design.with_word(@vine, word) } else { design }
 
-  fn select(other: Vine) {
-    @vine = other
-    @preview = none
-  }
-
   // While there are bare vines, filling one moves on to the next.
   fn plant(word: Str) {
     was_bare = design.planted[@vine] is none
     studio.plant(@vine, word)
     next_bare = if was_bare { studio.current?.next_bare_vine(@vine) } else { none }
-    select(next_bare else @vine)
+    @vine = next_bare else @vine
   }
 
   <Board picture={picture.annotated(@shown)} selected={@vine}>
     for other, word in design.planted key other {
-      <VineButton vine={other} word={word} is_selected={other == @vine} on.press={select(other)}/>
+      <VineButton vine={other} word={word} is_selected={other == @vine} on.press={@vine = other}/>
     }
   </Board>
   <section class="panel designing">
     <p class="eyebrow">"Step 2 of 3"</p>
     <Heading/>
-    <VerdictNote design={design} on.select={select(value)}/>
+    <VerdictNote design={design} on.select={@vine = value}/>
     <WordPicker
       design={design}
       vine={@vine}
       on.preview={@preview = value}
       on.pick={plant(value)}
-      on.select={select(value)}
+      on.select={@vine = value}
     />
     <Footer design={design}/>
   </section>

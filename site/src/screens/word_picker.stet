@@ -17,22 +17,50 @@ pub view WordPicker(design: Design, vine: Vine, on.preview: Text?, on.pick: Text
     .filter(choice => choice.word.contains(@typed.trim().upper_ascii()))
     .first_items(max_listed)
     .list()
-  live list = combobox.choices(@listed, mode: :always_open, on.pick: on.pick(value.word))
+  live list = combobox.choices(@listed, mode: :always_open, on.pick: pick(value))
+
+  // Enter plants the highlighted word, so that's the only one that can be tried on the hand.
+  var is_previewing = false
+  live highlighted = if @list.active is some(at) { @listed.get(at)?.word } else { none }
+
+  task preview {
+    restart on @is_previewing, @highlighted
+
+    on.preview(if @is_previewing { @highlighted } else { none })
+  }
 
   // Giving the picker a key for each vine would clear the search too, but would lose the focus.
   task start_afresh {
     restart on vine
 
     @typed = ""
-    @list.start_over()
+    start_over()
   }
 
-  fn preview_active() { on.preview(@listed.get(@list.active else return)?.word) }
+  fn start_over() {
+    @list.start_over()
+    @is_previewing = false
+  }
+
+  fn pick(choice: Choice) {
+    @is_previewing = false
+    on.pick(choice.word)
+  }
 
   fn press(key: KeyEvent) {
     // If Enter is held down, it plants just one word.
     if key.key == "Enter" and key.repeat { return }
-    if @list.press(key) and key.key != "Enter" { preview_active() }
+    if @list.press(key) and key.key != "Enter" { @is_previewing = true }
+  }
+
+  // The combobox only lets keys move its highlight, which goes round from the last word.
+  fn point_at(word: Str) {
+    for _ in 0..@listed.size {
+      if @highlighted == word { break }
+      _ = @list.press(KeyEvent { key: "ArrowDown" })
+    }
+
+    @is_previewing = true
   }
 
   <div class="picker">
@@ -47,15 +75,12 @@ pub view WordPicker(design: Design, vine: Vine, on.preview: Text?, on.pick: Text
       aria-controls={@list.id}
       aria-activedescendant={@list.active_id}
       value={edit @typed}
-      on.input={
-        @list.start_over()
-        on.preview(none)
-      }
+      on.input={start_over()}
       on.keydown={press(event)}
-      on.blur={on.preview(none)}
+      on.blur={@is_previewing = false}
     />
     <p class="muted">"Tap any vine to change it. Tags show each word’s false starts."</p>
-    <div class="words" on.pointerleave={on.preview(none)}>
+    <div class="words" on.pointerleave={@is_previewing = false}>
       // Each vine gets new rows, so Stet drops the second half of a double click or tap.
       <combobox.Listbox
         key={vine}
@@ -64,7 +89,7 @@ pub view WordPicker(design: Design, vine: Vine, on.preview: Text?, on.pick: Text
         no_options="No built-in word for this vine has those letters."
       >
         view row(choice) {
-          <span class="choice" on.pointermove={if not event.touch { on.preview(choice.word) }}>
+          <span class="choice" on.pointermove={if not event.touch { point_at(choice.word) }}>
             <Row
               choice={choice}
               name={design.name}

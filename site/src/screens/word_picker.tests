@@ -125,7 +125,7 @@ test "Enter plants the word that the mouse is on, or that an arrow has moved to 
 
 type Move = point | up | down | leave | search | escape | enter | change_elsewhere
 
-// A session takes about a second, so a few long ones are drawn.
+// A session takes a few seconds, so a few long ones are drawn.
 test "whatever moved last, a word on trial is the highlighted one, and Enter plants it" {
   set_time_limit(120s)
   var rng = random.new(each(1..=6))
@@ -135,6 +135,7 @@ test "whatever moved last, a word on trial is the highlighted one, and Enter pla
   for _ in 0..30 {
     vine = selected_vine(tab)
     words = tab.texts(css(".word"))
+    lit = highlighted(tab).first()
     move = Move.all[rng.below(Move.all.size)]
     match move {
       :point => {
@@ -146,22 +147,21 @@ test "whatever moved last, a word on trial is the highlighted one, and Enter pla
       :leave => tab.hover("Another name")
       :search => tab.type("Search the words", ["", "a", "s"][rng.below(3)])
       :enter => {
-        word = highlighted(tab)[0]
+        var wanted = words_planted(tab)
+        if lit is some(word) { wanted[vine] = word }
         tab.press("enter")
-        expect words_planted(tab)[vine] == word
+        expect words_planted(tab) == wanted
       }
-      // This takes the highlighted word off the list, if the other tab's vine has room for it.
-      :change_elsewhere => {
-        word = highlighted(tab)[0]
-        plant(other, ["Lower wrist", "Upper wrist"][rng.below(2)], word)
-      }
+      // If the word fits there, it leaves this tab's list, which may then have no highlight.
+      :change_elsewhere => plant(other, ["Lower wrist", "Upper wrist"][rng.below(2)], lit else "")
     }
 
-    expect highlighted(tab).size == 1
-    shown = on_the_hand(tab, selected_vine(tab))
-    is_as_planted = words_planted(tab)[selected_vine(tab)]
-      == if shown == "" { "bare" } else { shown }
-    if move is :point | :up | :down or not is_as_planted { expect highlighted(tab) == [shown] }
+    now = selected_vine(tab)
+    shown = on_the_hand(tab, now)
+    is_on_trial = shown != "" and shown != words_planted(tab)[now]
+    if is_on_trial or move is :point | :up | :down { expect highlighted(tab) == [shown] }
+    may_have_none = move == :change_elsewhere or (lit is none and move is :leave | :escape | :enter)
+    expect highlighted(tab).size == 1 or (may_have_none and highlighted(tab).is_empty())
   }
 }
 
