@@ -1,5 +1,5 @@
 import test_tabs { css, wait }
-import ../player { open_sample, plant, score, see_result }
+import ../player { open_sample, plant, score, see_result, words_planted }
 
 test "Auntie's score arrives after a moment, even if the player leaves and comes back"
     with test_tabs {
@@ -26,4 +26,34 @@ test "a tie isn't called the best, and the earlier design can be brought back" w
   expect tab.is_visible("Thumb: DEAR")
   see_result(tab)
   expect tab.texts(css(".record")) == ["That’s your best for ARJUN."]
+}
+
+// The sample, with one word changed. Two of these tie.
+table Entry | vine: Str       | word: Str | score: Int {
+  lower     | "Thumb"         | "mint"    | 510
+  sample    | "Thumb"         | "dear"    | 528
+  tied      | "Thumb"         | "pear"    | 528
+  higher    | "Little finger" | "arena"   | 529
+}
+
+test "a design is called the best just when it's the saved one, and otherwise that's offered"
+    with test_tabs {
+  set_time_limit(120s)
+  first = each(Entry.all)
+  tab = open_sample()
+  var best = first
+  for entry in [first] + Entry.all.list() {
+    if entry.score > best.score { best = entry }
+    open_sample().close()
+    plant(tab, entry.vine, entry.word)
+    line = "ARJUN-" + words_planted(tab).join("-")
+    see_result(tab)
+    expect score(tab) == "{entry.score}"
+    is_saved = tab.stored(:local, "records")?.contains(line) == true
+    expect is_saved == (entry == best)
+    expect tab.is_visible("That’s your best for ARJUN.") == is_saved
+    expect tab.has_text(css(".record"), "ties") == (not is_saved and entry.score == best.score)
+    tab.click(if is_saved { "Back to the design" } else { "Bring it back" })
+    expect tab.is_visible("{best.vine}: {best.word.upper_ascii()}")
+  }
 }
