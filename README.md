@@ -45,7 +45,8 @@ The brief leaves some things open, and these are the choices that were made:
 
 These are the rules for what's saved:
 
-- Only a higher score replaces a name's best. After a tie, the earlier design is still the best.
+- Only a higher score replaces a name's best. After a tie, the page says that the earlier design is
+  the one that's saved, and offers to bring it back.
 - A name leaves the first screen only when the player confirms its removal. Its design then stays
   gone, whatever is reloaded, undone or done in another tab, and typing the name starts afresh. Its
   best is kept, and so is every other name's design.

@@ -2,6 +2,7 @@
 import icons { Icon }
 import widgets/toasts
 import ../auntie
+import ../design { Design }
 import ../hand
 import ../name { Name }
 import ../puzzle { Puzzle }
@@ -16,7 +17,7 @@ pub view Result(finished: Puzzle) {
 
   <div class="result">
     <Rival name={finished.design.name} score={@score}/>
-    <Record name={finished.design.name} score={@score}/>
+    <Record design={finished.design} score={@score}/>
     <Share finished={finished}/>
   </div>
 }
@@ -81,18 +82,22 @@ expect compare(1300, 100) == "Auntie’s design costs him 100. You beat her by 1
 expect compare(100, 100) == "Auntie’s design costs him 100. It’s a tie."
 expect compare(99, 100).contains("To catch her")
 
-view Record(name: Str, score: Int) {
-  live best = records.best_for(name)
+view Record(design: Design, score: Int) {
+  live best = records.best_for(design.name)
 
   <p class="record">
     <Icon name={icons.trophy}/>
-    if @best is some(best) and best.score() > score {
+    if @best is some(best) and best.design != design {
       <span>
-        "Your best for {name} is {best.score().with_commas()}. "
+        if best.score() == score {
+          "That ties your best for {design.name}. The earlier design is the one that’s saved. "
+        } else {
+          "Your best for {design.name} is {best.score().with_commas()}. "
+        }
         <button class="link" on.click={studio.open(best.design)}>"Bring it back"</button>
       </span>
     } else {
-      <span>"That’s your best for {name}."</span>
+      <span>"That’s your best for {design.name}."</span>
     }
   </p>
 }
