@@ -1,4 +1,5 @@
-import test_tabs { open_tab }
+import test_tabs { css, open_tab }
+import ../player { trace_sam }
 
 with test_tabs
 
@@ -12,4 +13,22 @@ test "a broken link's warning is gone after hiding a name, and after a reload" {
   expect tab.is_visible("Begin") and not tab.is_visible(warning)
   tab.reload()
   expect not tab.is_visible(warning)
+}
+
+// The buttons are read from the page, so a new way to leave is tried too.
+test "a broken link's warning lasts just until the first screen is left, by any of its buttons" {
+  set_time_limit(120s)
+  tab = trace_sam()
+  typed = each("", "Sam", "Omar")
+  tab.reload()
+  for position in 1..=tab.count(css(".welcome button")) {
+    tab.visit("/?henna=ARJUN-DEAR")
+    tab.type("Whose name will you hide?", typed)
+    tab.focus("Whose name will you hide?")
+    for _ in 0..position { tab.press("tab") }
+    tab.press("enter")
+    has_left = tab.count(css(".welcome")) == 0
+    tab.reload()
+    expect tab.is_visible("Begin") and tab.is_visible(warning) == not has_left
+  }
 }
