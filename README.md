@@ -42,6 +42,7 @@ The brief leaves some things open, and these are the choices that were made:
 - A name has 2 to 12 letters from A to Z. Accents, spaces, hyphens, dots and apostrophes are dropped.
 - Moving the name keeps every word that isn't in its way, unless the new path needs it.
 - All tabs show the same design. Undo and a half-traced path last only until a reload.
+- The first screen warns of a broken link until that screen is left, by any way.
 
 These are the rules for what's saved:
 

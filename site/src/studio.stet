@@ -41,6 +41,13 @@ pub live ready: Puzzle? = if @current is some(design) { puzzle.from_design(desig
 pub live can_undo = @history.can_undo()
 pub live can_redo = @history.can_redo()
 
+// The first screen warns of a broken link for as long as that's in the address.
+task forget_broken_link {
+  run while @screen is not :welcome
+
+  if sharing.is_link_broken() { sharing.forget_link() }
+}
+
 pub fn design_for(name: Name) -> Design? { @designs.first_where(design => design.name == name) }
 
 pub fn show(next: Screen) { @screen = next }
