@@ -1,6 +1,8 @@
+import widgets/dialog
 import widgets/shortcuts { Command }
 import widgets/toasts
 import widgets/tooltips
+import ./drafts
 import ./screens/designing { Designing }
 import ./screens/hunt { Hunt }
 import ./screens/result { Result }
@@ -8,6 +10,10 @@ import ./screens/seeking { Seeking }
 import ./screens/tracing { Tracing }
 import ./screens/welcome { Welcome }
 import ./studio
+
+// A design is removed only when the player has said yes.
+claim before studio.remove_design(_) { dialog.confirm returned true }
+claim never uses drafts.discard except [studio.remove_design]
 
 type Shortcut = undo | redo
 
@@ -56,6 +62,7 @@ view Page() {
       ></Hunt>
       else => <Welcome/>
     }
+    <dialog.ConfirmDialog/>
     <toasts.ToastList/>
     <tooltips.Tooltips/>
   </main>

@@ -15,3 +15,5 @@ pub live all: List<Design> = @saved.value.by_name.values().filter_map(line => co
 pub fn set_aside(draft: Design) {
   @saved.change(it => it.by_name[draft.name] = code.encode(draft))
 }
+
+pub fn discard(name: Str) { @saved.change(it => it.by_name.retain((other, _) => other != name)) }

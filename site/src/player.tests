@@ -45,6 +45,8 @@ pub fn beads_marked(tab: BrowserTab, mark: Str) -> List<Int> {
     )
 }
 
+pub fn name_shown(tab: BrowserTab) -> Text { tab.texts(css(".verdict strong"))[0].cut(' ').0 }
+
 // The word on each vine, or "bare". A word that's only being tried on the hand isn't among them.
 pub fn words_planted(tab: BrowserTab) -> List<Text> {
   hand.curves.map(curve => {

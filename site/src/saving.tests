@@ -1,7 +1,8 @@
 import random
 import test_tabs { BrowserTab, css, open_tab }
 import ./player {
-  begin, open_sample, pick_sams_beads, plant, plant_sam, score, see_result, trace_sam, turn_to,
+  begin, name_shown, open_sample, pick_sams_beads, plant, plant_sam, score, see_result, trace_sam,
+  turn_to,
 }
 
 with test_tabs
@@ -45,7 +46,7 @@ test "the first screen offers each name's design once, with the open one first" 
   tab = plant_sam()
   for name in ["Omar", "Raj", "Omar"] { turn_to(tab, name) }
   tab.reload()
-  expect tab.texts(css(".drafts button"))
+  expect tab.texts(css(".drafts .link"))
     == ["OMAR", "SAM", "RAJ"].map(name => "Carry on with {name}")
   tab.click("Carry on with SAM")
   expect tab.is_visible("Thumb: PUMA")
@@ -209,8 +210,6 @@ type Act = hide(Text) | plant | undo | redo | reload
 
 const turns: List<Act> = [:hide("Sam"), :hide("Omar"), :hide("Raj")]
 const acts: List<Act> = turns + [:plant, :plant, :undo, :redo, :reload]
-
-fn name_shown(tab: BrowserTab) -> Text { tab.texts(css(".verdict strong"))[0].cut(' ').0 }
 
 // A session takes several seconds, so a few long ones are drawn.
 test "whatever is done in two tabs, each name's design comes back as it was left" {

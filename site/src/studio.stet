@@ -94,6 +94,13 @@ pub fn open(design: Design) {
   @screen = :designing
 }
 
+pub fn remove_design(name: Name) {
+  // The draft goes first, or an out-of-date one would take the open design's place.
+  drafts.discard(name)
+  if @current?.name == name { @saved.set("") }
+  @history.clear()
+}
+
 pub fn plant(vine: Vine, word: Str) {
   var design = copy (@current else return)
   if design.plant(vine, word) { replace_design(design) }

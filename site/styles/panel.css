@@ -39,7 +39,8 @@
 .name-form button { align-self: end }
 .name-form p { grid-column: 1 / -1; margin: 0 }
 
-.drafts { display: flex; flex-wrap: wrap; gap: 0.25rem 1.25rem }
+.drafts { display: flex; flex-wrap: wrap; gap: 0 1rem; padding: 0; list-style: none; outline: none }
+.drafts li { display: flex; gap: 0.15rem; align-items: center; margin: 0 }
 
 .sample { display: grid; gap: 0.75rem; padding-top: 1.25rem; border-top: 1.5px dotted #c98a4b }
 
@@ -59,6 +60,6 @@
 .tiles .is-next { border-color: #b04a12; color: #5c1d08 }
 .tiles .is-lit { border-color: #b04a12; background: var(--gold); color: #3a1405 }
 
-.rules { background: var(--paper); color: var(--foreground); line-height: 1.5 }
+.rules, .confirm { background: var(--paper); color: var(--foreground); line-height: 1.5 }
 .rules h2 { font: 700 1.5rem var(--font-heading) }
 .rules li + li { margin-top: 0.4rem }

@@ -1,8 +1,11 @@
 // The first screen, which asks for a name.
 import icons { Icon }
+import widgets/dialog
 import ../board { Board }
-import ../name { read_name }
+import ../design { Design }
+import ../name { Name, read_name }
 import ../picture
+import ../records
 import ../sample
 import ../sharing
 import ../studio
@@ -21,6 +24,11 @@ pub view Welcome() {
       </p>
     }
     <NameForm/>
+    if not studio.designs.is_empty() {
+      <ul class="drafts" tabindex="-1">
+        for design in studio.designs key design.name { <Draft design={design}/> }
+      </ul>
+    }
     <aside class="sample">
       <p>
         <strong>"{sample.arjun.design.name} is on this hand, just once."</strong>
@@ -67,11 +75,28 @@ view NameForm() {
     <button class="primary">"Begin"</button>
     <p id="name-problem" class="danger" role="alert">{@problem else ""}</p>
   </form>
-  if not studio.designs.is_empty() {
-    <div class="drafts">
-      for design in studio.designs key design.name {
-        <button class="link" on.click={studio.open(design)}>"Carry on with {design.name}"</button>
-      }
-    </div>
+}
+
+view Draft(design: Design) {
+  <li>
+    <button class="link" on.click={studio.open(design)}>"Carry on with {design.name}"</button>
+    <button
+      class="ghost icon"
+      aria-label="Remove {design.name}"
+      data-tip="Remove"
+      on.click={ask_to_remove(design.name)}
+    >
+      <Icon name={icons.trash_2}/>
+    </button>
+  </li>
+}
+
+action ask_to_remove(name: Name) {
+  skip if running
+
+  var detail = "Its design will be gone for good."
+  if records.best_for(name) is not none { detail += " Your best for {name} is kept." }
+  if await dialog.confirm("Remove {name}?", detail: detail, accept: "Remove", is_destructive: true) {
+    studio.remove_design(name)
   }
 }
