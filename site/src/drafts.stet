@@ -4,11 +4,13 @@ import json { Json }
 import storage
 import ./code
 import ./design { Design }
+import ./studio
 
 data Drafts { by_name: Map<Text, Text> = Map() }
 Drafts is Json
 
-live saved = storage.slot("drafts", Drafts {})
+// If another tab removes a draft, Undo mustn't bring it back here.
+live saved = storage.slot("drafts", Drafts {}, on.outside_change: studio.clear_history())
 
 pub live all: List<Design> = @saved.value.by_name.values().filter_map(line => code.decode(line))
 

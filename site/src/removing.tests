@@ -1,8 +1,11 @@
-import test_tabs { BrowserTab, css, open_blank_tab, role, wait }
+import random
+import test_tabs { BrowserTab, css, open_blank_tab, open_tab, role, wait }
+import ./code
 import ./player {
-  name_shown, open_sample, pick_sams_beads, plant, plant_sam, score, see_result, trace_sam, turn_to,
-  words_planted,
+  begin, name_shown, open_sample, pick_sams_beads, plant, plant_sam, score, see_result, trace_sam,
+  turn_to, words_planted,
 }
+import ./sample
 
 with test_tabs
 
@@ -77,7 +80,7 @@ test "a removed name starts afresh, with none of its old words" {
 
 test "the open design can be removed, and its best is kept" {
   tab = open_sample()
-  sample = words_planted(tab)
+  arjuns = words_planted(tab)
   see_result(tab)
   tab.click("Back to the design")
   for name in ["Omar", "Arjun"] { turn_to(tab, name) }
@@ -94,7 +97,7 @@ test "the open design can be removed, and its best is kept" {
   expect (score(tab).to_int() else panic("there's no score")) < 528
   expect tab.has_text(css(".record"), "Your best for ARJUN is 528.")
   tab.click("Bring it back")
-  expect words_planted(tab) == sample
+  expect words_planted(tab) == arjuns
 }
 
 test "a name can be removed with the keyboard, and the focus stays in the list" {
@@ -120,4 +123,121 @@ test "the longest name can be removed on a phone" {
   wait(1s)
   tab.tap("Remove")
   expect names_listed(tab).is_empty()
+}
+
+test "a tab that's planting decoys in a removed design goes to the first screen, and stays there" {
+  first = begin("Omar")
+  first.click("Choose for me")
+  turn_to(first, "Sam")
+  second = open_tab("/")
+  remove(second, "SAM")
+  expect names_listed(first) == ["OMAR"] and names_listed(second) == ["OMAR"]
+  second.click("Carry on with OMAR")
+  first.press("ctrl+z")
+  expect names_listed(first) == ["OMAR"]
+  for tab in [first, second] {
+    tab.reload()
+    expect names_listed(tab) == ["OMAR"]
+  }
+}
+
+test "another tab's Undo or Redo can't bring back a design that was set aside and removed" {
+  first = trace_sam()
+  turn_to(first, "Omar")
+  (removed, kept) = each(("SAM", "OMAR"), ("OMAR", "SAM"))
+  if kept == "SAM" { first.click("Undo") }
+  second = open_tab("/")
+  remove(second, removed)
+  expect names_in_history(first) == [kept] and names_listed(second) == [kept]
+}
+
+test "a tab that was moving the name or sending in the groom doesn't bring the design back" {
+  first = trace_sam()
+  fresh = words_planted(first)
+  first.click("Fill 16 bare vines at random")
+  way_back = each("Cancel", "Back to the design", "a new path")
+  if way_back == "Back to the design" { see_result(first) } else { first.click("Move the name") }
+  remove(open_tab("/"), "SAM")
+  if way_back == "a new path" {
+    pick_sams_beads(first)
+    expect words_planted(first) == fresh and first.is_disabled("Undo")
+  } else {
+    first.click(way_back)
+    expect first.is_visible("Begin") and names_listed(first).is_empty()
+  }
+}
+
+test "the name that was asked about is removed, whatever another tab opened meanwhile" {
+  first = trace_sam()
+  turn_to(first, "Omar")
+  (removed, kept) = each(("SAM", "OMAR"), ("OMAR", "SAM"))
+  second = open_tab("/")
+  second.click("Remove {removed}")
+  turn_to(first, "Sam")
+  second.click("Remove")
+  expect names_listed(second) == [kept]
+}
+
+test "a removal spares a design that this tab hasn't yet heard of" {
+  tab = trace_sam()
+  tab.click("Another name")
+  tab.store(:local, "design", "\"{code.encode(sample.arjun.design)}\"", is_heard: false)
+  remove(tab, "SAM")
+  tab.reload()
+  expect names_listed(tab) == ["ARJUN"]
+}
+
+type Act = hide | plant | undo | redo | reload | remove | cancel
+
+const grooms: List<Text> = ["SAM", "OMAR", "RAJ"]
+const acts: List<Act> = Act.all.list() + [:hide, :hide, :undo]
+
+// A session takes several seconds, so a few long ones are drawn.
+test "whatever is done in two tabs, just the designs whose removal was confirmed are gone" {
+  set_time_limit(120s)
+  var rng = random.new(each(1..=4))
+  tabs = [open_sample(), open_tab("/")]
+  see_result(tabs[0])
+  tabs[0].click("Back to the design")
+  bests = tabs[0].stored(:local, "records")
+  watcher = open_tab("/")
+  var left = Map<Text, List<Text>>()
+  left["ARJUN"] = words_planted(tabs[0])
+  for _ in 0..30 {
+    (tab, act) = (tabs[rng.below(2)], acts[rng.below(acts.size)])
+    was_shown = if tab.is_visible("Undo") { name_shown(tab) } else { "" }
+    if was_shown != "" and act is :hide | :remove | :cancel { tab.click("Another name") }
+    match act {
+      :hide => {
+        name = grooms[rng.below(grooms.size)]
+        tab.type("Whose name will you hide?", name)
+        tab.click("Begin")
+        expect tab.is_visible("Choose for me") == not left.has(name)
+        if not left.has(name) {
+          tab.click("Choose for me")
+          left[name] = words_planted(tab)
+        }
+      }
+      :plant => if was_shown != "" { tab.press_in("Search the words", "enter") }
+      :undo => if was_shown != "" and tab.is_enabled("Undo") { tab.click("Undo") }
+      :redo => if was_shown != "" and tab.is_enabled("Redo") { tab.click("Redo") }
+      :reload => tab.reload()
+      :remove | :cancel => {
+        name = rng.choice(left.keys()) else continue
+        tab.click("Remove {name}")
+        tab.click(if act == :remove { "Remove" } else { "Cancel" })
+        if act == :remove { _ = left.swap_remove(name) }
+      }
+    }
+
+    if tab.is_visible("Undo") {
+      now = name_shown(tab)
+      is_edit = now == was_shown and act is :plant | :undo | :redo
+      if is_edit { left[now] = words_planted(tab) }
+      expect left.get(now) == words_planted(tab)
+    }
+
+    expect names_listed(watcher).sorted() == left.keys().sorted()
+    expect watcher.stored(:local, "records") == bests
+  }
 }

@@ -26,7 +26,7 @@ pub type Screen =
 pub var screen: Screen = if sharing.received() is some(sent) { :seeking(sent) } else { :welcome }
 var history = undo.History<Design?>.new()
 
-live saved = storage.slot("design", "", on.outside_change: @history.clear())
+live saved = storage.slot("design", "", on.outside_change: clear_history())
 pub live current: Design? = code.decode(@saved.value)
 
 // The latest design for each name, with the one that's open first.
@@ -46,6 +46,13 @@ task forget_broken_link {
   run while @screen is not :welcome
 
   if sharing.is_link_broken() { sharing.forget_link() }
+}
+
+// Another tab may remove the open design, and this one shouldn't then follow it to the next.
+task leave_removed_design {
+  run while @screen is :designing and @current is none
+
+  @screen = :welcome
 }
 
 pub fn design_for(name: Name) -> Design? { @designs.first_where(design => design.name == name) }
@@ -97,8 +104,8 @@ pub fn open(design: Design) {
 pub fn remove_design(name: Name) {
   // The draft goes first, or an out-of-date one would take the open design's place.
   drafts.discard(name)
-  if @current?.name == name { @saved.set("") }
-  @history.clear()
+  @saved.change(line => if code.decode(line)?.name == name { line = "" })
+  clear_history()
 }
 
 pub fn plant(vine: Vine, word: Str) {
@@ -134,6 +141,8 @@ pub fn redo_change() {
   var design = copy @current
   if @history.redo(edit design) { save(design else return) }
 }
+
+pub fn clear_history() { @history.clear() }
 
 fn replace_design(design: Design) {
   if @current == design { return }
