@@ -55,7 +55,8 @@ These are the rules for what's saved:
   to the first screen.
 - **What people have saved or sent must always open, with the same score.** Designs, bests and links
   are kept as their words. So words may be added, though that can change Auntie's scores, but none is
-  ever removed, and the hand never changes.
+  ever removed, and the hand never changes. Put a new word in words.txt, and at the end of
+  promised_words.txt too, so that a test guards it from then on.
 
 ## Limits
 
