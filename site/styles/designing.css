@@ -25,7 +25,7 @@
 .words [role="option"] { padding: 0; border-radius: 0; background: none }
 .words [role="option"][aria-selected="true"] { background: var(--accent) }
 
-.choice { display: flex; flex: 1; gap: 0.4rem; align-items: center; padding: 0.35rem 0.6rem; cursor: pointer }
+.choice { display: flex; flex: 1; gap: 0.4rem; align-items: center; align-self: stretch; padding: 0.35rem 0.6rem; cursor: pointer }
 .word { color: #5c1d08; font: 700 1.05rem var(--font-heading); letter-spacing: 0.08em }
 .effects { display: flex; flex-wrap: wrap; gap: 0.25rem; justify-content: end; margin-left: auto; font-size: 0.75rem; font-weight: 600 }
 .lure, .harm { padding: 0.05rem 0.45rem; border-radius: 1rem }

@@ -89,7 +89,13 @@ pub view WordPicker(design: Design, vine: Vine, on.preview: Text?, on.pick: Text
         no_options="No built-in word for this vine has those letters."
       >
         view row(choice) {
-          <span class="choice" on.pointermove={if not event.touch { point_at(choice.word) }}>
+          <span
+            class="choice"
+            role="presentation"
+            on.pointermove={if not event.touch { point_at(choice.word) }}
+            // On a slow phone, a second tap can arrive too late for Stet to drop it.
+            on.click={if event.click_count > 1 { event.stop_propagation() }}
+          >
             <Row
               choice={choice}
               name={design.name}
