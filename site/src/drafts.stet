@@ -18,4 +18,6 @@ pub fn set_aside(draft: Design) {
   @saved.change(it => it.by_name[draft.name] = code.encode(draft))
 }
 
-pub fn discard(name: Str) { @saved.change(it => it.by_name.retain((other, _) => other != name)) }
+pub fn discard(name: Str) {
+  @saved.change(it => it.by_name.retain((other, _) => other != name))
+}

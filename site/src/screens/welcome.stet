@@ -96,7 +96,6 @@ action ask_to_remove(name: Name) {
 
   var detail = "Its design will be gone for good."
   if records.best_for(name) is not none { detail += " Your best for {name} is kept." }
-  if await dialog.confirm("Remove {name}?", detail: detail, accept: "Remove", is_destructive: true) {
-    studio.remove_design(name)
-  }
+  is_sure = await dialog.confirm("Remove {name}?", detail, accept: "Remove", is_destructive: true)
+  if is_sure { studio.remove_design(name) }
 }
