@@ -10,7 +10,8 @@ hide a name among vines of real words, and plant false starts to keep a computer
 3. **Send in the groom.** The henna darkens as he searches. Try to beat Auntie, who always takes the
    top word on the list. Then copy a link, and let a friend be the groom.
 
-For each name, your latest design and your best one are saved in the browser.
+For each name, your latest design and your best one are saved in the browser. The first screen lists
+the names, and can remove a name's design.
 
 It's written in Stet, whose pages are experimental. It has only been tried in Chromium, and needs
 Node 22.15 or later to build.
@@ -50,9 +51,9 @@ These are the rules for what's saved:
   the one that's saved, and offers to bring it back.
 - A name leaves the first screen only when the player confirms its removal. Its design then stays
   gone, whatever is reloaded, undone or done in another tab, and typing the name starts afresh. Its
-  best is kept, and so is every other name's design.
+  best is kept, and any result that offers it can bring it back. Every other name's design is kept.
 - A removal empties Undo and Redo in every tab, and a tab that's planting decoys in that design goes
-  to the first screen.
+  to the first screen. If a tab was moving the name, finishing that path starts a new design.
 - **What people have saved or sent must always open, with the same score.** Designs, bests and links
   are kept as their words. So words may be added, though that can change Auntie's scores, but none is
   ever removed, and the hand never changes. Put a new word in words.txt, and at the end of
@@ -68,8 +69,9 @@ These are the rules for what's saved:
 ## What's proved
 
 Working out a puzzle's searches and its score is proved to end without a panic, so long as memory
-lasts. The other proofs are about calls that return. They all stop at the views, so page tests check
-that each screen passes the right values to these rules, and draws what it gets back.
+lasts. The other proofs are about calls that return. All but the one about removal stop at the
+views, so page tests check that each screen passes the right values to these rules, and draws what
+it gets back.
 
 **The name appears once**
 
@@ -118,6 +120,8 @@ that each screen passes the right values to these rules, and draws what it gets 
   removing a word leaves the other vines alone (design.stet).
 - **A friend's taps** only ever trace a fair path that spells the start of the name, and a tap that
   would carry it on is always taken (tapping.stet).
+- **Removing a design** is never begun until the player has answered yes to a question (app.stet).
+  That the question names that design, and that nothing else is lost, is only tested.
 
 ## What's only tested
 
@@ -138,8 +142,12 @@ that each screen passes the right values to these rules, and draws what it gets 
 - That a move doesn't lose a word, or take it to another vine, when the page could have picked a
   different word for one of the route's vines.
 - Auntie's design, and how the henna darkens.
-- Everything that's drawn, and saving, links and undo. Page tests read these back, and try two tabs
-  on the same designs and the same bests, with one of them left waiting on each screen.
+- That no promised word is lost, that the hand is unchanged, and that a link and saves from January
+  2027 open with the same score (compatibility.tests).
+- That a click, a tap or Enter plants just the word that was picked. A double tap on a very slow
+  phone was only tried by hand.
+- Everything that's drawn, and saving, removing, links and undo. Page tests read these back, and try
+  two tabs on the same designs and the same bests, with one of them left waiting on each screen.
 
 ## The code
 
