@@ -8,7 +8,8 @@ hide a name among vines of real words, and plant false starts to keep a computer
 2. **Plant the decoys.** Pick a vine, and then one of about 4,000 words for it. The list shows the
    false starts that each word would make, and warns of any that would repeat or lose the name.
 3. **Send in the groom.** The henna darkens as he searches. Try to beat Auntie, who always takes the
-   top word on the list. Then copy a link, and let a friend be the groom.
+   top word on the list. See where he lost his time, and change the words that earned least. Then
+   copy a link, and let a friend be the groom.
 
 For each name, your latest design and your best one are saved in the browser. The first screen lists
 the names, and can remove a name's design.
@@ -32,6 +33,27 @@ Node 22.15 or later to build.
 - He knows the shape of the pattern, but only the letters that he has inspected.
 - He searches six times, from each fingertip and from the wrist, and forgets everything in between.
   The score is all his steps, less those that he'd have taken if the name were alone on the hand.
+- A **detour** begins when he reads the name's first letter on his round. It's all his steps after
+  that, until he has backed out of that bead or finished the name, and it belongs to the vine where it
+  began. A vine's **cost** is the steps of its detours over all six searches, less those of its
+  detours with the name alone on the hand. It can be negative.
+
+These are the rules for what the page tells you about his search:
+
+- **The 18 costs always add up to exactly the score.**
+- **Looking changes nothing:** no step, score, design, best or link, nor Auntie's target.
+- **A friend who's still searching is shown none of it.** The report, "Where he lost his time", is
+  offered only once the computer groom has finished. The sample's and a link's have no Change.
+- The report lists the vines by cost, with ties in the order of "Next vine". Picking one marks just
+  the beads of its detours, and Watch replays the longest of them, or the earliest on a tie.
+- While the name is hidden just once, the selected vine says in how many searches he reads any of its
+  beads on his round. A name that's in plain sight isn't hidden.
+- "Last time" gives the vine's word and cost from when this tab last sent him into your own design
+  for that name, even if you didn't watch to the end. It stays while the name is lost or repeated. A
+  reload forgets it, and so does removing the design in any tab. No other cost shows while you plant.
+- For the name's first letter, each glowing bead is shaded by the number of beads that come before it
+  on his six rounds.
+- Extra copies are numbered. Pointing at, focusing or tapping a number picks that copy out.
 
 The brief leaves some things open, and these are the choices that were made:
 
