@@ -1,4 +1,5 @@
 // The groom's search written the obvious way, by recursion, for tests to compare the real one with.
+import ./detours { Detour }
 import ./groom { Move, Step }
 import ./pattern { Bead, Pattern }
 
@@ -8,9 +9,19 @@ type PlainGroom {
   name: List<u8>,
   known: Set<Bead> = Set(),
   steps: List<Step> = [],
+  detours: List<Detour> = [],
 }
 
 pub fn plain_steps(pattern: Pattern, letters: [u8], name: [u8], round: [Bead]) -> List<Step> {
+  plain_search(pattern, letters, name, round).steps
+}
+
+// A detour is whatever one outermost call of `trace` does. Each is given as part of search 0.
+pub fn plain_detours(pattern: Pattern, letters: [u8], name: [u8], round: [Bead]) -> List<Detour> {
+  plain_search(pattern, letters, name, round).detours
+}
+
+fn plain_search(pattern: Pattern, letters: [u8], name: [u8], round: [Bead]) -> PlainGroom {
   var plain = PlainGroom { pattern, letters, name }
   for bead in round {
     if letters[bead] != name[0] {
@@ -18,11 +29,15 @@ pub fn plain_steps(pattern: Pattern, letters: [u8], name: [u8], round: [Bead]) -
       continue
     }
 
+    opening = plain.steps.size
     plain.go(:scan, bead, [bead])
-    if plain.trace([bead]) { break }
+    is_found = plain.trace([bead])
+    beads = plain.steps[opening + 1..].map(step => step.bead)
+    plain.detours.push(Detour { search: 0, opening, start: bead, beads })
+    if is_found { break }
   }
 
-  plain.steps
+  plain
 }
 
 fn PlainGroom.trace(edit self, trail: [Bead]) -> Bool {

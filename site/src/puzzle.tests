@@ -1,9 +1,7 @@
 // The groom and the score, on the whole hand and from all six starts.
 import random { Rng }
-import ./auntie
-import ./hiding
-import ./name { Name }
 import ./plain_groom { plain_steps }
+import ./puzzles { random_puzzle }
 import ./sample
 
 type NameSize = Size where 2 <= it <= 12
@@ -82,21 +80,10 @@ test "however thick the decoys are, they never save him steps from any start" (
   expect costs.all(cost => cost >= 0)
 }
 
-const names: List<Name> = ["JO", "SAM", "ANNA", "AARON", "NITIN", "MOHAMMED", "MURALIDHARAN"]
-
-// The name is hidden anywhere, with a good decoy on one vine and random words on the rest.
-fn random_puzzle(name: Name, edit rng: Rng) -> Puzzle {
-  route = hiding.random_route(name, edit rng) else panic("no route for {name}")
-  var design = hiding.hide_along(Design(name), route) else panic("no words for {name}")
-  hiding.fill_bare_vines(edit design, edit rng)
-  auntie.plant_top_word(edit design, Size(rng.below(hand.vine_count)))
-  from_design(design) else panic("the design for {name} breaks a rule")
-}
-
 test "a puzzle of real words has the score that the model gives it" (seed: u32) {
   var rng = random.new(seed)
-  name = names[rng.below(names.size)]
-  puzzle = random_puzzle(name, edit rng)
+  puzzle = random_puzzle(edit rng)
+  name = puzzle.design.name
   letters = puzzle.design.planted.map(word => word else "").join("")
   costs = plain_costs(letters, name, puzzle.path)
   expect puzzle.attempts().map(attempt => attempt.cost()) == costs

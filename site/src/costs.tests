@@ -1,0 +1,44 @@
+import random
+import ./plain_groom { plain_detours }
+import ./puzzles { anna, random_puzzle, read_puzzle, sam }
+import ./sample
+
+fn listed(puzzle: Puzzle) -> List<Text> {
+  ranked(puzzle).map(row => "{row.word} {signed(row.cost)}")
+}
+
+test "the costliest vine comes first, and ties go in the order of the vines" {
+  expect listed(sample.arjun).join(", ")
+    == "JAGUAR +81, CARAFE +71, RAJA +63, AURA +52, KARMA +47, PARADE +32, MAROON +32, ALTAR +28, "
+      + "SITAR +25, AURORA +22, JASPER +17, BAZAAR +16, AROMA +12, RAJAH +11, ORANGE +10, DEAR +9, "
+      + "JUNGLE 0, JOYFUL 0"
+}
+
+test "a vine can save him steps" {
+  expect listed(read_puzzle(sam))[14..] == ["BASALT +6", "ASSET +6", "FIESTA +6", "QUASAR −1"]
+  expect by_vine(read_puzzle(sam)).sum(row => row.cost) == 363
+}
+
+test "the costs add up for a name that can be finished from either end" {
+  expect listed(read_puzzle(anna))[..3] == ["NOMAD +40", "AFAR +25", "BANANA +24"]
+  expect by_vine(read_puzzle(anna)).sum(row => row.cost) == 217
+}
+
+test "each vine costs what the model says, and together they cost the score" (seed: u32) {
+  var rng = random.new(seed)
+  puzzle = random_puzzle(edit rng)
+  (letters, name) = (puzzle.design.planted.map(word => word else "").join(""), puzzle.design.name)
+  var alone = List.filled(97, u8('?')), expected = List.filled(18, 0)
+  for bead in puzzle.path { alone[bead] = letters[bead] }
+  for start in hand.starts {
+    for detour in plain_detours(hand.layout, letters, name, start.round) {
+      expected[hand.layout.vine_of[detour.start]] += detour.beads.size
+    }
+
+    for detour in plain_detours(hand.layout, alone, name, start.round) {
+      expected[hand.layout.vine_of[detour.start]] -= detour.beads.size
+    }
+  }
+
+  expect by_vine(puzzle).map(row => row.cost) == expected and expected.sum() == puzzle.score()
+}

@@ -1,0 +1,35 @@
+// Designs that several modules' tests share.
+import random { Rng }
+import ./auntie
+import ./code
+import ./design { Design }
+import ./hand
+import ./hiding
+import ./name { Name }
+import ./puzzle { Puzzle }
+
+// QUASAR teaches him a letter beside the name, and so saves him a step.
+pub const sam = "SAM-SASH-ASSIST-BASALT-SALSA-ASSET-QUASAR-MOSAIC-WASABI-CANVAS-GRASSY-FIESTA-"
+  + "SPLASH-BRASS-MESA-PASS-ALIAS-LASSI-ROSARY"
+
+// He can finish this name from either end.
+pub const anna = "ANNA-NAAN-BANANA-ANNUAL-NANNY-CANAL-BANYAN-AWNING-AFGHAN-WHINNY-ATTAIN-NUANCE-"
+  + "NOTION-NOMAD-ENVY-AFAR-NINJA-AGAIN-TENANT"
+
+pub fn read_design(line: Str) -> Design { code.decode(line) else panic("{line} isn't a design") }
+
+pub fn read_puzzle(line: Str) -> Puzzle {
+  puzzle.from_design(read_design(line)) else panic("{line} breaks a rule")
+}
+
+const names: List<Name> = ["JO", "SAM", "ANNA", "AARON", "NITIN", "MOHAMMED", "MURALIDHARAN"]
+
+// A name is hidden anywhere, with a good decoy on one vine and random words on the rest.
+pub fn random_puzzle(edit rng: Rng) -> Puzzle {
+  name = names[rng.below(names.size)]
+  route = hiding.random_route(name, edit rng) else panic("no route for {name}")
+  var design = hiding.hide_along(Design(name), route) else panic("no words for {name}")
+  hiding.fill_bare_vines(edit design, edit rng)
+  auntie.plant_top_word(edit design, Size(rng.below(hand.vine_count)))
+  puzzle.from_design(design) else panic("the design for {name} breaks a rule")
+}
