@@ -3,6 +3,7 @@
 @import "./styles/panel.css";
 @import "./styles/designing.css";
 @import "./styles/hunt.css";
+@import "./styles/report.css";
 
 @palette { color: #9a3412; gray: warm }
 

@@ -54,6 +54,11 @@ view Stem(vine: Vine, is_bare: Bool) {
 
 view Letter(bead: Bead, letter: u8, mark: Mark) {
   <g class="bead is-{mark.name}" transform="translate({hand.points[bead].svg()})">
+    if mark == :opening {
+      <rect class="frame" x="-21" y="-21" width="42" height="42" rx="5"/>
+    } else if mark == :detour {
+      <circle class="frame" r="22"/>
+    }
     <circle r="17.5"/>
     <text y="7.5">
       if letter != trails.blank { "{Char(letter)}" }

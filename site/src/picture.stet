@@ -1,4 +1,5 @@
 // What the hand shows, as plain data.
+import ./costs { VineCost }
 import ./design { Design }
 import ./groom { Step }
 import ./name { Name }
@@ -16,6 +17,8 @@ pub type Mark =
   | name    // It's on the name's path.
   | repeat  // It's on one of several copies of the name.
   | decoy   // It's on a false start.
+  | opening // A detour began on it.
+  | detour  // He stepped to it on a detour.
 
 pub data Line { trail: Trail, mark: Mark }
 
@@ -126,6 +129,18 @@ pub fn searched(puzzle: Puzzle, played: Size) -> Picture {
 
   var picture = Picture { ..unmarked(puzzle.design), stain: replay.stain(played) }
   picture.draw(puzzle.path, :name)
+  picture
+}
+
+// The hand beside the report. If a vine is picked, its detours are marked in place of the name.
+pub fn reported(puzzle: Puzzle, played: Size, picked: VineCost?) -> Picture {
+  row = picked else return searched(puzzle, played)
+  var picture = Picture { ..unmarked(puzzle.design), stain: replay.stain(played) }
+  for detour in row.detours {
+    for bead in detour.beads { picture.marks[bead] = :detour }
+  }
+
+  for detour in row.detours { picture.marks[detour.start] = :opening }
   picture
 }
 

@@ -75,14 +75,25 @@ pub fn plant_sam() -> BrowserTab {
 pub fn score(tab: BrowserTab) -> Text { tab.texts(css(".score strong")).join("") }
 
 // Opens the first screen's design as the player's own, which scores 528.
-pub fn open_sample() -> BrowserTab {
-  tab = open_tab("/")
-  tab.store(:local, "design", "\"{code.encode(sample.arjun.design)}\"")
-  tab.click("Carry on with ARJUN")
-  tab
-}
+pub fn open_sample() -> BrowserTab { open_design(code.encode(sample.arjun.design)) }
 
 pub fn see_result(tab: BrowserTab) {
   tab.click("Send in the groom")
   tab.click("Skip to the end")
 }
+
+// Opens a line such as "SAM-PUMA--…" as the player's own design.
+pub fn open_design(line: Str) -> BrowserTab {
+  tab = open_tab("/")
+  tab.store(:local, "design", "\"{line}\"")
+  tab.click("Carry on with {line.cut('-').0}")
+  tab
+}
+
+pub fn see_report(tab: BrowserTab) {
+  see_result(tab)
+  tab.click("Where he lost his time")
+}
+
+// Picks a vine from the report's list.
+pub fn pick(tab: BrowserTab, word: Str) { tab.click(css(".costs .word", text: word)) }

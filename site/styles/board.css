@@ -38,6 +38,9 @@
 .bead.is-name text { fill: #3a1405 }
 .bead.is-decoy circle { fill: var(--teal) }
 .bead.is-repeat circle { fill: var(--pink) }
+.bead:is(.is-opening, .is-detour) circle { fill: var(--teal); stroke: none }
+.bead:is(.is-opening, .is-detour) .frame { fill: #fff; stroke: var(--teal); stroke-width: 2.5 }
+.bead.is-opening .frame { fill: var(--teal); stroke: #fff; stroke-width: 4 }
 
 .trail { fill: none; stroke-width: 10 }
 .trail.is-name { stroke: var(--gold); filter: drop-shadow(0 0 1.5px #3a1405) }

@@ -2,10 +2,9 @@
 import icons { Icon }
 import ../board { Board }
 import ../design { Design }
-import ../hand
+import ../parts { VineButton }
 import ../pattern { Vine }
 import ../picture
-import ../shapes
 import ../studio
 import ./rules_dialog { RulesLink }
 import ./verdict_note { VerdictNote }
@@ -28,7 +27,7 @@ pub view Designing(design: Design) {
 
   <Board picture={picture.annotated(@shown)} selected={@vine}>
     for other, word in design.planted key other {
-      <VineButton vine={other} word={word} is_selected={other == @vine} on.press={@vine = other}/>
+      <VineButton vine={other} label={word else "bare"} is_selected={other == @vine} on.press={@vine = other}/>
     }
   </Board>
   <section class="panel designing">
@@ -44,20 +43,6 @@ pub view Designing(design: Design) {
     />
     <Footer design={design}/>
   </section>
-}
-
-view VineButton(vine: Vine, word: Text?, is_selected: Bool, on.press) {
-  <path
-    class="vine-button"
-    d={shapes.curve(hand.curves[vine].points)}
-    role="button"
-    tabindex="0"
-    aria-label="{hand.curves[vine].label}: {word else "bare"}"
-    aria-pressed={is_selected}
-    on.click={on.press()}
-    on.keydown.enter.prevent={on.press()}
-    on.keydown.space.prevent={on.press()}
-  />
 }
 
 view Heading() {

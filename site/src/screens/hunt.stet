@@ -7,6 +7,7 @@ import ../parts { NameTiles }
 import ../picture
 import ../puzzle { Puzzle }
 import ../replay
+import ./report { Report }
 import ./scoreboard { Scoreboard }
 
 table Pace | label: Str | step_time: Duration {
@@ -22,6 +23,33 @@ var pace = Pace.brisk
 
 pub view Hunt(puzzle: Puzzle, eyebrow: Str, leave_label: Str, on.leave, children: view()) {
   var played: Size = 0
+  var is_reporting = false
+
+  fn close_report() {
+    @is_reporting = false
+    Window.focus("open-report")
+  }
+
+  if @is_reporting {
+    <Report puzzle={puzzle} played={@played} on.close={close_report()}>
+      <button class="primary" on.click={on.leave()}>{leave_label}</button>
+    </Report>
+  } else {
+    <Searches puzzle={puzzle} eyebrow={eyebrow} played={edit @played}>
+      view after(is_over) {
+        if is_over {
+          children()
+          <button id="open-report" on.click={@is_reporting = true}>
+            <Icon name={icons.footprints}/>"Where he lost his time"
+          </button>
+        }
+        <button class.primary={is_over} on.click={on.leave()}>{leave_label}</button>
+      }
+    </Searches>
+  }
+}
+
+view Searches(puzzle: Puzzle, eyebrow: Str, edit played: Size, after: view(Bool)) {
   var is_paused = false
   live attempts = puzzle.attempts()
   live total = Size(replay.total_steps(@attempts))
@@ -76,8 +104,7 @@ pub view Hunt(puzzle: Puzzle, eyebrow: Str, leave_label: Str, on.leave, children
       <Controls is_paused={edit @is_paused} on.skip={@played = @total}/>
     }
     <Scoreboard attempts={@attempts} played={@played}/>
-    if @is_over { children() }
-    <button class.primary={@is_over} on.click={on.leave()}>{leave_label}</button>
+    after(@is_over)
   </section>
 }
 

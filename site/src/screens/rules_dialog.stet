@@ -30,6 +30,18 @@ pub view RulesLink() {
         "False starts cost him most when they’re long, when they fork, and when he meets them "
         "before the name."
       </p>
+      <p>
+        <strong>"A detour"</strong>
+        " begins when he reads the name’s first letter on his round. It’s all his steps after that, "
+        "until he has backed out of that bead or finished the name. It belongs to the vine where it "
+        "began, wherever it leads."
+      </p>
+      <p>
+        <strong>"A vine’s cost"</strong>
+        " is the steps of its detours over all six searches, less those of its detours with the name "
+        "alone on the hand. It can be negative, since a decoy can teach him a letter beside the "
+        "name. The 18 costs add up to your score."
+      </p>
       <button class="primary" on.click={@is_open = false}>"Got it"</button>
     </dialog.Dialog>
   }

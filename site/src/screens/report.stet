@@ -1,0 +1,77 @@
+// The screen that says what each vine cost the groom, once he has finished.
+import ../board { Board }
+import ../costs { VineCost, signed }
+import ../hand
+import ../parts { VineButton }
+import ../pattern { Vine }
+import ../picture
+import ../puzzle { Puzzle }
+import ./rules_dialog { RulesLink }
+
+// Its children are shown at the bottom.
+pub view Report(puzzle: Puzzle, played: Size, on.close, children: view()) {
+  var vine: Vine? = none
+  live rows = costs.ranked(puzzle)
+  live score = puzzle.score()
+  live picked = @rows.first_where(row => row.vine == @vine)
+
+  task start_at_the_hand { Window.scroll_to("screen") }
+
+  // On a phone, the list is too far below the hand for both to be seen.
+  fn pick(row: VineCost) {
+    @vine = row.vine
+    Window.scroll_to("screen")
+  }
+
+  <Board picture={picture.reported(puzzle, played, @picked)} selected={@vine}>
+    for row in @rows.sorted_by(row => row.vine) key row.vine {
+      <VineButton
+        vine={row.vine}
+        label="{row.word}, {signed(row.cost)}"
+        is_selected={row.vine == @vine}
+        on.press={@vine = row.vine}
+      />
+    }
+  </Board>
+  <section class="panel report">
+    <h1 tabindex="-1" autofocus>"Where he lost his time"</h1>
+    <div class="picked">
+      <div role="status">
+        if @picked is some(row) {
+          <Summary row={row}/>
+        } else {
+          <p>"Pick a vine, in the list or on the hand, to see where its detours took him."</p>
+        }
+      </div>
+    </div>
+    <ol class="costs" aria-label="What each vine cost him">
+      for row in @rows key row.vine {
+        <li>
+          <button class="plain" aria-pressed={row.vine == @vine} on.click={pick(row)}>
+            <span class="word">{row.word}</span> " " <strong>{signed(row.cost)}</strong>
+          </button>
+        </li>
+      }
+    </ol>
+    <p class="score">
+      <strong>{@score.with_commas()}</strong><span>"steps lost to the decoys"</span>
+    </p>
+    <div class="links">
+      <button class="link" on.click={on.close()}>"Back to the result"</button>
+      <RulesLink/>
+    </div>
+    children()
+  </section>
+}
+
+view Summary(row: VineCost) {
+  <h2>"{hand.curves[row.vine].label}: {row.word}, {signed(row.cost)}"</h2>
+  if row.detours.is_empty() {
+    <p>"No detour starts here."</p>
+  } else {
+    <div class="legend">
+      <p class="key"><i class="is-opening"></i>"A detour began"</p>
+      <p class="key"><i class="is-detour"></i>"He stepped here"</p>
+    </div>
+  }
+}

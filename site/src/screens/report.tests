@@ -1,0 +1,105 @@
+import test_tabs { BrowserTab, css, open_tab, role, wait }
+import ../player {
+  beads_marked, letters_marked, open_design, open_sample, pick, score, see_report, see_result,
+  select, words_planted,
+}
+import ../puzzles { anna, sam }
+
+with test_tabs
+
+const offer = "Where he lost his time"
+
+fn report_on_sample() -> BrowserTab {
+  tab = open_sample()
+  see_report(tab)
+  tab
+}
+
+fn listed(tab: BrowserTab) -> List<Text> { tab.texts(css(".costs button")) }
+
+fn detour_beads(tab: BrowserTab) -> List<Int> {
+  (beads_marked(tab, "opening") + beads_marked(tab, "detour")).sorted()
+}
+
+test "the report lists every vine with its cost, highest first" {
+  tab = report_on_sample()
+  expect listed(tab).join(", ")
+    == "JAGUAR +81, CARAFE +71, RAJA +63, AURA +52, KARMA +47, PARADE +32, MAROON +32, ALTAR +28, "
+      + "SITAR +25, AURORA +22, JASPER +17, BAZAAR +16, AROMA +12, RAJAH +11, ORANGE +10, DEAR +9, "
+      + "JUNGLE 0, JOYFUL 0"
+  expect score(tab) == "528" and letters_marked(tab, "name") == "AJNRU"
+}
+
+test "picking a vine, in the list or on the hand, marks just the beads of its detours" {
+  tab = report_on_sample()
+  if each(true, false) { pick(tab, "DEAR") } else { select(tab, "Thumb") }
+  expect tab.texts(css(".picked h2")) == ["Thumb: DEAR, +9"]
+  expect tab.texts(css(".costs [aria-pressed=true]")) == ["DEAR +9"]
+  expect detour_beads(tab) == [1, 2, 3, 84, 85] and beads_marked(tab, "opening") == [2]
+  expect tab.count(css(".bead.is-plain")) == 97 - 5 and tab.count(css(".trail")) == 0
+  expect not tab.is_visible("No detour starts here.")
+
+  pick(tab, "JAGUAR")
+  expect detour_beads(tab).size == 17
+  pick(tab, "JUNGLE")
+  expect tab.is_visible("No detour starts here.") and tab.count(css(".bead.is-plain")) == 97
+}
+
+test "the report on a name that can be finished from either end adds up to its score" {
+  tab = open_design(anna)
+  see_report(tab)
+  expect listed(tab)[..3] == ["NOMAD +40", "AFAR +25", "BANANA +24"] and score(tab) == "217"
+  shown = tab.texts(css(".costs strong")).filter_map(cost => cost.replace("−", "-").to_int())
+  expect shown.size == 18 and shown.sum() == 217
+}
+
+fn shows_nothing_of_the_report(tab: BrowserTab) -> Bool {
+  not tab.is_visible(offer) and tab.count(css(".costs, .is-opening, .is-detour")) == 0
+}
+
+test "a friend gets the report only once the computer groom has finished" {
+  tab = open_tab("/?henna={sam}")
+  expect shows_nothing_of_the_report(tab) and tab.count(css(".bead.is-plain")) == 97
+  for button in ["Show me where", "Watch the groom search"] {
+    tab.click(button)
+    expect shows_nothing_of_the_report(tab)
+  }
+
+  tab.click("Skip to the end")
+  expect score(tab) == "363"
+  tab.click(offer)
+  expect listed(tab)[..3] == ["SPLASH +76", "PASS +65", "BRASS +58"]
+  expect listed(tab)[14..] == ["BASALT +6", "ASSET +6", "FIESTA +6", "QUASAR −1"]
+}
+
+test "the sample's report is offered on his last step, and not before" {
+  tab = open_tab("/")
+  tab.click("Watch the groom search")
+  tab.type("Steps played", "888")
+  expect shows_nothing_of_the_report(tab)
+  tab.type("Steps played", "889")
+  tab.click(offer)
+  expect listed(tab)[0] == "JAGUAR +81"
+  tab.click("Hide a name of your own")
+  expect tab.is_visible("Begin")
+}
+
+test "the report can be opened, read and closed with the keyboard" {
+  tab = open_sample()
+  see_result(tab)
+  tab.press_in(offer, "enter")
+  expect tab.is_focused(css(".report h1"))
+  for key in ["tab", "tab", "enter"] { tab.press(key) }
+  expect tab.texts(css(".picked h2")) == ["Swirl 4: CARAFE, +71"]
+  tab.press_in("Thumb: DEAR, +9", "space")
+  expect detour_beads(tab).size == 5
+  tab.press_in("Back to the result", "enter")
+  expect tab.is_visible("He found ARJUN") and tab.is_focused(offer)
+}
+
+test "the rules explain detours and costs" {
+  tab = report_on_sample()
+  tab.click("How he searches")
+  expect tab.has_text(role(:dialog), "A detour begins when he reads the name’s first letter")
+  expect tab.has_text(role(:dialog), "A vine’s cost is the steps of its detours")
+}
