@@ -3,6 +3,7 @@ import ./hand
 import ./ornaments { Ornaments, Skin }
 import ./pattern { Bead, Vine }
 import ./picture { Mark, Picture }
+import ./shade { Shade }
 import ./shapes
 import ./trails
 
@@ -10,6 +11,7 @@ pub view Board(picture: Picture, selected: Vine? = none, children: view()) {
   <div class="stage">
     <svg
       class="board"
+      class.is-shaded={not picture.vine_shades.is_empty()}
       viewBox="-425 -590 755 1020"
       preserveAspectRatio="xMidYMax meet"
       role="group"
@@ -27,13 +29,14 @@ pub view Board(picture: Picture, selected: Vine? = none, children: view()) {
           <Stem
             vine={vine}
             is_bare={hand.layout.beads_of(vine).any(bead => picture.letters[bead] == trails.blank)}
+            shade={picture.vine_shades.get(vine)}
           />
         }
         for i, line in picture.lines key i {
           <path class="trail is-{line.mark.name}" d={shapes.line(line.trail)}/>
         }
         for bead, mark in picture.marks key bead {
-          <Letter bead={bead} letter={picture.letters[bead]} mark={mark}/>
+          <Letter bead={bead} letter={picture.letters[bead]} mark={mark} shade={picture.vine_shades.get(hand.layout.vine_of[bead])}/>
         }
       </g>
       children()
@@ -48,12 +51,12 @@ view Touches() {
   />
 }
 
-view Stem(vine: Vine, is_bare: Bool) {
-  <path class="stem" class.is-bare={is_bare} d={shapes.curve(hand.curves[vine].points)}/>
+view Stem(vine: Vine, is_bare: Bool, shade: Shade?) {
+  <path class="stem" class.is-bare={is_bare} data-shade={shade?.name} d={shapes.curve(hand.curves[vine].points)}/>
 }
 
-view Letter(bead: Bead, letter: u8, mark: Mark) {
-  <g class="bead is-{mark.name}" transform="translate({hand.points[bead].svg()})">
+view Letter(bead: Bead, letter: u8, mark: Mark, shade: Shade?) {
+  <g class="bead is-{mark.name}" data-shade={shade?.name} transform="translate({hand.points[bead].svg()})">
     if mark == :opening {
       <rect class="frame" x="-21" y="-21" width="42" height="42" rx="5"/>
     } else if mark == :detour {

@@ -22,9 +22,7 @@ pub fn by_vine(puzzle: Puzzle) -> List<VineCost> {
 }
 
 // The costliest comes first, and ties stay in the order of their vines.
-pub fn ranked(puzzle: Puzzle) -> List<VineCost> {
-  by_vine(puzzle).sorted_by(row => (-row.cost, row.vine))
-}
+pub fn ranked(rows: [VineCost]) -> List<VineCost> { rows.sorted_by(row => (-row.cost, row.vine)) }
 
 fn detours_on(letters: [u8], name: [u8]) -> List<Detour> {
   detours.in_searches(

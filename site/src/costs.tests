@@ -4,7 +4,7 @@ import ./puzzles { anna, random_puzzle, read_puzzle, sam }
 import ./sample
 
 fn listed(puzzle: Puzzle) -> List<Text> {
-  ranked(puzzle).map(row => "{row.word} {signed(row.cost)}")
+  ranked(by_vine(puzzle)).map(row => "{row.word} {signed(row.cost)}")
 }
 
 test "the costliest vine comes first, and ties go in the order of the vines" {

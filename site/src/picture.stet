@@ -3,9 +3,10 @@ import ./costs { VineCost }
 import ./design { Design }
 import ./groom { Step }
 import ./name { Name }
-import ./pattern { Bead }
+import ./pattern { Bead, Vine }
 import ./puzzle { Puzzle }
 import ./replay
+import ./shade { Shade }
 import ./trails { Trail, blank }
 import ./verdict { is_same_path }
 
@@ -22,8 +23,15 @@ pub type Mark =
 
 pub data Line { trail: Trail, mark: Mark }
 
-// `stain` runs from 0, for fresh henna, toward 1.
-pub data Picture { letters: List<u8>, marks: List<Mark>, lines: List<Line> = [], stain: F64 = 0.0 }
+pub data Picture {
+  letters: List<u8>,
+  marks: List<Mark>,
+  lines: List<Line> = [],
+  // This runs from 0, for fresh henna, toward 1.
+  stain: F64 = 0.0,
+  // There's one for each vine, in the report, and otherwise none.
+  vine_shades: List<Shade> = [],
+}
 
 // The design as a guest sees it, with nothing pointed out.
 pub fn unmarked(design: Design) -> Picture {
@@ -132,15 +140,21 @@ pub fn searched(puzzle: Puzzle, played: Size) -> Picture {
   picture
 }
 
-// The hand beside the report. If a vine is picked, its detours are marked in place of the name.
-pub fn reported(puzzle: Puzzle, played: Size, picked: VineCost?) -> Picture {
-  row = picked else return searched(puzzle, played)
-  var picture = Picture { ..unmarked(puzzle.design), stain: replay.stain(played) }
-  for detour in row.detours {
-    for bead in detour.beads { picture.marks[bead] = :detour }
+// Each vine is shaded by its cost. If one is picked, its detours are marked in place of the name.
+pub fn reported(puzzle: Puzzle, by_vine: [VineCost], picked: Vine?) -> Picture {
+  highest = by_vine.map(row => row.cost).max() else 0
+  vine_shades = by_vine.map(row => shade.for_cost(row.cost, highest))
+  var picture = Picture { ..unmarked(puzzle.design), vine_shades }
+  if picked is some(vine) {
+    for detour in by_vine[vine].detours {
+      for bead in detour.beads { picture.marks[bead] = :detour }
+    }
+
+    for detour in by_vine[vine].detours { picture.marks[detour.start] = :opening }
+  } else {
+    picture.draw(puzzle.path, :name)
   }
 
-  for detour in row.detours { picture.marks[detour.start] = :opening }
   picture
 }
 

@@ -21,3 +21,32 @@
 @media (hover: hover) {
   .costs button[aria-pressed="false"]:hover { background: var(--accent) }
 }
+
+/* The vines, by what they cost. The ornaments fade, so that only the vines have any weight. */
+.is-shaded .ornaments { opacity: 0.35 }
+:is(.stem, .bead.is-plain, .swatch)[data-shade="faint"] { color: #fff6e6 }
+:is(.stem, .bead.is-plain, .swatch)[data-shade="light"] { color: #eeac68 }
+:is(.stem, .bead.is-plain, .swatch)[data-shade="deep"] { color: #b04a12 }
+:is(.stem, .bead.is-plain, .swatch)[data-shade="darkest"] { color: #3a0c06 }
+.stem[data-shade="faint"] { stroke: #b04a12; stroke-width: 3 }
+.stem[data-shade="light"] { stroke: #c9772f; stroke-width: 12 }
+.stem[data-shade="deep"] { stroke-width: 26 }
+.stem[data-shade="darkest"] { stroke-width: 43 }
+.bead.is-plain:is([data-shade="faint"], [data-shade="light"]) circle { stroke: #b04a12; stroke-width: 1.2; scale: 0.92 }
+.bead.is-plain:is([data-shade="faint"], [data-shade="light"]) text { fill: #3a1405 }
+
+.swatch { flex: none; box-sizing: border-box; width: 1.1rem; height: 0.25rem; border: 1px solid #b04a12; border-radius: 1rem; background: currentColor }
+.swatch[data-shade="light"] { height: 0.45rem }
+.swatch[data-shade="deep"] { height: 0.7rem }
+.swatch[data-shade="darkest"] { height: 1rem; border-color: currentColor }
+
+/* A word such as MAMMAL has to fit beside a cost in the hundreds. */
+@media (max-width: 440px) {
+  .costs { gap: 0 0.2rem }
+  .costs button { gap: 0.25rem; min-height: 2.4rem; padding: 0 0.2rem; font-size: 0.9rem }
+  .costs .word { font-size: 0.85rem; letter-spacing: 0 }
+}
+
+@media (max-width: 350px) {
+  .costs { grid-auto-flow: row; grid-template: none / 1fr }
+}

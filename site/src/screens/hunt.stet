@@ -31,7 +31,7 @@ pub view Hunt(puzzle: Puzzle, eyebrow: Str, leave_label: Str, on.leave, children
   }
 
   if @is_reporting {
-    <Report puzzle={puzzle} played={@played} on.close={close_report()}>
+    <Report puzzle={puzzle} on.close={close_report()}>
       <button class="primary" on.click={on.leave()}>{leave_label}</button>
     </Report>
   } else {

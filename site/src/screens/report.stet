@@ -9,11 +9,12 @@ import ../puzzle { Puzzle }
 import ./rules_dialog { RulesLink }
 
 // Its children are shown at the bottom.
-pub view Report(puzzle: Puzzle, played: Size, on.close, children: view()) {
+pub view Report(puzzle: Puzzle, on.close, children: view()) {
   var vine: Vine? = none
-  live rows = costs.ranked(puzzle)
+  live rows = costs.by_vine(puzzle)
   live score = puzzle.score()
   live picked = @rows.first_where(row => row.vine == @vine)
+  live shown = picture.reported(puzzle, @rows, @vine)
 
   task start_at_the_hand { Window.scroll_to("screen") }
 
@@ -23,8 +24,8 @@ pub view Report(puzzle: Puzzle, played: Size, on.close, children: view()) {
     Window.scroll_to("screen")
   }
 
-  <Board picture={picture.reported(puzzle, played, @picked)} selected={@vine}>
-    for row in @rows.sorted_by(row => row.vine) key row.vine {
+  <Board picture={@shown} selected={@vine}>
+    for row in @rows key row.vine {
       <VineButton
         vine={row.vine}
         label="{row.word}, {signed(row.cost)}"
@@ -40,14 +41,18 @@ pub view Report(puzzle: Puzzle, played: Size, on.close, children: view()) {
         if @picked is some(row) {
           <Summary row={row}/>
         } else {
-          <p>"Pick a vine, in the list or on the hand, to see where its detours took him."</p>
+          <p>
+            <strong>"The thicker and darker a vine, the more it cost him."</strong>
+            " Pick one, in the list or on the hand, to see where its detours took him."
+          </p>
         }
       </div>
     </div>
     <ol class="costs" aria-label="What each vine cost him">
-      for row in @rows key row.vine {
+      for row in costs.ranked(@rows) key row.vine {
         <li>
           <button class="plain" aria-pressed={row.vine == @vine} on.click={pick(row)}>
+            <i class="swatch" data-shade={@shown.vine_shades[row.vine].name}></i>
             <span class="word">{row.word}</span> " " <strong>{signed(row.cost)}</strong>
           </button>
         </li>

@@ -45,6 +45,21 @@ test "picking a vine, in the list or on the hand, marks just the beads of its de
   expect tab.is_visible("No detour starts here.") and tab.count(css(".bead.is-plain")) == 97
 }
 
+fn letters_shaded(tab: BrowserTab, shade: Str) -> Text {
+  tab.texts(css(".bead[data-shade={shade}]")).join("")
+}
+
+test "the costliest vines are the thickest and darkest" {
+  tab = report_on_sample()
+  expect letters_shaded(tab, "darkest") == "JAGUAR" + "CARAFE" + "RAJA"
+  expect letters_shaded(tab, "deep") == "PARADE" + "MAROON" + "AURA" + "KARMA" + "ALTAR"
+  expect letters_shaded(tab, "faint") == "JUNGLE" + "JOYFUL"
+  for (shade, vines) in [("darkest", 3), ("deep", 5), ("light", 8), ("faint", 2)] {
+    expect tab.count(css(".stem[data-shade={shade}]")) == vines
+    expect tab.count(css(".swatch[data-shade={shade}]")) == vines
+  }
+}
+
 test "the report on a name that can be finished from either end adds up to its score" {
   tab = open_design(anna)
   see_report(tab)
@@ -54,7 +69,7 @@ test "the report on a name that can be finished from either end adds up to its s
 }
 
 fn shows_nothing_of_the_report(tab: BrowserTab) -> Bool {
-  not tab.is_visible(offer) and tab.count(css(".costs, .is-opening, .is-detour")) == 0
+  not tab.is_visible(offer) and tab.count(css(".costs, [data-shade], .is-opening, .is-detour")) == 0
 }
 
 test "a friend gets the report only once the computer groom has finished" {
