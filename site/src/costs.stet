@@ -24,6 +24,9 @@ pub fn by_vine(puzzle: Puzzle) -> List<VineCost> {
 // The costliest comes first, and ties stay in the order of their vines.
 pub fn ranked(rows: [VineCost]) -> List<VineCost> { rows.sorted_by(row => (-row.cost, row.vine)) }
 
+// On a tie, it's the earliest.
+pub fn VineCost.longest_detour(self) -> Detour? { @detours.min_by(detour => -detour.beads.size) }
+
 fn detours_on(letters: [u8], name: [u8]) -> List<Detour> {
   detours.in_searches(
     hand.starts.map(start => search.search(hand.layout, letters, name, start.round).steps)

@@ -24,6 +24,12 @@ test "the costs add up for a name that can be finished from either end" {
   expect by_vine(read_puzzle(anna)).sum(row => row.cost) == 217
 }
 
+test "the longest detour is the earliest of those that tie" {
+  steps: List<List<Size>> = [[1], [1, 2], [3, 4], [5]]
+  all = steps.map(beads => Detour { search: 0, opening: 0, start: 0, beads })
+  expect VineCost { vine: 0, word: "", cost: 0, detours: all }.longest_detour() == all[1]
+}
+
 test "each vine costs what the model says, and together they cost the score" (seed: u32) {
   var rng = random.new(seed)
   puzzle = random_puzzle(edit rng)

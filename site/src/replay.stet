@@ -1,4 +1,5 @@
 // The groom's searches, played back one after another.
+import ./detours { Detour }
 import ./groom { Step }
 import ./puzzle { Puzzle }
 import ./search { Attempt }
@@ -89,6 +90,11 @@ pub proof fn ends_on_the_score(puzzle: Puzzle, played: Size) {
   require played >= total_steps(puzzle.attempts())
 
   claim score_so_far(puzzle.attempts(), played) == puzzle.score()
+}
+
+// How many steps have been played once he has read the detour's first letter.
+pub fn played_at(attempts: [Attempt], detour: Detour) -> Size {
+  Size(total_steps(attempts[..detour.search]) + detour.opening + 1)
 }
 
 // How dark the henna is after so many steps, from 0 toward 1.

@@ -16,7 +16,7 @@
 
 .panel > * { flex: none; margin: 0 }
 .panel h1, .panel h2 { color: #5c1d08; letter-spacing: 0 }
-.panel h1 { font-size: 1.75rem; line-height: 1.1 }
+.panel h1 { font-size: 1.75rem; line-height: 1.1; outline: none }
 
 .eyebrow {
   color: var(--teal);

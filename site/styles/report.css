@@ -1,5 +1,4 @@
 .report { gap: 0.6rem; padding: 1.5rem }
-.report h1 { outline: none }
 .report .score { justify-content: end }
 .report .score strong { font-size: 1.75rem }
 

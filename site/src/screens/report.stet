@@ -1,4 +1,5 @@
 // The screen that says what each vine cost the groom, once he has finished.
+import icons { Icon }
 import ../board { Board }
 import ../costs { VineCost, signed }
 import ../hand
@@ -6,22 +7,33 @@ import ../parts { VineButton }
 import ../pattern { Vine }
 import ../picture
 import ../puzzle { Puzzle }
+import ./detour_replay { DetourReplay }
 import ./rules_dialog { RulesLink }
 
 // Its children are shown at the bottom.
 pub view Report(puzzle: Puzzle, on.close, children: view()) {
   var vine: Vine? = none
+  var is_watching = false
   live rows = costs.by_vine(puzzle)
   live score = puzzle.score()
   live picked = @rows.first_where(row => row.vine == @vine)
   live shown = picture.reported(puzzle, @rows, @vine)
 
-  task start_at_the_hand { Window.scroll_to("screen") }
-
   // On a phone, the list is too far below the hand for both to be seen.
-  fn pick(row: VineCost) {
-    @vine = row.vine
+  task show_the_hand {
+    restart on @vine, @is_watching
+
     Window.scroll_to("screen")
+  }
+
+  fn stop_watching() {
+    @is_watching = false
+    Window.focus("watch")
+  }
+
+  if @is_watching and @picked is some(row) and row.longest_detour() is some(detour) {
+    <DetourReplay puzzle={puzzle} word={row.word} detour={detour} on.end={stop_watching()}/>
+    return
   }
 
   <Board picture={@shown} selected={@vine}>
@@ -47,11 +59,20 @@ pub view Report(puzzle: Puzzle, on.close, children: view()) {
           </p>
         }
       </div>
+      if @picked is some(row) {
+        <div class="row">
+          if not row.detours.is_empty() {
+            <button id="watch" on.click={@is_watching = true}>
+              <Icon name={icons.play}/>"Watch"
+            </button>
+          }
+        </div>
+      }
     </div>
     <ol class="costs" aria-label="What each vine cost him">
       for row in costs.ranked(@rows) key row.vine {
         <li>
-          <button class="plain" aria-pressed={row.vine == @vine} on.click={pick(row)}>
+          <button class="plain" aria-pressed={row.vine == @vine} on.click={@vine = row.vine}>
             <i class="swatch" data-shade={@shown.vine_shades[row.vine].name}></i>
             <span class="word">{row.word}</span> " " <strong>{signed(row.cost)}</strong>
           </button>

@@ -37,12 +37,13 @@ test "picking a vine, in the list or on the hand, marks just the beads of its de
   expect tab.texts(css(".costs [aria-pressed=true]")) == ["DEAR +9"]
   expect detour_beads(tab) == [1, 2, 3, 84, 85] and beads_marked(tab, "opening") == [2]
   expect tab.count(css(".bead.is-plain")) == 97 - 5 and tab.count(css(".trail")) == 0
-  expect not tab.is_visible("No detour starts here.")
+  expect not tab.is_visible("No detour starts here.") and tab.is_visible("Watch")
 
   pick(tab, "JAGUAR")
   expect detour_beads(tab).size == 17
   pick(tab, "JUNGLE")
   expect tab.is_visible("No detour starts here.") and tab.count(css(".bead.is-plain")) == 97
+  expect not tab.is_visible("Watch")
 }
 
 fn letters_shaded(tab: BrowserTab, shade: Str) -> Text {
