@@ -25,7 +25,7 @@ const commands = [
 var listener = shortcuts.Listener()
 
 fn press(key: KeyEvent) {
-  if studio.screen is not :designing { return }
+  if studio.screen is not :designing(_) { return }
   shortcut = @listener.press(key, commands) else return
   match shortcut {
     :undo => studio.undo_change()
@@ -44,12 +44,13 @@ view Page() {
   <main id="screen" class="screen light" tabindex="-1" on.keydown={press(event)}>
     match (studio.screen, studio.current) {
       (:tracing(name), _) => <Tracing name={name}/>
-      (:designing, some(design)) => <Designing design={design}/>
+      (:designing(vine), some(design)) => <Designing design={design} first_vine={vine}/>
       (:hunting(puzzle), _) => <Hunt
         puzzle={puzzle}
         eyebrow="Step 3 of 3"
         leave_label="Back to the design"
-        on.leave={studio.show(:designing)}
+        can_change={true}
+        on.leave={studio.show(:designing(value))}
       >
         <Result finished={puzzle}/>
       </Hunt>

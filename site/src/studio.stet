@@ -17,7 +17,8 @@ pub type Screen =
   | welcome
   // This holds no design, since another tab may change it before the path is finished.
   | tracing(Name)
-  | designing
+  // If there's a vine, it's the one that starts out selected.
+  | designing(Vine?)
   | hunting(Puzzle)
   // These two are for a design that isn't the player's, which is the sample or a friend's.
   | seeking(Puzzle)
@@ -50,7 +51,7 @@ task forget_broken_link {
 
 // Another tab may remove the open design, and this one shouldn't then follow it to the next.
 task leave_removed_design {
-  run while @screen is :designing and @current is none
+  run while @screen is :designing(_) and @current is none
 
   @screen = :welcome
 }
@@ -91,14 +92,14 @@ pub fn hide_anywhere(name: Name) {
 }
 
 pub fn stop_tracing(name: Name) {
-  @screen = if @current?.name == name { :designing } else { :welcome }
+  @screen = if @current?.name == name { :designing(none) } else { :welcome }
 }
 
 pub fn open(design: Design) {
   // If this takes the place of a design that was set aside, Undo has to lead back to that one.
   if design_for(design.name) is some(latest) { replace_design(latest) }
   replace_design(design)
-  @screen = :designing
+  @screen = :designing(none)
 }
 
 pub fn remove_design(name: Name) {

@@ -10,8 +10,8 @@ import ./rules_dialog { RulesLink }
 import ./verdict_note { VerdictNote }
 import ./word_picker { WordPicker }
 
-pub view Designing(design: Design) {
-  var vine: Vine = design.next_bare_vine(0) else 0
+pub view Designing(design: Design, first_vine: Vine?) {
+  var vine: Vine = first_vine else design.next_bare_vine(0) else 0
 
   // The word that the player is pointing at is tried on the hand, but isn't part of the design.
   var preview: Text? = none

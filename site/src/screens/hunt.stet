@@ -3,6 +3,7 @@ import icons { Icon }
 import ../board { Board }
 import ../hand
 import ../parts { NameTiles }
+import ../pattern { Vine }
 import ../picture
 import ../puzzle { Puzzle }
 import ../replay
@@ -10,7 +11,8 @@ import ./playback { Controls, Groom, narrate }
 import ./report { Report }
 import ./scoreboard { Scoreboard }
 
-pub view Hunt(puzzle: Puzzle, eyebrow: Str, leave_label: Str, on.leave, children: view()) {
+// `on.leave` is given the vine that the player wants to change, if there is one.
+pub view Hunt(puzzle: Puzzle, eyebrow: Str, leave_label: Str, can_change: Bool = false, on.leave: Vine?, children: view()) {
   var played: Size = 0
   var is_reporting = false
 
@@ -20,8 +22,8 @@ pub view Hunt(puzzle: Puzzle, eyebrow: Str, leave_label: Str, on.leave, children
   }
 
   if @is_reporting {
-    <Report puzzle={puzzle} on.close={close_report()}>
-      <button class="primary" on.click={on.leave()}>{leave_label}</button>
+    <Report puzzle={puzzle} can_change={can_change} on.change={on.leave(value)} on.close={close_report()}>
+      <button class="primary" on.click={on.leave(none)}>{leave_label}</button>
     </Report>
   } else {
     <Searches puzzle={puzzle} eyebrow={eyebrow} played={edit @played}>
@@ -32,7 +34,7 @@ pub view Hunt(puzzle: Puzzle, eyebrow: Str, leave_label: Str, on.leave, children
             <Icon name={icons.footprints}/>"Where he lost his time"
           </button>
         }
-        <button class.primary={is_over} on.click={on.leave()}>{leave_label}</button>
+        <button class.primary={is_over} on.click={on.leave(none)}>{leave_label}</button>
       }
     </Searches>
   }

@@ -11,7 +11,7 @@ import ./detour_replay { DetourReplay }
 import ./rules_dialog { RulesLink }
 
 // Its children are shown at the bottom.
-pub view Report(puzzle: Puzzle, on.close, children: view()) {
+pub view Report(puzzle: Puzzle, can_change: Bool, on.change: Vine, on.close, children: view()) {
   var vine: Vine? = none
   var is_watching = false
   live rows = costs.by_vine(puzzle)
@@ -64,6 +64,11 @@ pub view Report(puzzle: Puzzle, on.close, children: view()) {
           if not row.detours.is_empty() {
             <button id="watch" on.click={@is_watching = true}>
               <Icon name={icons.play}/>"Watch"
+            </button>
+          }
+          if can_change {
+            <button on.click={on.change(row.vine)}>
+              <Icon name={icons.pencil}/>"Change {row.word}"
             </button>
           }
         </div>

@@ -1,7 +1,7 @@
 import test_tabs { BrowserTab, css, open_tab, role, wait }
 import ../player {
-  beads_marked, letters_marked, open_design, open_sample, pick, score, see_report, see_result,
-  select, words_planted,
+  beads_marked, letters_marked, open_design, open_sample, pick, plant, score, see_report,
+  see_result, select, words_planted,
 }
 import ../puzzles { anna, sam }
 
@@ -86,6 +86,8 @@ test "a friend gets the report only once the computer groom has finished" {
   tab.click(offer)
   expect listed(tab)[..3] == ["SPLASH +76", "PASS +65", "BRASS +58"]
   expect listed(tab)[14..] == ["BASALT +6", "ASSET +6", "FIESTA +6", "QUASAR −1"]
+  pick(tab, "SPLASH")
+  expect tab.texts(css(".picked button")) == ["Watch"]
 }
 
 test "the sample's report is offered on his last step, and not before" {
@@ -95,9 +97,66 @@ test "the sample's report is offered on his last step, and not before" {
   expect shows_nothing_of_the_report(tab)
   tab.type("Steps played", "889")
   tab.click(offer)
-  expect listed(tab)[0] == "JAGUAR +81"
+  pick(tab, "JAGUAR")
+  expect listed(tab)[0] == "JAGUAR +81" and tab.texts(css(".picked button")) == ["Watch"]
   tab.click("Hide a name of your own")
   expect tab.is_visible("Begin")
+}
+
+test "Change goes back to the design with that vine selected, just that once" {
+  (word, vine) = each(("JAGUAR", "Swirl 1"), ("JUNGLE", "Swirl 6"))
+  tab = report_on_sample()
+  pick(tab, word)
+  tab.click("Change {word}")
+  expect tab.texts(css(".picker h2")) == [vine] and tab.is_disabled("Undo")
+  see_report(tab)
+  pick(tab, word)
+  tab.click("Back to the design")
+  expect tab.texts(css(".picker h2")) == ["Thumb"]
+}
+
+test "Change doesn't undo what another tab did, or bring back a design that it removed" {
+  first = report_on_sample()
+  pick(first, "JAGUAR")
+  second = open_tab("/")
+  is_removed = each(false, true)
+  if is_removed {
+    for button in ["Remove ARJUN", "Remove"] { second.click(button) }
+  } else {
+    second.click("Carry on with ARJUN")
+    plant(second, "Thumb", "mint")
+  }
+
+  first.click("Change JAGUAR")
+  expect first.is_visible(if is_removed { "Begin" } else { "Thumb: MINT" })
+  expect not first.is_visible("Carry on with ARJUN")
+}
+
+test "looking at the report changes no step, score, design, best or link, nor Auntie's target" {
+  tab = open_sample()
+  words = words_planted(tab)
+  see_result(tab)
+  before = all_that_is_kept(tab)
+  tab.click(offer)
+  for word in ["JAGUAR", "BAZAAR"] {
+    pick(tab, word)
+    tab.click("Watch")
+    wait(5s)
+  }
+
+  tab.click("Back to the result")
+  expect all_that_is_kept(tab) == before
+  tab.click("Back to the design")
+  expect words_planted(tab) == words and tab.is_disabled("Undo")
+}
+
+// The result's figures, the link to the design, and everything that's saved.
+fn all_that_is_kept(tab: BrowserTab) -> List<Text> {
+  wait(1s)
+  tab.click("Copy a link, so a friend can search it")
+  tab.texts(css(".score, .attempts, .rival, .record"))
+    + [tab.value("Steps played"), tab.address(), tab.copied() else panic("nothing was copied")]
+    + tab.stored_keys(:local).filter_map(key => tab.stored(:local, key))
 }
 
 test "the report can be opened, read and closed with the keyboard" {
