@@ -19,6 +19,8 @@
 .panel > .picker { display: flex; flex: 1; flex-direction: column; gap: 0.4rem; min-height: 13rem }
 .picker h2 { font-size: 1.15rem }
 .picker > p { margin: 0; font-size: 0.8125rem }
+.vine-note { display: flex; flex-wrap: wrap; gap: 0 0.9rem; margin-top: -0.3rem; font-size: 0.8125rem }
+.vine-note p { margin: 0 }
 .picker input { flex: none }
 .words { display: flex; flex: 1; flex-direction: column; min-height: 0 }
 .words [role="listbox"] { max-height: none; overflow-y: auto; border: 1px solid #e6d3b3; border-radius: var(--radius); background: #fffdf8 }

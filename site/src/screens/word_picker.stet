@@ -6,6 +6,7 @@ import ../design { Design }
 import ../hand
 import ../pattern { Vine }
 import ../studio
+import ./vine_note { VineNote }
 
 // The rest are found by typing.
 const max_listed = 60
@@ -65,6 +66,7 @@ pub view WordPicker(design: Design, vine: Vine, on.preview: Text?, on.pick: Text
 
   <div class="picker">
     <Heading design={design} vine={vine} on.select={on.select(value)}/>
+    <VineNote design={design} vine={vine}/>
     <input
       role="combobox"
       aria-label="Search the words"

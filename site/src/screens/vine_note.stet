@@ -1,0 +1,15 @@
+// What's known about the selected vine.
+import ../design { Design }
+import ../hand
+import ../pattern { Vine }
+import ../reach
+
+pub view VineNote(design: Design, vine: Vine) {
+  live reached = reach.searches_reaching(design)
+
+  <div class="vine-note" aria-live="polite">
+    if @reached is some(counts) {
+      <p class="reach">"He reaches this vine in {counts[vine]} of {hand.starts.size} searches"</p>
+    }
+  </div>
+}
