@@ -7,6 +7,7 @@ import ./code
 import ./design { Design }
 import ./drafts
 import ./hiding
+import ./last_time
 import ./name { Name }
 import ./pattern { Bead, Vine }
 import ./puzzle { Puzzle }
@@ -106,6 +107,7 @@ pub fn remove_design(name: Name) {
   // The draft goes first, or an out-of-date one would take the open design's place.
   drafts.discard(name)
   @saved.change(line => if code.decode(line)?.name == name { line = "" })
+  last_time.forget_in_every_tab(name)
   clear_history()
 }
 
@@ -130,6 +132,7 @@ pub fn fill_bare_vines() {
 pub fn send_in_groom() {
   finished = copy (@ready else return)
   records.enter(finished)
+  last_time.remember(finished)
   @screen = :hunting(finished)
 }
 

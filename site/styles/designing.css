@@ -21,6 +21,7 @@
 .picker > p { margin: 0; font-size: 0.8125rem }
 .vine-note { display: flex; flex-wrap: wrap; gap: 0 0.9rem; margin-top: -0.3rem; font-size: 0.8125rem }
 .vine-note p { margin: 0 }
+.last-time { font-weight: 600 }
 .picker input { flex: none }
 .words { display: flex; flex: 1; flex-direction: column; min-height: 0 }
 .words [role="listbox"] { max-height: none; overflow-y: auto; border: 1px solid #e6d3b3; border-radius: var(--radius); background: #fffdf8 }

@@ -1,0 +1,143 @@
+import test_tabs { BrowserTab, css, open_tab }
+import ./code
+import ./hand
+import ./player {
+  open_sample, pick, plant, score, see_report, see_result, select, trace_sam, turn_to,
+}
+import ./sample
+
+with test_tabs
+
+fn last_time(tab: BrowserTab) -> Text { tab.texts(css(".last-time")).join("") }
+
+fn no_vine_has_one(tab: BrowserTab) -> Bool {
+  hand.curves.all(_ => {
+    tab.click("Next vine")
+    last_time(tab) == ""
+  })
+}
+
+// Leaves the thumb selected, and saying "Last time: AFAR, +12".
+fn search_with_afar() -> BrowserTab {
+  tab = open_sample()
+  plant(tab, "Thumb", "afar")
+  see_result(tab)
+  tab.click("Back to the design")
+  expect last_time(tab) == "Last time: AFAR, +12"
+  tab
+}
+
+fn remove_arjun(tab: BrowserTab) {
+  for button in ["Remove ARJUN", "Remove"] { tab.click(button) }
+}
+
+fn hide_arjun_afresh(tab: BrowserTab) {
+  tab.type("Whose name will you hide?", "Arjun")
+  for button in ["Begin", "Choose for me"] { tab.click(button) }
+}
+
+test "a vine gives the word and cost that it had last time, until he's sent in again" {
+  tab = open_sample()
+  expect last_time(tab) == ""
+  order = tab.texts(css(".word"))
+  see_report(tab)
+  pick(tab, "DEAR")
+  tab.click("Change DEAR")
+  said: List<Text> = ["He reaches this vine in 2 of 6 searches", "Last time: DEAR, +9"]
+  expect tab.texts(css(".picker h2")) == ["Thumb"] and tab.texts(css(".vine-note p")) == said
+  expect tab.texts(css(".word")) == order
+  plant(tab, "Thumb", "afar")
+  expect tab.is_visible("Thumb: AFAR") and tab.texts(css(".vine-note p")) == said
+
+  see_report(tab)
+  expect score(tab) == "531"
+  expect tab.texts(css(".costs button"))[11..14] == ["BAZAAR +16", "AFAR +12", "AROMA +12"]
+  tab.click("Back to the design")
+  expect last_time(tab) == "Last time: AFAR, +12"
+  select(tab, "Swirl 6")
+  expect last_time(tab) == "Last time: JUNGLE, 0"
+}
+
+test "it's there if he wasn't watched to the end, and while the name is lost" {
+  tab = open_sample()
+  for button in ["Send in the groom", "Back to the design"] { tab.click(button) }
+  select(tab, "Index finger")
+  tab.click("Remove BAZAAR")
+  expect tab.texts(css(".vine-note p")) == ["Last time: BAZAAR, +16"]
+}
+
+test "it's kept for each name, and never comes from the sample" {
+  set_time_limit(120s)
+  tab = search_with_afar()
+  turn_to(tab, "Omar")
+  expect no_vine_has_one(tab)
+  tab.click(css("footer > button"))
+  see_result(tab)
+  for button in [
+    "Back to the design", "Another name", "Watch the groom search", "Skip to the end",
+    "Where he lost his time", "Hide a name of your own", "Remove OMAR", "Remove",
+    "Carry on with ARJUN",
+  ] {
+    tab.click(button)
+  }
+
+  expect last_time(tab) == "Last time: AFAR, +12"
+}
+
+test "it never comes from a link, or from another tab" {
+  first = search_with_afar()
+  second = open_tab("/?henna={code.encode(sample.arjun.design)}")
+  for button in [
+    "Show me where",
+    "Watch the groom search",
+    "Skip to the end",
+    "Hide a name of your own",
+    "Carry on with ARJUN",
+  ] {
+    second.click(button)
+  }
+
+  expect last_time(second) == ""
+  plant(second, "Thumb", "mint")
+  see_result(second)
+  expect first.is_visible("Thumb: MINT") and last_time(first) == "Last time: AFAR, +12"
+}
+
+test "a reload forgets it" {
+  set_time_limit(120s)
+  tab = search_with_afar()
+  tab.reload()
+  tab.click("Carry on with ARJUN")
+  expect no_vine_has_one(tab)
+}
+
+test "removing the design in any tab forgets it, until he's sent in again" {
+  set_time_limit(120s)
+  tab = search_with_afar()
+  if each(false, true) { turn_to(tab, "Omar") }
+  tab.click("Another name")
+  remove_arjun(if each(false, true) { open_tab("/") } else { tab })
+  hide_arjun_afresh(tab)
+  expect no_vine_has_one(tab)
+  tab.click(css("footer > button"))
+  see_result(tab)
+  tab.click("Back to the design")
+  expect last_time(tab) != ""
+}
+
+// The other browser stands for a tab whose writes this one hears of only afterward, all at once.
+test "a tab that slept while the design was removed and hidden afresh forgets it too" {
+  sleeper = search_with_afar()
+  other = open_tab("/", browser: "other")
+  for key in sleeper.stored_keys(:local) { other.store(:local, key, sleeper.stored(:local, key)) }
+  remove_arjun(other)
+  hide_arjun_afresh(other)
+  for key in other.stored_keys(:local) { sleeper.store(:local, key, other.stored(:local, key)) }
+  expect sleeper.texts(css(".bead")) == other.texts(css(".bead")) and last_time(sleeper) == ""
+}
+
+test "a removed name that he was never sent after leaves no trace" {
+  tab = trace_sam()
+  for button in ["Another name", "Remove SAM", "Remove"] { tab.click(button) }
+  expect tab.stored_keys(:local).all(key => tab.stored(:local, key)?.contains("SAM") == false)
+}
