@@ -1,6 +1,7 @@
 @import "stet/look";
 @import "./styles/board.css";
 @import "./styles/panel.css";
+@import "./styles/tracing.css";
 @import "./styles/designing.css";
 @import "./styles/hunt.css";
 @import "./styles/report.css";

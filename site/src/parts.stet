@@ -13,7 +13,7 @@ pub view NameTiles(name: Str, lit: Int) {
 }
 
 // A button over one bead of the hand.
-pub view BeadButton(bead: Bead, label: Str, on.press) {
+pub view BeadButton(bead: Bead, label: Str, on.press, ...circle) {
   <circle
     class="bead-button"
     cx={hand.points[bead].x}
@@ -25,6 +25,7 @@ pub view BeadButton(bead: Bead, label: Str, on.press) {
     on.click={on.press()}
     on.keydown.enter.prevent={on.press()}
     on.keydown.space.prevent={on.press()}
+    ...
   />
 }
 

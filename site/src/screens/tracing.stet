@@ -1,5 +1,6 @@
 // The screen on which the player chooses the path that the name will take.
 import icons { Icon }
+import ../attention { Attention }
 import ../board { Board }
 import ../hand
 import ../hiding
@@ -7,6 +8,8 @@ import ../name { Name }
 import ../parts { BeadButton, NameTiles }
 import ../pattern { Bead }
 import ../picture
+import ../reach
+import ../shade { Shade }
 import ../studio
 import ../trails { Trail }
 import ./rules_dialog { RulesLink }
@@ -15,9 +18,11 @@ pub view Tracing(name: Name) {
   var route = Trail()
   live offered = hiding.next_beads(name, @route)
   live letter = Char(name[@route.size])
+  var attention = Attention<Bead>()
 
   fn add(bead: Bead) {
     if not @offered.has(bead) { return }
+    @attention = Attention()
     if @route.size + 1 < name.size {
       @route.push(bead)
     } else {
@@ -25,12 +30,30 @@ pub view Tracing(name: Name) {
     }
   }
 
+  fn take_back() {
+    @route.pop()
+    @attention = Attention()
+  }
+
   <Board picture={picture.sketch(name, @route, @offered)}>
     for bead in @offered {
-      <BeadButton bead={bead} label={hand.bead_label(bead)} on.press={add(bead)}/>
+      if @route.is_empty() {
+        <g transform="translate({hand.points[bead].svg()})">
+          <Dot shade={shade.for_lateness(reach.beads_before(bead))}/>
+        </g>
+      }
+      <BeadButton
+        bead={bead}
+        label={hand.bead_label(bead)}
+        on.press={add(bead)}
+        on.pointerenter={@attention.point_at(bead)}
+        on.pointerleave={@attention.point_at(none)}
+        on.focus={@attention.focus(bead)}
+        on.blur={@attention.focus(none)}
+      />
     }
   </Board>
-  <section class="panel">
+  <section class="panel tracing">
     <p class="eyebrow">"Step 1 of 3"</p>
     <h1>"Choose a hiding place"</h1>
     <NameTiles name={name} lit={@route.size}/>
@@ -41,6 +64,16 @@ pub view Tracing(name: Name) {
         "Now pick a glowing bead beside it for the {@letter}."
       }
     </p>
+    <div class="lateness">
+      <p role="status">
+        if (@route.first() else @attention.target()) is some(bead) {
+          "He reads {reach.beads_before(bead)} beads before this one, over six searches"
+        } else {
+          "The bigger and darker a bead’s dot, the more beads he reads before it."
+        }
+      </p>
+      if @route.is_empty() { <Key/> }
+    </div>
     <p>
       "The name can run either way along a vine, and has to cross the dots between two vines at "
       "least once. Beads only glow if real words can finish it from there."
@@ -57,10 +90,29 @@ pub view Tracing(name: Name) {
       <button class="primary" on.click={studio.hide_anywhere(name)}>
         <Icon name={icons.dices}/>"Choose for me"
       </button>
-      <button disabled={@route.is_empty()} on.click={@route.pop()}>
+      <button disabled={@route.is_empty()} on.click={take_back()}>
         <Icon name={icons.delete}/>"Take one back"
       </button>
       <button class="ghost" on.click={studio.stop_tracing(name)}>"Cancel"</button>
     </div>
   </section>
+}
+
+// This goes in the middle of a glowing bead, to show how late he gets to it.
+view Dot(shade: Shade) {
+  <circle class="dot" data-shade={shade.name} r={3 + 3 * Int(shade)}/>
+}
+
+view Key() {
+  <ul aria-label="How late he gets to a bead">
+    for step in Shade.all {
+      (timing, figures) = shade.describe_lateness(step)
+      <li>
+        <svg viewBox="-19 -19 38 38" aria-hidden="true">
+          <circle class="glow" r="15.4"/><Dot shade={step}/>
+        </svg>
+        <span>{timing} " " <small>{figures}</small></span>
+      </li>
+    }
+  </ul>
 }

@@ -1,0 +1,68 @@
+import test_tabs { BrowserTab, css, open_blank_tab, wait }
+import ../player { begin }
+
+with test_tabs
+
+fn line(tab: BrowserTab) -> Text { tab.texts(css(".lateness p"))[0] }
+
+fn says(count: Int) -> Text { "He reads {count} beads before this one, over six searches" }
+
+const hint = "The bigger and darker a bead’s dot, the more beads he reads before it."
+
+fn dot_on(bead: Bead) -> Text {
+  css("[transform='translate({hand.points[bead].svg()})'] > .dot")
+}
+
+test "each glowing bead is shaded by how late he gets to it, with a key" {
+  tab = begin("Sam")
+  expect tab.count(css(".board .dot")) == tab.count(css(".bead.is-offered")) > 0
+  expect [3, 72].map(bead => hand.bead_label(Size(bead)))
+    == ["Thumb, bead 4", "Right of the ring, bead 5"]
+  expect tab.attribute(dot_on(3), "data-shade") == "darkest"
+  expect tab.attribute(dot_on(72), "data-shade") == "faint"
+  expect tab.attribute(dot_on(3), "r") == "12" and tab.attribute(dot_on(72), "r") == "3"
+  expect tab.texts(css(".lateness li"))
+    == ["Earliest under 200", "Early 200–279", "Late 280–359", "Latest 360 and up"]
+
+  tab.click("Left of the ring, bead 5")
+  expect tab.count(css(".dot")) == 0
+}
+
+test "pointing at a bead or focusing it gives its figure, and whichever came last counts" {
+  tab = begin("Sam")
+  tab.hover("Thumb, bead 4")
+  expect line(tab) == says(424)
+  tab.focus("Right of the ring, bead 5")
+  expect line(tab) == says(145)
+  tab.hover("Left of the ring, bead 5")
+  expect line(tab) == says(175)
+  tab.hover("Cancel")
+  expect line(tab) == says(145)
+  tab.focus("Cancel")
+  expect line(tab) == hint
+}
+
+test "the first bead's figure stays once it's picked, until it's taken back" {
+  tab = begin("Sam")
+  tab.click("Left of the ring, bead 5")
+  tab.hover("Thumb, bead 4")
+  expect line(tab) == says(175)
+  tab.click("Thumb, bead 4")
+  expect line(tab) == says(175)
+  for _ in 0..2 { tab.click("Take one back") }
+  expect line(tab) == hint
+}
+
+test "a phone shows the figure of the bead that's tapped, without scrolling" {
+  tab = open_blank_tab()
+  tab.add_touch_screen()
+  tab.resize(360, 740)
+  tab.visit("/")
+  tab.type("Whose name will you hide?", "Sam")
+  tab.click("Begin")
+  wait(1s)
+  expect not tab.overflows_horizontally(css("html, .panel"))
+  tab.tap("Left of the ring, bead 5")
+  box = tab.bounding_box(css(".lateness p"))
+  expect line(tab) == says(175) and box.y + box.height <= 740.0
+}
