@@ -9,6 +9,6 @@ pub fn Attention.target(self) -> T? { @pointed else @focused }
 pub fn Attention.point_at(edit self, take target: T?) { @pointed = target }
 
 pub fn Attention.focus(edit self, take target: T?) {
-  if target is some(_) { @pointed = none }
+  if target is not none { @pointed = none }
   @focused = target
 }

@@ -11,6 +11,7 @@ pub view Board(picture: Picture, selected: Vine? = none, children: view()) {
   <div class="stage">
     <svg
       class="board"
+      class.has-picked-copy={picture.picked_copy() is not none}
       class.is-shaded={not picture.vine_shades.is_empty()}
       viewBox="-425 -590 755 1020"
       preserveAspectRatio="xMidYMax meet"
@@ -36,8 +37,14 @@ pub view Board(picture: Picture, selected: Vine? = none, children: view()) {
           <path class="trail is-{line.mark.name}" d={shapes.line(line.trail)}/>
         }
         for bead, mark in picture.marks key bead {
-          <Letter bead={bead} letter={picture.letters[bead]} mark={mark} shade={picture.vine_shades.get(hand.layout.vine_of[bead])}/>
+          <Letter
+            bead={bead}
+            letter={picture.letters[bead]}
+            mark={mark}
+            shade={picture.vine_shades.get(hand.layout.vine_of[bead])}
+          />
         }
+        if picture.picked_copy() is some(path) { <Places path={path}/> }
       </g>
       children()
     </svg>
@@ -52,11 +59,20 @@ view Touches() {
 }
 
 view Stem(vine: Vine, is_bare: Bool, shade: Shade?) {
-  <path class="stem" class.is-bare={is_bare} data-shade={shade?.name} d={shapes.curve(hand.curves[vine].points)}/>
+  <path
+    class="stem"
+    class.is-bare={is_bare}
+    data-shade={shade?.name}
+    d={shapes.curve(hand.curves[vine].points)}
+  />
 }
 
 view Letter(bead: Bead, letter: u8, mark: Mark, shade: Shade?) {
-  <g class="bead is-{mark.name}" data-shade={shade?.name} transform="translate({hand.points[bead].svg()})">
+  <g
+    class="bead is-{mark.name}"
+    data-shade={shade?.name}
+    transform="translate({hand.points[bead].svg()})"
+  >
     if mark == :opening {
       <rect class="frame" x="-21" y="-21" width="42" height="42" rx="5"/>
     } else if mark == :detour {
@@ -67,4 +83,14 @@ view Letter(bead: Bead, letter: u8, mark: Mark, shade: Shade?) {
       if letter != trails.blank { "{Char(letter)}" }
     </text>
   </g>
+}
+
+// Two copies can use the same beads, so the one that's picked out numbers them in its order.
+view Places(path: [Bead]) {
+  for i, spot in shapes.label_spots(path) key i {
+    <g class="place" transform="translate({spot.svg()})">
+      <circle r="11.5"/>
+      <text y="6">{i + 1}</text>
+    </g>
+  }
 }

@@ -14,12 +14,13 @@ pub type Mark =
   | bare     // Its vine has no word.
   | offered  // It's bare, and could take the name's next letter.
   | plain
-  | unread  // The groom hasn't inspected it.
-  | name    // It's on the name's path.
-  | repeat  // It's on one of several copies of the name.
-  | decoy   // It's on a false start.
-  | opening // A detour began on it.
-  | detour  // He stepped to it on a detour.
+  | unread       // The groom hasn't inspected it.
+  | name         // It's on the name's path.
+  | repeat       // It's on one of several copies of the name.
+  | picked_copy  // It's on the one of those that's picked out.
+  | decoy        // It's on a false start.
+  | opening      // A detour began on it.
+  | detour       // He stepped to it on a detour.
 
 pub data Line { trail: Trail, mark: Mark }
 
@@ -94,6 +95,21 @@ pub fn annotated(design: Design) -> Picture {
   }
 
   picture
+}
+
+// Picks out one of several copies. A path that isn't one of them changes nothing.
+pub fn Picture.with_copy_picked(self, path: Trail) -> Picture {
+  var picture = copy self
+  if @lines.has(Line { trail: path, mark: :repeat }) {
+    picture.lines.retain(line => line.trail != path)
+    picture.draw(path, :picked_copy)
+  }
+
+  picture
+}
+
+pub fn Picture.picked_copy(self) -> Trail? {
+  @lines.first_where(line => line.mark == :picked_copy)?.trail
 }
 
 // A bare hand with the start of the name on it.

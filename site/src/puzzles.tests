@@ -16,6 +16,10 @@ pub const sam = "SAM-SASH-ASSIST-BASALT-SALSA-ASSET-QUASAR-MOSAIC-WASABI-CANVAS-
 pub const anna = "ANNA-NAAN-BANANA-ANNUAL-NANNY-CANAL-BANYAN-AWNING-AFGHAN-WHINNY-ATTAIN-NUANCE-"
   + "NOTION-NOMAD-ENVY-AFAR-NINJA-AGAIN-TENANT"
 
+// This has three copies, and two of them use the same six beads.
+pub const hannah = "HANNAH-SWAN-BANNER-PAWPAW-AMEND-PLAIT-ELATED-CARAFE-BANANA-HYMNAL-HAUNCH-"
+  + "REMAIN-ENDEAR-NINTH-CHAP-CAMP-GRAIN-SNAIL-SHADOW"
+
 pub fn read_design(line: Str) -> Design { code.decode(line) else panic("{line} isn't a design") }
 
 pub fn read_puzzle(line: Str) -> Puzzle {

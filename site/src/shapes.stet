@@ -6,6 +6,24 @@ import ./point { Point, polar }
 // Straight lines from bead to bead.
 pub fn line(beads: [Bead]) -> Text { "M" + beads.map(bead => hand.points[bead].svg()).join("L") }
 
+// Where to put a label on the edge of each bead. It goes on the side that's farthest from the other
+// beads and labels, which keeps it off the lines between them too.
+pub fn label_spots(beads: [Bead]) -> List<Point> {
+  var spots = List<Point>()
+  for bead in beads {
+    here = hand.points[bead]
+    others = hand.layout.neighbors[bead].map(other => hand.points[other]) + spots
+    sides = List.filled_by(24, turn => here + polar(24.0, 15.0 * F64(turn)))
+    spots.push(sides.max_by(side => room_at(side, others)) else here)
+  }
+
+  spots
+}
+
+fn room_at(spot: Point, others: [Point]) -> Int {
+  others.map(other => spot.distance_to(other).to_int_clamped()).min() else 0
+}
+
 // A smooth curve through every point.
 pub fn curve(points: [Point]) -> Text {
   last = points.size - 1

@@ -47,6 +47,16 @@
 .trail.is-decoy { stroke: var(--teal); stroke-width: 8 }
 .trail.is-repeat { stroke: var(--pink) }
 
+/* While one copy is picked out, the others are pale, with thin and broken lines. */
+.has-picked-copy .bead.is-repeat circle { fill: #f9c4d8; stroke: var(--pink); stroke-dasharray: 4 5 }
+.has-picked-copy .bead.is-repeat text { fill: #6d0a36 }
+.has-picked-copy .trail.is-repeat { stroke: #f08ab4; stroke-width: 5; stroke-dasharray: 1 7 }
+.has-picked-copy .trail.is-decoy { opacity: 0.25 }
+.bead.is-picked_copy circle { fill: #6d0a36; stroke: #fff; stroke-width: 3 }
+.trail.is-picked_copy { stroke: #6d0a36; stroke-width: 13; filter: drop-shadow(0 0 2px #fff) drop-shadow(0 0 1px #fff) }
+.place circle { fill: #fff; stroke: #6d0a36; stroke-width: 1.5 }
+.place text { fill: #6d0a36; font: 700 17px var(--font-sans); letter-spacing: -1px; text-anchor: middle }
+
 .bead-button { fill: transparent; cursor: pointer; outline: none }
 .bead-button:focus-visible { stroke: var(--teal); stroke-width: 4 }
 

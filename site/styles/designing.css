@@ -7,14 +7,20 @@
 .verdict { display: flex; flex-wrap: wrap; gap: 0.2rem 1rem; padding: 0.55rem 0.8rem; border-radius: var(--radius); background: #f7ead2 }
 .verdict.is-wrong { background: #fde3ec; color: #6d0a36 }
 .verdict p { margin: 0 }
-.verdict ol { width: 100%; max-height: 5.5rem; overflow-y: auto; margin: 0; padding: 0 }
+.verdict ol { width: 100%; margin: 0; padding: 0 }
+/* Three and a half lines show, so that the list looks cut off too. */
+.verdict ol.is-long { max-height: 6.8rem; overflow-y: scroll; border-bottom: 1px solid var(--pink) }
+.verdict li { flex-wrap: wrap; gap: 0 0.45rem; min-height: 1.95rem; padding-left: 3px }
+.more-copies { display: flex; gap: 0.3rem; align-items: center; font-size: 0.8125rem; font-weight: 600 }
+
+.copy-number { flex: none; box-sizing: border-box; min-width: 1.7rem; height: 1.7rem; padding: 0 0.2rem; border: 1.5px solid var(--pink); border-radius: 1rem; background: #fff; color: inherit; font-weight: 700; text-align: center; cursor: pointer; outline-offset: 0 }
+.copy-number[aria-pressed="true"] { border-color: #6d0a36; background: #6d0a36; color: #fff }
 
 /* A dot in the color that the hand uses, and then what it means. */
 .key { display: flex; gap: 0.45rem; align-items: center; margin: 0 }
 .key i { flex: none; width: 0.8rem; height: 0.8rem; border: 1px solid #8a3a0e; border-radius: 50% }
 .key .is-name { background: var(--gold) }
 .key .is-decoy { background: var(--teal) }
-.key .is-repeat { background: var(--pink) }
 
 .panel > .picker { display: flex; flex: 1; flex-direction: column; gap: 0.4rem; min-height: 13rem }
 .picker h2 { font-size: 1.15rem }

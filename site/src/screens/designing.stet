@@ -1,11 +1,13 @@
 // The screen on which the player fills the vines with words.
 import icons { Icon }
+import ../attention { Attention }
 import ../board { Board }
 import ../design { Design }
 import ../parts { VineButton }
 import ../pattern { Vine }
 import ../picture
 import ../studio
+import ../trails { Trail }
 import ./rules_dialog { RulesLink }
 import ./verdict_note { VerdictNote }
 import ./word_picker { WordPicker }
@@ -17,6 +19,16 @@ pub view Designing(design: Design, first_vine: Vine?) {
   var preview: Text? = none
   live shown = if @preview is some(word) { design.with_word(@vine, word) } else { design }
 
+  var copy_in_view = Attention<Trail>()
+  live annotated = picture.annotated(@shown)
+
+  // A line that leaves the list isn't told that the pointer or the focus has left it.
+  task forget_copy {
+    restart on design
+
+    @copy_in_view = Attention()
+  }
+
   // While there are bare vines, filling one moves on to the next.
   fn plant(word: Str) {
     was_bare = design.planted[@vine] is none
@@ -25,15 +37,20 @@ pub view Designing(design: Design, first_vine: Vine?) {
     @vine = next_bare else @vine
   }
 
-  <Board picture={picture.annotated(@shown)} selected={@vine}>
+  <Board picture={@annotated.with_copy_picked(@copy_in_view.target() else [])} selected={@vine}>
     for other, word in design.planted key other {
-      <VineButton vine={other} label={word else "bare"} is_selected={other == @vine} on.press={@vine = other}/>
+      <VineButton
+        vine={other}
+        label={word else "bare"}
+        is_selected={other == @vine}
+        on.press={@vine = other}
+      />
     }
   </Board>
   <section class="panel designing">
     <p class="eyebrow">"Step 2 of 3"</p>
     <Heading/>
-    <VerdictNote design={design} on.select={@vine = value}/>
+    <VerdictNote design={design} attention={edit @copy_in_view} on.select={@vine = value}/>
     <WordPicker
       design={design}
       vine={@vine}

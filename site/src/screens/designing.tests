@@ -44,7 +44,7 @@ test "an extra copy is pointed out, on the hand and by its words" {
   tab = plant_sam()
   plant(tab, "Lower wrist", "samosa")
   expect tab.is_visible("SAM appears 2 times.")
-  expect tab.texts(css(".verdict li button")) == ["ROSES", "PUMA", "SAMOSA"]
+  expect tab.texts(css(".verdict li .link")) == ["ROSES", "PUMA", "SAMOSA"]
   expect letters_marked(tab, "repeat") == "AAMMSS" and letters_marked(tab, "name") == ""
   tab.click(css(".verdict button", text: "SAMOSA"))
   tab.click("Remove SAMOSA")
@@ -59,7 +59,7 @@ test "copies that share beads are each drawn and listed, and marked over any fal
   expect tab.is_visible("SAM appears 2 times.")
   expect beads_marked(tab, "repeat") == [2, 3, 84, 85] and beads_marked(tab, "decoy").is_empty()
   expect tab.count(css(".trail.is-repeat")) == 2
-  expect tab.texts(css(".verdict li button")) == ["DRESS", "PUMA", "DRESS", "PUMA"]
+  expect tab.texts(css(".verdict li .link")) == ["DRESS", "PUMA", "DRESS", "PUMA"]
 }
 
 test "a third copy is warned of, counted and listed too" {
@@ -70,7 +70,7 @@ test "a third copy is warned of, counted and listed too" {
   expect tab.texts(css(".harm")) == ["3 copies"]
   tab.press_in("Search the words", "enter")
   expect tab.is_visible("SAM appears 3 times.")
-  expect tab.texts(css(".verdict li button")) == ["MASQUE", "ROSES", "PUMA", "SAMOSA"]
+  expect tab.texts(css(".verdict li .link")) == ["MASQUE", "ROSES", "PUMA", "SAMOSA"]
   expect beads_marked(tab, "repeat") == [2, 3, 4, 5, 6, 85, 91, 92, 93]
 }
 

@@ -12,7 +12,14 @@ import ./report { Report }
 import ./scoreboard { Scoreboard }
 
 // `on.leave` is given the vine that the player wants to change, if there is one.
-pub view Hunt(puzzle: Puzzle, eyebrow: Str, leave_label: Str, can_change: Bool = false, on.leave: Vine?, children: view()) {
+pub view Hunt(
+  puzzle: Puzzle,
+  eyebrow: Str,
+  leave_label: Str,
+  can_change: Bool = false,
+  on.leave: Vine?,
+  children: view(),
+) {
   var played: Size = 0
   var is_reporting = false
 
@@ -22,7 +29,12 @@ pub view Hunt(puzzle: Puzzle, eyebrow: Str, leave_label: Str, can_change: Bool =
   }
 
   if @is_reporting {
-    <Report puzzle={puzzle} can_change={can_change} on.change={on.leave(value)} on.close={close_report()}>
+    <Report
+      puzzle={puzzle}
+      can_change={can_change}
+      on.change={on.leave(value)}
+      on.close={close_report()}
+    >
       <button class="primary" on.click={on.leave(none)}>{leave_label}</button>
     </Report>
   } else {

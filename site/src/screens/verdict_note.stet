@@ -1,10 +1,15 @@
 // Says whether the name is properly hidden, and points out any extra copies.
+import icons { Icon }
+import ../attention { Attention }
 import ../design { Design }
 import ../hand
 import ../pattern { Vine }
 import ../trails { Trail }
 
-pub view VerdictNote(design: Design, on.select: Vine) {
+// A longer list of copies has to be scrolled.
+const copies_that_fit = 3
+
+pub view VerdictNote(design: Design, edit attention: Attention<Trail>, on.select: Vine) {
   live verdict = design.verdict()
 
   <div class="verdict" class.is-wrong={@verdict is not :hidden(_)} role="status">
@@ -22,11 +27,22 @@ pub view VerdictNote(design: Design, on.select: Vine) {
           <strong>"{design.name} appears {copies.size} times."</strong>
           " Change a word so that just one is left."
         </p>
-        <ol>
+        <ol class.is-long={copies.size > copies_that_fit}>
           for i, path in copies key i {
-            <Copy design={design} path={path} on.select={on.select(value)}/>
+            <Copy
+              design={design}
+              path={path}
+              number={i + 1}
+              attention={edit @attention}
+              on.select={on.select(value)}
+            />
           }
         </ol>
+        if copies.size > copies_that_fit {
+          <p class="more-copies">
+            <Icon name={icons.chevrons_down}/>"Scroll the list to see all {copies.size}."
+          </p>
+        }
       }
     }
   </div>
@@ -40,9 +56,27 @@ view Tally(design: Design) {
 }
 
 // One copy of the name, as the words that it passes through.
-view Copy(design: Design, path: Trail, on.select: Vine) {
+view Copy(
+  design: Design,
+  path: Trail,
+  number: Int,
+  edit attention: Attention<Trail>,
+  on.select: Vine,
+) {
   <li class="key">
-    <i class="is-repeat"></i>
+    <button
+      class="plain copy-number"
+      aria-label="Pick out copy {number}"
+      aria-pressed={@attention.target() == path}
+      on.pointerenter={@attention.point_at(path)}
+      on.pointerleave={@attention.point_at(none)}
+      on.focus={@attention.focus(path)}
+      on.blur={@attention.focus(none)}
+      // Some phones don't focus a button that's tapped.
+      on.click={@attention.focus(path)}
+    >
+      {number}
+    </button>
     for vine in Set.of(path.map(bead => hand.layout.vine_of[bead])) {
       <button class="link" on.click={on.select(vine)}>{design.planted[vine] else ""}</button>
     }

@@ -1,6 +1,6 @@
 import test_tabs { BrowserTab, css }
 import ../player { open_design, plant, plant_sam, select, trace_sam }
-import ../puzzles { anna }
+import ../puzzles { anna, hannah }
 
 with test_tabs
 
@@ -34,5 +34,14 @@ test "that isn't said while the name is repeated, in plain sight or lost" {
   ] {
     plant(tab, vine, word)
     expect tab.is_visible(verdict) and note(tab).is_empty()
+  }
+}
+
+test "no vine says it while a full hand has three copies" {
+  set_time_limit(120s)
+  tab = open_design(hannah)
+  for _ in hand.curves {
+    tab.click("Next vine")
+    expect note(tab).is_empty()
   }
 }

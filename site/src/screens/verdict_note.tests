@@ -1,0 +1,107 @@
+import test_tabs { BrowserTab, css, open_blank_tab, wait }
+import ../code
+import ../player { beads_marked, open_design, plant, select }
+import ../puzzles { hannah }
+import ../sample
+import ../shapes
+
+with test_tabs
+
+// The first two differ only in the order of their Ns. Bead 75 is the third on the lower right.
+const paths: List<Trail> = [
+  [55, 48, 42, 47, 43, 74],
+  [55, 48, 47, 42, 43, 74],
+  [55, 48, 47, 42, 75, 74],
+]
+
+fn shows_picked(tab: BrowserTab, number: Int) -> Bool {
+  path = paths[number - 1]
+  tab.texts(css(".copy-number[aria-pressed=true]")) == ["{number}"]
+    and tab.attribute(css(".trail.is-picked_copy"), "d") == shapes.line(path)
+    and beads_marked(tab, "picked_copy") == path.sorted().map(bead => Int(bead))
+    and tab.count(css(".trail.is-repeat")) == 2
+}
+
+fn shows_none_picked(tab: BrowserTab) -> Bool {
+  tab.count(css(".is-picked_copy, .has-picked-copy, .place, .copy-number[aria-pressed=true]")) == 0
+}
+
+test "the lines are numbered, and pointing at a number or focusing it picks out that copy" {
+  tab = open_design(hannah)
+  expect tab.texts(css(".copy-number")) == ["1", "2", "3"] and shows_none_picked(tab)
+  expect hand.bead_label(75) == "Lower right of the ring, bead 3"
+  is_pointer = each(true, false)
+  for number in 1..=3 {
+    button = "Pick out copy {number}"
+    if is_pointer { tab.hover(button) } else { tab.focus(button) }
+    expect shows_picked(tab, number)
+    expect beads_marked(tab, "repeat") == [if number == 3 { 43 } else { 75 }]
+  }
+
+  if is_pointer { tab.hover("Another name") } else { tab.focus("Another name") }
+  expect shows_none_picked(tab) and tab.count(css(".trail.is-repeat")) == 3
+}
+
+test "two copies on the same beads are told apart by the numbers beside them" {
+  tab = open_design(hannah)
+  for number in 1..=2 {
+    tab.hover("Pick out copy {number}")
+    expect tab.texts(css(".place")) == ["1", "2", "3", "4", "5", "6"]
+    for i, spot in shapes.label_spots(paths[number - 1]) {
+      expect tab.texts(css(".place[transform='translate({spot.svg()})']")) == ["{i + 1}"]
+      nearest = hand.points.min_by(point => point.distance_to(spot).to_int_clamped())
+      expect nearest == hand.points[paths[number - 1][i]]
+    }
+  }
+}
+
+test "a tap picks out a copy on a phone" {
+  tab = open_blank_tab()
+  tab.add_touch_screen()
+  tab.resize(360, 740)
+  tab.store(:local, "design", "\"{hannah}\"")
+  tab.visit("/")
+  tab.tap("Carry on with HANNAH")
+  for number in [3, 1] {
+    wait(1s)
+    tab.tap("Pick out copy {number}")
+    expect shows_picked(tab, number)
+  }
+
+  expect not tab.overflows_horizontally(css("html, .verdict ol"))
+}
+
+test "a copy isn't picked out over a word that would break it, or once it has gone" {
+  tab = open_design(hannah)
+  select(tab, "Lower right of the ring")
+  tab.type("Search the words", "chip")
+  tab.focus("Pick out copy 3")
+  tab.hover(css(".word", text: "CHIP"))
+  expect tab.count(css(".is-picked_copy")) == 0 and tab.count(css(".trail.is-repeat")) == 2
+  tab.hover("Another name")
+  expect shows_picked(tab, 3)
+
+  other = open_design(hannah)
+  plant(other, "Lower right of the ring", "chip")
+  expect tab.texts(css(".copy-number")) == ["1", "2"] and shows_none_picked(tab)
+  other.click("Undo")
+  expect tab.count(css(".copy-number")) == 3 and shows_none_picked(tab)
+}
+
+fn is_cut_off(tab: BrowserTab) -> Bool {
+  list = tab.bounding_box(css(".verdict ol"))
+  last = tab.bounding_box(css(".verdict li:last-child"))
+  last.y + last.height > list.y + list.height + 1.0
+}
+
+test "the page says so when there are more lines than fit, and only then" {
+  width = each(320, 1280)
+  few = open_design(hannah)
+  few.resize(width, 700)
+  expect not is_cut_off(few) and few.count(css(".more-copies")) == 0
+
+  (name, count) = each(("AR", 32), ("ARM", 4))
+  many = open_design(code.encode(sample.arjun.design).replace("ARJUN", name))
+  many.resize(width, 700)
+  expect is_cut_off(many) and many.is_visible("Scroll the list to see all {count}.")
+}
