@@ -3,6 +3,7 @@ import widgets/shortcuts { Command }
 import widgets/toasts
 import widgets/tooltips
 import ./drafts
+import ./last_time
 import ./screens/designing { Designing }
 import ./screens/hunt { Hunt }
 import ./screens/result { Result }
@@ -14,6 +15,9 @@ import ./studio
 // A design is removed only when the player has said yes.
 claim before studio.remove_design(_) { dialog.confirm returned true }
 claim never uses drafts.discard except [studio.remove_design]
+
+// "Last time" comes only from sending the groom into the player's own design.
+claim never uses last_time.remember except [studio.send_in_groom]
 
 type Shortcut = undo | redo
 

@@ -1,6 +1,5 @@
 import ./ladder { Letter, ladder, spell }
 import ./plain_groom { plain_detours }
-import ./search
 
 const downward: List<Bead> = [0, 1, 2, 3, 4, 5, 6, 7, 8, 9, 10, 11]
 

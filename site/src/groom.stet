@@ -27,6 +27,7 @@ pub fn Groom.new(name: [u8], round: [Bead]) -> Groom {
   claim result.name == name and result.seen.is_empty() and result.trail.is_empty()
   claim every lead in result.leads { lead.size == 1 and round.has(lead[0]) }
   claim every bead in round { result.leads.has([bead]) }
+  claim result.keeps_to(round, 0)
 
   Groom { name, leads: round.reversed().map(bead => [bead]) }
 }
@@ -63,6 +64,26 @@ pub spec fn is_fair_lead(pattern: Pattern, letters: [u8], name: [u8], lead: [Bea
 pub spec fn Groom.stays_on(self, pattern: Pattern) -> Bool {
   (every bead in @trail { bead < pattern.bead_count() }) and every lead in @leads {
     1 <= lead.size <= @name.size and every bead in lead { bead < pattern.bead_count() }
+  }
+}
+
+// He has read this many beads of his round, and his first leads are the rest of it. His trail and
+// his other leads all start on the last bead that he read, and the longest of them come last.
+pub spec fn Groom.keeps_to(self, round: [Bead], read: Int) -> Bool {
+  unread = round.size - read
+  0 <= read <= round.size
+    and unread <= @leads.size
+    and (every i in 0..unread { @leads[i] == [round[round.size - 1 - i]] })
+    and (@trail.is_empty() or (read > 0 and @trail[0] == round[read - 1]))
+    and (every i in unread..@leads.size {
+      1 < @leads[i].size <= @trail.size + 1 and @leads[i][0] == @trail[0]
+    })
+    and are_shortest_first(@leads)
+}
+
+pub spec fn are_shortest_first(leads: [Trail]) -> Bool {
+  every later in 0..leads.size {
+    every earlier in 0..later { leads[earlier].size <= leads[later].size }
   }
 }
 
@@ -120,6 +141,19 @@ pub fn Groom.step(edit self, pattern: Pattern, letter: u8) -> Step {
     }
   }
 
+  // He reads the next bead of his round just when he has no trail.
+  claim every round: List<Bead> {
+    every read: Int {
+      if (old self).keeps_to(round, read) {
+        if old @trail.is_empty() {
+          result.move == :scan and round.get(read) == result.bead and @keeps_to(round, read + 1)
+        } else {
+          result.move != :scan and @keeps_to(round, read)
+        }
+      }
+    }
+  }
+
   // Each step uses up some of his leads, or else shortens his trail.
   claim @work_left(pattern) < (old self).work_left(pattern)
     or (@leads == old @leads and @trail.size < old @trail.size)
@@ -173,8 +207,30 @@ fn Groom.drop_ruled_out_leads(edit self) {
   claim every pattern: Pattern { @work_left(pattern) <= (old self).work_left(pattern) }
   claim every lead in @leads { (old @leads).has(lead) }
   claim every lead in old @leads { is_ruled_out(@name, @seen, lead) or @leads.has(lead) }
+  claim every round: List<Bead> {
+    every read: Int {
+      if (old self).keeps_to(round, read) { @keeps_to(round, read) }
+    }
+  }
 
   @leads.retain(lead => not is_ruled_out(@name, @seen, lead))
+
+  // None of the rest of his round is dropped, so those leads stay where they are.
+  prove every round: List<Bead> {
+    every read: Int {
+      if (old self).keeps_to(round, read) { @keeps_to(round, read) }
+    }
+  } by {
+    if (old self).keeps_to(round, read) {
+      spec unread = (old @leads)[..round.size - read]
+      spec others = (old @leads)[round.size - read..]
+      spec kept = others.filter(lead => not is_ruled_out(@name, @seen, lead))
+      prove old @leads == unread + others
+      prove unread.filter(lead => not is_ruled_out(@name, @seen, lead)) == unread
+      prove @leads == unread + kept
+      prove every lead in kept { 1 < lead.size <= @trail.size + 1 and lead[0] == @trail[0] }
+    }
+  }
 }
 
 // He tries the lowest bead first, so that one goes last.

@@ -139,6 +139,14 @@ pub proof fn rounds_are_fair() {
   }
 }
 
+pub proof fn rounds_have_no_repeats() {
+  claim every start in starts {
+    every later in 0..start.round.size {
+      every earlier in 0..later { start.round[earlier] != start.round[later] }
+    }
+  }
+}
+
 // He reads a whole vine, and then moves to the nearest end of one that he hasn't read.
 fn round_from(first: Vine) -> List<Bead> {
   var round = layout.beads_of(first)

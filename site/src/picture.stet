@@ -99,6 +99,15 @@ pub fn annotated(design: Design) -> Picture {
 
 // Picks out one of several copies. A path that isn't one of them changes nothing.
 pub fn Picture.with_copy_picked(self, path: Trail) -> Picture {
+  spec is_a_copy = @lines.has(Line { trail: path, mark: :repeat })
+  claim result.letters == @letters and result.marks.size == @marks.size
+  claim every bead, mark in result.marks {
+    mark == if is_a_copy and path.has(bead) { Mark.picked_copy } else { @marks[bead] }
+  }
+
+  // Every other line is still drawn.
+  claim every line in @lines { line.trail == path or result.lines.has(line) }
+
   var picture = copy self
   if @lines.has(Line { trail: path, mark: :repeat }) {
     picture.lines.retain(line => line.trail != path)
@@ -158,15 +167,32 @@ pub fn searched(puzzle: Puzzle, played: Size) -> Picture {
 
 // Each vine is shaded by its cost. If one is picked, its detours are marked in place of the name.
 pub fn reported(puzzle: Puzzle, by_vine: [VineCost], picked: Vine?) -> Picture {
+  claim result.letters == puzzle.design.letters() and result.marks.size == result.letters.size
+  claim if picked is some(vine) {
+    result.lines.is_empty() and every bead, mark in result.marks {
+      mark
+        == if by_vine[vine].detours.any(detour => detour.start == bead) {
+          Mark.opening
+        } else if by_vine[vine].detours.any(detour => detour.beads.has(bead)) {
+          Mark.detour
+        } else {
+          unmarked(puzzle.design).marks[bead]
+        }
+    }
+  }
+
   highest = by_vine.map(row => row.cost).max() else 0
   vine_shades = by_vine.map(row => shade.for_cost(row.cost, highest))
   var picture = Picture { ..unmarked(puzzle.design), vine_shades }
   if picked is some(vine) {
-    for detour in by_vine[vine].detours {
-      for bead in detour.beads { picture.marks[bead] = :detour }
+    detours = by_vine[vine].detours
+    for bead, edit mark in picture.marks {
+      if detours.any(detour => detour.start == bead) {
+        mark = :opening
+      } else if detours.any(detour => detour.beads.has(bead)) {
+        mark = :detour
+      }
     }
-
-    for detour in by_vine[vine].detours { picture.marks[detour.start] = :opening }
   } else {
     picture.draw(puzzle.path, :name)
   }

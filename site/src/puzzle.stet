@@ -1,7 +1,7 @@
 // A design that's ready for the groom. The page can't score anything else.
 import ./design { Design }
 import ./hand { Start }
-import ./search { Attempt, Search }
+import ./search { Attempt, Search, beads_read }
 import ./trails { Trail, spells }
 import ./verdict { is_only_copy, is_same_path }
 
@@ -20,11 +20,11 @@ pub fn from_design(design: Design) -> Puzzle? {
 }
 
 // A search of the hand by a groom who knows nothing yet, as it is and with the name alone on it.
-spec fn Puzzle.with_decoys(self, start: Start) -> Search {
+pub spec fn Puzzle.with_decoys(self, start: Start) -> Search {
   search.search(hand.layout, @design.letters(), @design.name, start.round)
 }
 
-spec fn Puzzle.name_alone(self, start: Start) -> Search {
+pub spec fn Puzzle.name_alone(self, start: Start) -> Search {
   alone = search.without_decoys(@design.letters(), @path)
   search.search(hand.layout, alone, @design.name, start.round)
 }
@@ -71,4 +71,27 @@ pub fn Puzzle.score(self) -> Int {
     == hand.starts.sum(start => @with_decoys(start).steps.size - @name_alone(start).steps.size)
 
   search.score(@attempts())
+}
+
+// Decoys never change how far along his round he gets, so all that they cost him is in detours.
+pub proof fn reads_as_far_without_decoys(puzzle: Puzzle, start: Start) {
+  spec letters = puzzle.design.letters()
+  spec alone = search.without_decoys(letters, puzzle.path)
+
+  require hand.starts.has(start)
+  require search.search(hand.layout, letters, puzzle.design.name, start.round) returns _
+  require search.search(hand.layout, alone, puzzle.design.name, start.round) returns _
+
+  claim beads_read(puzzle.with_decoys(start).steps) == beads_read(puzzle.name_alone(start).steps)
+
+  hand.rounds_are_fair()
+  hand.rounds_have_no_repeats()
+  prove start.round.has(puzzle.path[0])
+  prove spells(hand.layout, alone, puzzle.path, puzzle.design.name)
+
+  // What he finds on either hand is a copy on the other, so neither search can get past it.
+  prove puzzle.with_decoys(start).found is some(found)
+    and spells(hand.layout, alone, found, puzzle.design.name)
+  prove puzzle.name_alone(start).found is some(found)
+    and spells(hand.layout, letters, found, puzzle.design.name)
 }

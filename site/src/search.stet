@@ -7,6 +7,16 @@ part search_proofs
 
 pub data Search { steps: List<Step>, found: Trail? }
 
+// How many beads of his round he has read.
+pub spec fn beads_read(steps: [Step]) -> Int { steps.count(step => step.move == :scan) }
+
+// He reads on along his round whenever he has no trail, and only then.
+pub spec fn reads_between_trails(steps: [Step]) -> Bool {
+  every i, step in steps {
+    (step.move == :scan) == (i == 0 or steps[i - 1].trail.is_empty())
+  }
+}
+
 // This is the only place where the groom meets the letters, and he gets one for each step.
 pub fn search(pattern: Pattern, letters: [u8], name: [u8], round: [Bead]) -> Search {
   require name.size >= 1 and letters.size == pattern.bead_count()
@@ -26,6 +36,15 @@ pub fn search(pattern: Pattern, letters: [u8], name: [u8], round: [Bead]) -> Sea
     (step.trail.size == name.size) == (result.found is not none and i == result.steps.size - 1)
   }
 
+  // He reads his round as far as the bead where he finds the name, and no copy starts before that.
+  claim reads_between_trails(result.steps)
+  claim if result.found is some(path) { round.get(beads_read(result.steps) - 1) == path[0] }
+  claim every path: Trail {
+    if spells(pattern, letters, path, name) and round.has(path[0]) {
+      round[beads_read(result.steps) - 1..].has(path[0])
+    }
+  }
+
   var groom = Groom(name, round), steps = List<Step>()
   while groom.next_bead() is some(bead) {
     invariant groom.trail == (steps.last()?.trail else [])
@@ -34,6 +53,13 @@ pub fn search(pattern: Pattern, letters: [u8], name: [u8], round: [Bead]) -> Sea
     invariant every path: Trail {
       if spells(pattern, letters, path, name) and round.has(path[0]) {
         groom.has_found_name() or groom.has_lead_to(path)
+      }
+    }
+
+    invariant groom.keeps_to(round, beads_read(steps)) and reads_between_trails(steps)
+    invariant every path: Trail {
+      if spells(pattern, letters, path, name) and round.has(path[0]) {
+        round[max(beads_read(steps) - 1, 0)..].has(path[0])
       }
     }
 

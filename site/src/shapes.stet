@@ -12,7 +12,8 @@ pub fn label_spots(beads: [Bead]) -> List<Point> {
   var spots = List<Point>()
   for bead in beads {
     here = hand.points[bead]
-    others = hand.layout.neighbors[bead].map(other => hand.points[other]) + spots
+    var others = hand.layout.neighbors[bead].map(other => hand.points[other])
+    others.extend(spots)
     sides = List.filled_by(24, turn => here + polar(24.0, 15.0 * F64(turn)))
     spots.push(sides.max_by(side => room_at(side, others)) else here)
   }
