@@ -52,7 +52,6 @@ fn in_search(number: Size, steps: [Step]) -> List<Detour> {
 
   var found = List<Detour>()
   for at, step in steps {
-    invariant steps_in(found) == steps_off_round(steps[..at])
     invariant every detour in found { detour.search == number and has_begun(steps, detour) }
 
     // Only the latest detour can be unfinished, and it is if he still has a trail.

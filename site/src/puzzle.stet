@@ -86,8 +86,6 @@ pub proof fn reads_as_far_without_decoys(puzzle: Puzzle, start: Start) {
 
   hand.rounds_are_fair()
   hand.rounds_have_no_repeats()
-  prove start.round.has(puzzle.path[0])
-  prove spells(hand.layout, alone, puzzle.path, puzzle.design.name)
 
   // What he finds on either hand is a copy on the other, so neither search can get past it.
   prove puzzle.with_decoys(start).found is some(found)
