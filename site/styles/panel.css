@@ -61,5 +61,5 @@
 .tiles .is-lit { border-color: #b04a12; background: var(--gold); color: #3a1405 }
 
 .rules, .confirm { background: var(--paper); color: var(--foreground); line-height: 1.5 }
-.rules h2 { font: 700 1.5rem var(--font-heading) }
+.rules h2 { font: 700 1.5rem var(--font-heading); outline: none }
 .rules li + li { margin-top: 0.4rem }

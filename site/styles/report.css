@@ -5,6 +5,8 @@
 /* It's as tall with nothing picked, so that the list doesn't move under the pointer. */
 .picked { display: grid; gap: 0.4rem; align-content: center; min-height: 7.6rem; padding: 0.6rem 0.9rem; border-radius: var(--radius); background: #f7ead2 }
 .picked h2 { margin: 0 0 0.2rem; font-size: 1.1rem }
+.picked .row { --gap: 0.4rem }
+.picked button { padding-inline: 0.55rem; border: 1px solid #c98a4b; background: var(--paper) }
 .picked p { margin: 0 }
 .picked .legend { flex-wrap: wrap; gap: 0 1rem; color: inherit }
 .key .is-opening { border: none; border-radius: 2px; background: var(--teal) }

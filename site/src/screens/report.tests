@@ -1,9 +1,11 @@
-import test_tabs { BrowserTab, css, open_tab, role, wait }
+import test_tabs { BrowserTab, css, open_blank_tab, open_tab, role, wait }
+import ../code
 import ../player {
   beads_marked, letters_marked, open_design, open_sample, pick, plant, score, see_report,
   see_result, select, words_planted,
 }
 import ../puzzles { anna, sam }
+import ../sample
 
 with test_tabs
 
@@ -177,4 +179,40 @@ test "the rules explain detours and costs" {
   tab.click("How he searches")
   expect tab.has_text(role(:dialog), "A detour begins when he reads the name’s first letter")
   expect tab.has_text(role(:dialog), "A vine’s cost is the steps of its detours")
+}
+
+fn is_in_view(tab: BrowserTab, target: Str) -> Bool {
+  box = tab.bounding_box(target)
+  box.y >= 0.0 and box.y + box.height <= 640.0
+}
+
+// MAMMAL is as wide as a word gets.
+test "on a phone, the report fits, and the hand comes into view whenever it changes" {
+  set_time_limit(120s)
+  tab = open_blank_tab()
+  tab.add_touch_screen()
+  tab.resize(each(320, 360), 640)
+  tab.visit("/?henna={code.encode(sample.arjun.design).replace("MAROON", "MAMMAL")}")
+  for button in ["Show me where", "Watch the groom search", "Skip to the end"] { tab.click(button) }
+  for target in [offer, css(".costs .word", text: "JUNGLE"), css(".costs .word", text: "MAMMAL")] {
+    wait(1s)
+    tab.tap(target)
+    expect is_in_view(tab, css(".board"))
+    expect not tab.overflows_horizontally(css("html, .report, .costs button"))
+  }
+
+  wait(1s)
+  tab.tap("Watch")
+  expect tab.is_visible("MAMMAL’s longest detour") and is_in_view(tab, css(".board"))
+  wait(10s)
+  tab.tap("How he searches")
+  expect is_in_view(tab, css(".rules h2"))
+}
+
+test "clicking at random from the report never breaks the page" {
+  set_time_limit(120s)
+  tab = report_on_sample()
+  pick(tab, "JAGUAR")
+  if each(false, true) { tab.click("Watch") }
+  tab.run_random_steps(30)
 }

@@ -7,7 +7,8 @@ pub view RulesLink() {
   <button class="link" on.click={@is_open = true}>"How he searches"</button>
   if @is_open {
     <dialog.Dialog class="rules" aria-label="How the groom searches" on.close={@is_open = false}>
-      <h2>"How the groom searches"</h2>
+      // If the button had the focus, a small screen would open at the end of the text.
+      <h2 tabindex="-1" autofocus>"How the groom searches"</h2>
       <ol>
         <li>
           <strong>"He reads a vine, bead by bead,"</strong>
