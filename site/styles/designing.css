@@ -10,10 +10,10 @@
 .verdict ol { width: 100%; margin: 0; padding: 0 }
 /* Three and a half lines show, so that the list looks cut off too. */
 .verdict ol.is-long { max-height: 6.8rem; overflow-y: scroll; border-bottom: 1px solid var(--pink) }
-.verdict li { flex-wrap: wrap; gap: 0 0.45rem; min-height: 1.95rem; padding-left: 3px }
+.verdict li { flex-wrap: wrap; gap: 0 0.45rem; min-height: 1.95rem; padding-left: 2.35rem }
 .more-copies { display: flex; gap: 0.3rem; align-items: center; font-size: 0.8125rem; font-weight: 600 }
 
-.copy-number { flex: none; box-sizing: border-box; min-width: 1.7rem; height: 1.7rem; padding: 0 0.2rem; border: 1.5px solid var(--pink); border-radius: 1rem; background: #fff; color: inherit; font-weight: 700; text-align: center; cursor: pointer; outline-offset: 0 }
+.copy-number { flex: none; margin-left: -2.15rem; box-sizing: border-box; min-width: 1.7rem; height: 1.7rem; padding: 0 0.2rem; border: 1.5px solid var(--pink); border-radius: 1rem; background: #fff; color: inherit; font-weight: 700; text-align: center; cursor: pointer; outline-offset: 0 }
 .copy-number[aria-pressed="true"] { border-color: #6d0a36; background: #6d0a36; color: #fff }
 
 /* A dot in the color that the hand uses, and then what it means. */
