@@ -45,7 +45,10 @@ These are the rules for what the page tells you about his search:
 - **A friend who's still searching is shown none of it.** The report, "Where he lost his time", is
   offered only once the computer groom has finished. The sample's and a link's have no Change.
 - The report lists the vines by cost, with ties in the order of "Next vine". Picking one marks just
-  the beads of its detours, and Watch replays the longest of them, or the earliest on a tie.
+  the beads of its detours, and Watch replays the longest of them, or the earliest on a tie. It plays
+  at the chosen pace, and lingers on its first and last steps.
+- In the report, a vine is drawn thicker and darker by thirds of the highest cost, and palest if it
+  cost him nothing or less. The name is gold until a vine is picked.
 - While the name is hidden just once, the selected vine says in how many searches he reads any of its
   beads on his round. A name that's in plain sight isn't hidden.
 - "Last time" gives the vine's word and cost from when this tab last sent him into your own design
@@ -53,7 +56,8 @@ These are the rules for what the page tells you about his search:
   reload forgets it, and so does removing the design in any tab. No other cost shows while you plant.
 - For the name's first letter, each glowing bead is shaded by the number of beads that come before it
   on his six rounds.
-- Extra copies are numbered. Pointing at, focusing or tapping a number picks that copy out.
+- Extra copies are numbered. Pointing at, focusing or tapping a number picks that copy out, and
+  numbers its beads in order. With more than three copies, the list scrolls and says so.
 
 The brief leaves some things open, and these are the choices that were made:
 
@@ -76,6 +80,8 @@ These are the rules for what's saved:
   best is kept, and any result that offers it can bring it back. Every other name's design is kept.
 - A removal empties Undo and Redo in every tab, and a tab that's planting decoys in that design goes
   to the first screen. If a tab was moving the name, finishing that path starts a new design.
+- "Last time" is never saved. For a name that has a best, the number of its removals is, so that a
+  tab that slept through one still forgets.
 - **What people have saved or sent must always open, with the same score.** Designs, bests and links
   are kept as their words. So words may be added, though that can change Auntie's scores, but none is
   ever removed, and the hand never changes. Put a new word in words.txt, and at the end of
@@ -91,7 +97,7 @@ These are the rules for what's saved:
 ## What's proved
 
 Working out a puzzle's searches and its score is proved to end without a panic, so long as memory
-lasts. The other proofs are about calls that return. All but the one about removal stop at the
+lasts. The other proofs are about calls that return. All but the two in app.stet stop at the
 views, so page tests check that each screen passes the right values to these rules, and draws what
 it gets back.
 
@@ -132,6 +138,20 @@ it gets back.
 - **The replay** plays those searches in turn, and its running score counts just the ones that are
   over. It ends on the same score that's compared with Auntie's and the saved best (replay.stet).
 
+**Where he lost his time**
+
+- **The 18 costs add up to exactly the score,** for every puzzle, and each is listed with its vine's
+  word (costs.stet). That's because every step off his round is counted in a detour (detours.stet),
+  and he gets just as far along his round with the decoys as without (puzzle.stet). Which vine each
+  step is charged to is only tested.
+- **Each detour that's found is a real one.** It opens on a bead of his round where he starts a trail,
+  and has all his steps until that trail is gone or his search ends (detours.stet).
+- **The report** is in order of cost, and then of vine. Of the detours that are listed for a vine, the
+  longest is chosen, and the earliest on a tie (costs.stet), and just their beads are marked
+  (picture.stet). That those are the vine's own detours, in order, is only tested.
+- **Picking out a copy** marks just its beads, and leaves the other marks and lines (picture.stet).
+- **"Last time"** is recorded only by sending in the groom (app.stet). Forgetting it is only tested.
+
 **The helpers**
 
 - **Filling at random** keeps the words that you chose, and never adds or removes a copy. Hiding a
@@ -159,6 +179,10 @@ it gets back.
   separate program.
 - That decoys never save him steps, so a score is never negative. That's tried on the same ladder,
   hand and puzzles.
+- Each vine's cost, which is compared with that model's on generated puzzles. How often he reaches a
+  vine, which is compared with a count along his rounds, and a bead's figure, for three beads.
+- That looking at the report changes nothing, that a friend sees none of it early, and the steps that
+  Watch plays.
 - That words are found for all sorts of names, that filling at random leaves no vine bare, and that a
   glowing bead always leads somewhere, and is found quickly.
 - That a move doesn't lose a word, or take it to another vine, when the page could have picked a
@@ -180,17 +204,20 @@ It's all in site/src. These files have the rules, and no vars or views:
 | pattern, hand | Beads, vines and touches, and their places on the hand |
 | trails, verdict | Tracing a name, and counting its copies |
 | groom, search, replay | His thinking, the score, and playing it back |
+| detours, costs, reach, shade | Where he lost his time, how soon he gets to a place, and how that's shaded |
 | name, words, design, puzzle, code | What the player makes, and its form as text |
 | hiding, choices, auntie, tapping | Finding and ranking words, the rival, and a friend's search |
 
-studio, drafts, records and sharing have the state. picture says what the hand shows, board and
-ornaments draw it, and screens/ has the screens. plain_groom.tests has the model that the groom is
-tested against. proofs/found, at the project's top, is written by `stet prove` to save long searches.
+studio, drafts, records, last_time and sharing have the state. picture says what the hand shows, board
+and ornaments draw it, and screens/ has the screens. attention follows the pointer and the focus.
+plain_groom.tests has the model that the groom is tested against. proofs/found, at the project's top,
+is written by `stet prove` to save long searches.
 
 The page uses Stet's look, icons, combobox, dialog, toasts, tooltips, shortcuts and undo. It leaves
 out two parts that might have fitted:
 
 - extra/data_table, since the six searches are a chart of growing bars in a fixed order, with nothing
-  to sort or filter.
+  to sort or filter. The report's 18 vines are buttons in a fixed order too, set in two columns so
+  that they fit beside the hand.
 - extra/zoomable, since the whole hand has to stay in view, and its double-click to zoom would clash
   with tapping a letter twice to back out. The browser's own pinch zoom is left on.
