@@ -83,9 +83,24 @@ These are the rules for what's saved:
 - "Last time" is never saved. For a name that has a best, the number of its removals is, so that a
   tab that slept through one still forgets.
 - **What people have saved or sent must always open, with the same score.** Designs, bests and links
-  are kept as their words. So words may be added, though that can change Auntie's scores, but none is
-  ever removed, and the hand never changes. Put a new word in words.txt, and at the end of
-  promised_words.txt too, so that a test guards it from then on.
+  are kept as their words. So words may be added or dropped, though that can change Auntie's scores,
+  but none is ever removed from words.txt, and the hand never changes. Put a new word in words.txt,
+  and at the end of promised_words.txt too, so that a test guards it from then on.
+
+## Dropped words
+
+These twelve don't belong at a wedding:
+
+AFFAIR, BEEF, FEUD, JINX, JINXED, LAGER, LAMENT, LONELY, TIPSY, UNWED, VEAL, WINE.
+
+- **The page never offers a dropped word, and never picks one by itself.** The word list and its
+  count, filling at random, the words for a hiding place and Auntie all do without them.
+- **Every other word that fits a vine, and isn't on another, can still be found and planted there.**
+  Only those exact words go, so TWINE stays. The name isn't checked against them.
+- **A glowing bead always leads to a hidden name,** using only the words that remain.
+- A design, a best or a link that already has a dropped word keeps it, and its score. It stays on its
+  vine like any of the player's words, even when the name is moved or the bare vines are filled. It
+  isn't on that vine's list, so once it's changed, only Undo or bringing back a best returns it.
 
 ## Limits
 
