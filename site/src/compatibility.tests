@@ -5,7 +5,7 @@ import sha256
 import test_tabs { css, open_blank_tab, open_tab }
 import ./code
 import ./hand
-import ./player { plant, score, see_result }
+import ./player { plant, score, see_result, words_planted }
 
 // The words that designs may have. Add new ones at the end, once they're in words.txt.
 const promised: Str = embed "promised_words.txt"
@@ -57,4 +57,36 @@ test "so do a design, a draft and a best that were saved then" with test_tabs {
   plant(tab, "Thumb", "mint")
   see_result(tab)
   expect tab.has_text(css(".record"), "Your best for ARJUN is 515.")
+}
+
+// Between them, these have all twelve of the words that were dropped in January 2027.
+const with_eight_dropped = "ARJUN-DEAR-BAZAAR-JINXED-LAGER-TIPSY-JAGUAR-MAROON-AFFAIR-CARAFE-"
+  + "AURORA-JUNGLE-JOYFUL-SITAR-BEEF-FEUD-KARMA-UNWED-LONELY"
+
+const with_four_dropped = "ARJUN-JINX-BAZAAR-LAMENT-AROMA-RAJAH-JAGUAR-MAROON-JASPER-CARAFE-"
+  + "AURORA-JUNGLE-JOYFUL-SITAR-VEAL-WINE-KARMA-ALTAR-ORANGE"
+
+test "a link with words that have since been dropped opens, with the same score" with test_tabs {
+  (line, scored) = each((with_eight_dropped, "310"), (with_four_dropped, "376"))
+  tab = open_tab("/?henna={line}")
+  expect tab.texts(css(".bead")).join("") == line["ARJUN".size..].replace("-", "")
+  for button in ["Show me where", "Watch the groom search", "Skip to the end"] { tab.click(button) }
+  expect score(tab) == scored
+}
+
+test "so do a design, a draft and a best with those words" with test_tabs {
+  tab = open_blank_tab()
+  tab.store(:local, "design", `"SAM-PUMA-AFFAIR--------------ROSES--"`)
+  tab.store(:local, "drafts", `{"by_name":{"ARJUN":"` + with_eight_dropped + `"}}`)
+  tab.store(:local, "records", `{"best_by_name":{"ARJUN":"` + with_four_dropped + `"}}`)
+  tab.visit("/")
+  tab.click("Carry on with SAM")
+  expect tab.is_visible("Index finger: AFFAIR")
+  tab.click("Another name")
+  tab.click("Carry on with ARJUN")
+  expect "ARJUN-" + words_planted(tab).join("-") == with_eight_dropped
+  see_result(tab)
+  expect score(tab) == "310" and tab.has_text(css(".record"), "Your best for ARJUN is 376.")
+  tab.click("Bring it back")
+  expect "ARJUN-" + words_planted(tab).join("-") == with_four_dropped
 }
