@@ -21,6 +21,10 @@ spec fn can_plant(design: Design, vine: Vine, word: Str) -> Bool {
   fits(word, vine) and not design.uses_elsewhere(word, vine)
 }
 
+spec fn can_offer(design: Design, vine: Vine, word: Str) -> Bool {
+  can_plant(design, vine, word) and not words.dropped.has(word)
+}
+
 // The choice says what the player will be told about `planted`, once its word is on the vine.
 spec fn describes(choice: Choice, vine: Vine, planted: Design) -> Bool {
   choice.copies == planted.verdict().copies().size
@@ -43,10 +47,10 @@ spec fn may_come_above(choice: Choice, other: Choice) -> Bool {
 pub fn ranked(design: Design, vine: Vine) -> List<Choice> {
   require vine < hand.vine_count
 
-  // It lists just the words that can be planted, and tells the truth about each.
-  claim every choice in result { can_plant(design, vine, choice.word) }
+  // It lists just the words that can be planted and aren't dropped, and tells the truth about each.
+  claim every choice in result { can_offer(design, vine, choice.word) }
   claim every word: Text {
-    if can_plant(design, vine, word) {
+    if can_offer(design, vine, word) {
       any choice in result { choice.word == word }
     }
   }
@@ -62,10 +66,10 @@ pub fn ranked(design: Design, vine: Vine) -> List<Choice> {
   proof words.are_filed_by_length()
   beads = hand.layout.beads_of(vine)
   var letters = design.letters(), choices = List<Choice>()
-  for done, word in words.by_length[beads.size] {
+  for done, word in words.offered[beads.size] {
     // Each word is written over the last one, so the other vines keep the design's letters.
     invariant agree_off(vine, letters, design.letters())
-    invariant every other in words.by_length[beads.size][..done] {
+    invariant every other in words.offered[beads.size][..done] {
       design.uses_elsewhere(other, vine) or any choice in choices { choice.word == other }
     }
 

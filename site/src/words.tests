@@ -5,10 +5,20 @@ test "the words are four to six capitals, and none is listed twice" {
   expect Set.of(all).size == all.size
 }
 
+// A word that's misspelled there, or isn't in capitals, would drop nothing.
+test "each dropped word is a built-in one" {
+  expect dropped.filter(word => not is_built_in(word)) == []
+}
+
+test "the words that are offered are all the others, in the same order" {
+  expect offered.flatten() == by_length.flatten().filter(word => not dropped.has(word))
+  expect offered[5].has("TWINE") and not offered[4].has("WINE")
+}
+
 test "every letter can be had on a vine of any length" {
   length = each(4, 5, 6)
   for letter in "ABCDEFGHIJKLMNOPQRSTUVWXYZ".bytes {
-    expect by_length[length].any(word => word.bytes.has(letter))
+    expect offered[length].any(word => word.bytes.has(letter))
   }
 }
 

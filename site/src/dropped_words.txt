@@ -1,0 +1,12 @@
+AFFAIR
+BEEF
+FEUD
+JINX
+JINXED
+LAGER
+LAMENT
+LONELY
+TIPSY
+UNWED
+VEAL
+WINE
