@@ -1,6 +1,15 @@
 // The page never offers or picks a dropped word. compatibility.tests has the old saves with them.
+import random
 import test_tabs { BrowserTab, css }
-import ./player { open_design, open_sample, plant, select, words_planted }
+import ./auntie
+import ./design { Design }
+import ./hand
+import ./hiding
+import ./name { Name }
+import ./pattern { Bead }
+import ./player { beads_marked, begin, open_design, open_sample, plant, select, words_planted }
+import ./puzzle
+import ./puzzles { read_design }
 import ./sample
 import ./words
 
@@ -12,6 +21,15 @@ const twelve = [
 ]
 
 const faisal = "FAISAL--------------SAGA-GALA--MOTIF-UNWRAP"
+
+// As it might have been saved before the words were dropped.
+const old_faisal = "FAISAL---AFFAIR-----------SAGA-GALA--MOTIF-UNWRAP"
+
+fn dropped_in(design: Design) -> List<Text> {
+  design.planted.filter_map(word => word).filter(word => twelve.has(word))
+}
+
+fn dropped_on(tab: BrowserTab) -> List<Text> { words_planted(tab).filter(word => twelve.has(word)) }
 
 fn listed(tab: BrowserTab) -> List<Text> { tab.texts(css(".word")) }
 
@@ -62,7 +80,7 @@ test "the words below a dropped one move up, in the same order" {
 }
 
 test "an old design's dropped word isn't on its own vine's list, but Undo brings it back" {
-  tab = open_design("FAISAL---AFFAIR-----------SAGA-GALA--MOTIF-UNWRAP")
+  tab = open_design(old_faisal)
   select(tab, "Middle finger")
   expect tab.is_visible("Remove AFFAIR") and search(tab, "affair") == []
   plant(tab, "Middle finger", "safari")
@@ -73,4 +91,80 @@ test "an old design's dropped word isn't on its own vine's list, but Undo brings
 
 test "the first screen's sample has no dropped word" {
   expect not sample.arjun.design.planted.any(word => words.dropped.has(word else ""))
+}
+
+test "the words that are found for a traced hiding place aren't dropped ones" {
+  tab = begin("Sam")
+  for bead in ["Swirl 1, bead 2", "Swirl 2, bead 1", "Swirl 3, bead 1"] { tab.click(bead) }
+  expect tab.is_visible("SAM appears exactly once.") and beads_marked(tab, "name") == [27, 32, 38]
+  expect words_planted(tab).count(word => word != "bare") == 3 and dropped_on(tab) == []
+}
+
+test "a bead that only a dropped word could serve doesn't glow" {
+  tab = begin("Jinay")
+  for bead in 1..=2 { tab.click("Lower left of the ring, bead {bead}") }
+  expect tab.is_visible("Now pick a glowing bead beside it for the N.")
+  expect beads_marked(tab, "offered").map(bead => hand.bead_label(Size(bead)))
+    == ["Swirl 4, bead 1", "Swirl 4, bead 2"]
+}
+
+// Follows every glowing bead from here on.
+fn expect_all_hidden(name: Name, route: [Bead]) {
+  if route.size == name.size {
+    design = hiding.hide_along(Design(name), route) else panic("no words for {name}")
+    expect design.verdict() is :hidden(_) and dropped_in(design) == []
+    return
+  }
+
+  glowing = hiding.next_beads(name, route)
+  expect not glowing.is_empty()
+  for bead in glowing { expect_all_hidden(name, route + [bead]) }
+}
+
+test "every glowing bead leads to a hidden name, for names that dropped words used to serve" {
+  expect_all_hidden(each("JINX", "JINAY", "FELIX"), [])
+}
+
+test "the name isn't checked against the dropped words" {
+  word = twelve[each(0..twelve.size)]
+  tab = begin(word[..1] + word[1..].lower_ascii())
+  tab.click("Choose for me")
+  expect tab.is_visible("{word} appears exactly once.") and dropped_on(tab) == []
+}
+
+test "filling at random never picks a dropped word" {
+  var rng = random.new(1)
+  for _ in 0..200 {
+    var design = read_design(faisal)
+    hiding.fill_bare_vines(edit design, edit rng)
+    expect design.bare_count() == 0 and design.verdict() is :hidden(_)
+    expect dropped_in(design) == []
+  }
+}
+
+test "filling an old design, or moving its name, keeps its dropped word and adds none" {
+  tab = open_design(old_faisal)
+  tab.click("Fill 13 bare vines at random")
+  expect tab.is_visible("FAISAL appears exactly once.") and not words_planted(tab).has("bare")
+  expect dropped_on(tab) == ["AFFAIR"]
+
+  var rng = random.new(1)
+  route = hiding.random_route("FAISAL", edit rng) else panic("no route")
+  expect route.all(bead => hand.layout.vine_of[bead] != 2)
+  moved = hiding.hide_along(read_design(old_faisal), route) else panic("no words")
+  expect moved.verdict() == :hidden(route) and moved.planted[2] == "AFFAIR"
+  expect dropped_in(moved) == ["AFFAIR"]
+}
+
+fn aunties(name: Name) -> Design {
+  var design = auntie.hide(name) else panic("she couldn't hide {name}")
+  for vine in 0..hand.vine_count { auntie.plant_top_word(edit design, vine) }
+  design
+}
+
+test "Auntie finishes a fair design with no dropped word, and the same one every time" {
+  name: Name = each("FAISAL", "FELIX", "JIM")
+  hers = aunties(name)
+  expect puzzle.from_design(hers) is not none and dropped_in(hers) == []
+  expect aunties(name) == hers
 }

@@ -111,7 +111,7 @@ pub fn fill_bare_vines(edit design: Design, edit rng: Rng) {
 
   for vine in 0..hand.vine_count {
     if design.planted[vine] is not none { continue }
-    var shuffled = words.by_length[hand.length_of(vine)]
+    var shuffled = words.offered[hand.length_of(vine)]
     rng.shuffle(edit shuffled)
     for word in shuffled {
       if plant_harmlessly(edit design, vine, word) { break }
@@ -203,10 +203,10 @@ fn meets(word: Str, pins: [Pin]) -> Bool { pins.all(pin => word[pin.position] ==
 
 fn has_word_for(name: Name, route: [Bead], vine: Vine) -> Bool {
   pins = pins_on(name, route, vine)
-  words.by_length[hand.length_of(vine)].any(word => meets(word, pins))
+  words.offered[hand.length_of(vine)].any(word => meets(word, pins))
 }
 
 fn words_for(name: Name, route: [Bead], vine: Vine) -> List<Text> {
   pins = pins_on(name, route, vine)
-  words.by_length[hand.length_of(vine)].filter(word => meets(word, pins))
+  words.offered[hand.length_of(vine)].filter(word => meets(word, pins))
 }

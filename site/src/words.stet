@@ -6,7 +6,7 @@ const dropped_source: Str = embed "dropped_words.txt"
 pub const dropped: List<Text> = dropped_source.words().list().map(word => Text(word))
 
 // The list at each index has the words of that length.
-pub const by_length: List<List<Text>> = List.filled_by(7, length => {
+const by_length: List<List<Text>> = List.filled_by(7, length => {
   source.words().list().filter(word => word.size == length).map(word => Text(word))
 })
 
