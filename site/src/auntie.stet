@@ -9,10 +9,14 @@ import ./pattern { Vine }
 
 // She always picks the same place for the same name, so the target doesn't move.
 pub fn hide(name: Name) -> Design? {
+  claim if result is some(design) { design.has_no_dropped_word() }
+
   var rng = random.new(name.bytes.sum(letter => Int(letter)))
   hiding.hide_along(Design(name), try hiding.random_route(name, edit rng))
 }
 
 pub fn plant_top_word(edit design: Design, vine: Vine) {
+  claim design.adds_no_dropped_word(old design)
+
   if choices.ranked(design, vine).first() is some(top) { _ = design.plant(vine, top.word) }
 }

@@ -63,13 +63,12 @@ pub fn ranked(design: Design, vine: Vine) -> List<Choice> {
   }
 
   proof hand.vine_is_one_run(vine)
-  proof words.are_filed_by_length()
   beads = hand.layout.beads_of(vine)
   var letters = design.letters(), choices = List<Choice>()
-  for done, word in words.offered[beads.size] {
+  for done, word in words.offered(beads.size) {
     // Each word is written over the last one, so the other vines keep the design's letters.
     invariant agree_off(vine, letters, design.letters())
-    invariant every other in words.offered[beads.size][..done] {
+    invariant every other in words.offered(beads.size)[..done] {
       design.uses_elsewhere(other, vine) or any choice in choices { choice.word == other }
     }
 

@@ -113,6 +113,21 @@ pub spec fn Design.has_false_start(self, trail: [Bead]) -> Bool {
   trails.is_false_start(hand.layout, @letters(), @name, trail)
 }
 
+pub spec fn Design.has_dropped_word(self, vine: Vine) -> Bool {
+  @planted[vine] is some(word) and words.dropped.has(word)
+}
+
+pub spec fn Design.has_no_dropped_word(self) -> Bool {
+  every vine in 0..hand.vine_count { not @has_dropped_word(vine) }
+}
+
+// Any dropped word that's here was already on that vine, as it may be in an old save.
+pub spec fn Design.adds_no_dropped_word(self, earlier: Design) -> Bool {
+  every vine in 0..hand.vine_count {
+    if @has_dropped_word(vine) { @planted[vine] == earlier.planted[vine] }
+  }
+}
+
 pub fn Design.verdict(self) -> Verdict { judge(hand.layout, @letters(), @name) }
 
 pub fn Design.false_starts(self) -> List<Trail> {

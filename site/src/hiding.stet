@@ -49,6 +49,7 @@ pub fn hide_along(design: Design, route: [Bead]) -> Design? {
     every vine, planted in design.planted { is_back_or_blocked(moved, vine, planted) }
   }
 
+  claim if result is some(moved) { moved.adds_no_dropped_word(design) }
   claim if design.verdict() is :hidden(path) and is_same_path(path, route) { result == design }
 
   if design.verdict() is :hidden(path) and is_same_path(path, route) { return design }
@@ -67,6 +68,7 @@ pub fn hide_along(design: Design, route: [Bead]) -> Design? {
 fn bring_back_word(edit moved: Design, design: Design) -> Bool {
   claim moved.name == old moved.name and moved.verdict() == (old moved).verdict()
   claim result or every vine, planted in design.planted { is_back_or_blocked(moved, vine, planted) }
+  claim if (old moved).adds_no_dropped_word(design) { moved.adds_no_dropped_word(design) }
 
   for vine, planted in design.planted {
     word = planted else continue
@@ -81,6 +83,7 @@ fn bring_back_word(edit moved: Design, design: Design) -> Bool {
 fn make_room_for_word(edit moved: Design, design: Design, route: [Bead]) -> Bool {
   claim moved.name == old moved.name and moved.verdict() == (old moved).verdict()
   claim result or identical(moved, old moved)
+  claim if (old moved).adds_no_dropped_word(design) { moved.adds_no_dropped_word(design) }
 
   verdict = moved.verdict()
   for vine, planted in design.planted {
@@ -108,10 +111,11 @@ fn make_room_for_word(edit moved: Design, design: Design, route: [Bead]) -> Bool
 pub fn fill_bare_vines(edit design: Design, edit rng: Rng) {
   claim design.name == old design.name and design.verdict() == (old design).verdict()
   claim every vine, word in old design.planted { word is none or design.planted[vine] == word }
+  claim design.adds_no_dropped_word(old design)
 
   for vine in 0..hand.vine_count {
     if design.planted[vine] is not none { continue }
-    var shuffled = words.offered[hand.length_of(vine)]
+    var shuffled = words.offered(hand.length_of(vine)).list()
     rng.shuffle(edit shuffled)
     for word in shuffled {
       if plant_harmlessly(edit design, vine, word) { break }
@@ -123,6 +127,7 @@ pub fn fill_bare_vines(edit design: Design, edit rng: Rng) {
 fn plant_harmlessly(edit design: Design, vine: Vine, word: Str) -> Bool {
   claim design.name == old design.name and design.verdict() == (old design).verdict()
   claim every other, kept in old design.planted { other == vine or design.planted[other] == kept }
+  claim if result { design.planted[vine] == word } else { identical(design, old design) }
 
   var changed = design
   if not changed.plant(vine, word) or changed.verdict() != design.verdict() { return false }
@@ -167,6 +172,8 @@ fn plant_route(name: Name, route: [Bead]) -> Design? {
     design.name == name and design.verdict() is :hidden(path) and is_same_path(path, route)
   }
 
+  claim if result is some(design) { design.has_no_dropped_word() }
+
   if not crosses_vines(hand.layout, route) { return none }
 
   // If the route's own letters spell the name twice, as ANANTH's may, no words can help.
@@ -203,10 +210,12 @@ fn meets(word: Str, pins: [Pin]) -> Bool { pins.all(pin => word[pin.position] ==
 
 fn has_word_for(name: Name, route: [Bead], vine: Vine) -> Bool {
   pins = pins_on(name, route, vine)
-  words.offered[hand.length_of(vine)].any(word => meets(word, pins))
+  words.offered(hand.length_of(vine)).any(word => meets(word, pins))
 }
 
 fn words_for(name: Name, route: [Bead], vine: Vine) -> List<Text> {
+  claim every word in result { not words.dropped.has(word) }
+
   pins = pins_on(name, route, vine)
-  words.offered[hand.length_of(vine)].filter(word => meets(word, pins))
+  words.offered(hand.length_of(vine)).filter(word => meets(word, pins))
 }
