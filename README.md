@@ -102,6 +102,16 @@ AFFAIR, BEEF, FEUD, JINX, JINXED, LAGER, LAMENT, LONELY, TIPSY, UNWED, VEAL, WIN
   vine like any of the player's words, even when the name is moved or the bare vines are filled. It
   isn't on that vine's list, so once it's changed, only Undo or bringing back a best returns it.
 
+To drop another:
+
+1. Add it in capitals to site/src/dropped_words.txt, and to the list above. **Leave it in words.txt
+   and promised_words.txt,** or the saves and links that have it won't open.
+2. Run `stet test`. It fails if the word is misspelled, or is in the first screen's sample
+   (sample.stet), which then needs another. The search box's counts in dropping.tests go down, so
+   update those, and any test that plants the word from the list or expects a list or an Auntie's
+   score that it was part of. The tests in compatibility.tests must keep passing, with the same scores.
+3. Run `stet release`.
+
 ## Limits
 
 - The search for a hiding place is a quick one, so a bead may not glow although words could finish
@@ -130,10 +140,11 @@ it gets back.
   each of its beads, as a repeat if there's more than one copy. It marks the other beads of every
   false start as decoys, and points out nothing else (picture.stet). The false starts are all the
   trails that begin the name and can't go on, once each and longest first (trails.stet).
-- **The word list tells the truth.** It has every word that can be planted on the vine, and no other.
-  A word's copies, and the false starts through its vine, are those that the design would have once
-  it was planted. Words that leave the name hidden come first, with the most decoy letters at the
-  top (choices.stet). The screen shows the first 60 that match the search.
+- **The word list tells the truth.** It has every built-in word that fits the vine, isn't on another
+  and isn't dropped, and no other word. A word's copies, and the false starts through its vine, are
+  those that the design would have once it was planted. Words that leave the name hidden come first,
+  with the most decoy letters at the top (choices.stet). The screen shows the first 60 that match the
+  search.
 
 **The groom knows only what he has inspected**
 
@@ -175,6 +186,9 @@ it gets back.
 - **Moving the name** loses a word only if putting it back would make or break a copy, or if it's now
   on another vine. Moving it to where it's already hidden changes nothing (hiding.stet). Planting or
   removing a word leaves the other vines alone (design.stet).
+- **No dropped word is picked.** Filling at random, hiding or moving a name, and Auntie's turn at a
+  vine leave a dropped word only on a vine that already had it (hiding.stet, auntie.stet). Her hiding
+  place has none. Reading the dropped words from their file is only tested.
 - **A friend's taps** only ever trace a fair path that spells the start of the name, and a tap that
   would carry it on is always taken (tapping.stet).
 - **Removing a design** is never begun until the player has answered yes to a question (app.stet).
@@ -202,9 +216,11 @@ it gets back.
   glowing bead always leads somewhere, and is found quickly.
 - That a move doesn't lose a word, or take it to another vine, when the page could have picked a
   different word for one of the route's vines.
+- That a bead doesn't glow if only a dropped word could serve it, and that the words that remain
+  keep their order where they tie on the list.
 - Auntie's design, and how the henna darkens.
-- That no promised word is lost, that the hand is unchanged, and that a link and saves from January
-  2027 open with the same score (compatibility.tests).
+- That no promised word is lost, that the hand is unchanged, and that links and saves from January
+  2027 open with the same score, even with dropped words (compatibility.tests).
 - That a click, a tap or Enter plants just the word that was picked. A double tap on a very slow
   phone was only tried by hand.
 - Everything that's drawn, and saving, removing, links and undo. Page tests read these back, and try
