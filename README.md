@@ -122,9 +122,10 @@ To drop another:
 ## What's proved
 
 Working out a puzzle's searches and its score is proved to end without a panic, so long as memory
-lasts. The other proofs are about calls that return. All but the two in app.stet stop at the
-views, so page tests check that each screen passes the right values to these rules, and draws what
-it gets back.
+lasts. The other proofs say that an answer is right, but not that one always comes.
+
+The proofs cover the game's rules, and not the screens or saving, apart from the two marked app.stet.
+That each screen uses these rules properly, and draws their answers, is only tested.
 
 **The name appears once**
 
@@ -143,8 +144,8 @@ it gets back.
 - **The word list tells the truth.** It has every built-in word that fits the vine, isn't on another
   and isn't dropped, and no other word. A word's copies, and the false starts through its vine, are
   those that the design would have once it was planted. Words that leave the name hidden come first,
-  with the most decoy letters at the top (choices.stet). The screen shows the first 60 that match the
-  search.
+  and of those, the ones whose false starts have the most letters in all (choices.stet). The screen
+  shows the first 60 that match what's typed, and that part isn't proved.
 
 **The groom knows only what he has inspected**
 
@@ -181,11 +182,15 @@ it gets back.
 **The helpers**
 
 - **Filling at random** keeps the words that you chose, and never adds or removes a copy. Hiding a
-  name along a path leaves just that copy. Both rules are checked on every call, and what's proved is
-  that no result gets past the check (hiding.stet).
-- **Moving the name** loses a word only if putting it back would make or break a copy, or if it's now
-  on another vine. Moving it to where it's already hidden changes nothing (hiding.stet). Planting or
-  removing a word leaves the other vines alone (design.stet).
+  name along a path leaves just that copy. The page checks the copies on every call, and it's proved
+  that it never uses words that fail the check (hiding.stet). That it finds words that pass is only
+  tested.
+- **Moving the name** should keep every word that isn't in its way, and only part of that is proved.
+  A word that's lost is now on another vine, or would make or break a copy if it were put back
+  (hiding.stet). But that's judged after the page has picked words for the new path, so a word can be
+  lost that other picks would have kept. REVIEWS.md has a case.
+- **Moving the name to where it's already hidden** changes nothing (hiding.stet). Planting or removing
+  a word leaves the other vines alone (design.stet).
 - **No dropped word is picked.** Filling at random, hiding or moving a name, and Auntie's turn at a
   vine leave a dropped word only on a vine that already had it (hiding.stet, auntie.stet). Her hiding
   place has none. Reading the dropped words from their file is only tested.
