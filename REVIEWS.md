@@ -53,3 +53,39 @@ Undo brings the word back, but takes the move back too.
   its score, since removing the design keeps the best.
 - **A killed browser loses its latest saves,** as Limits says. Vines that were filled 8 seconds before
   the kill were bare again.
+
+## 9 January 2027, a second review, at 4055dac
+
+The built page was tried in Chromium, in the places that the review above didn't look. The code
+hasn't changed since then, and its bugs and gaps weren't tried again.
+
+- All 676 two-letter names, and 50 long, repetitive or awkward ones, such as ERERERERERER and
+  ABDURRAZZAQ, were typed in. Only QU, UQ and twelve Qs were refused. The rest were each hidden,
+  filled, moved and scored, and Auntie always finished. Their scores weren't checked against a model.
+- Three tabs took turns at 1,500 random actions on three names, including Undo from one name to
+  another, removals, reloads and bringing back a best. No design was lost or came back by itself, and
+  the tabs always agreed.
+- Names were moved onto their own beads from the other end, which found the bug.
+- Also tried: Ctrl+Z, picking beads by keyboard, both sliders, which vine is under each bead, six
+  small windows, dark mode, forced colors, 26 odd spellings, damaged saves, blocked storage, and 200
+  saved names.
+
+### Bug
+
+**3. Moving the name onto its own beads, from the other end, is ignored without a word.** For 60
+filled designs of 20 names, the reversed path glowed all the way in 40, and all 40 moves were ignored.
+
+- Input: in a fresh browser, type Sam, and pick Swirl 1 bead 2, Swirl 2 bead 1 and Swirl 3 bead 1.
+  Press "Move the name". Pick Swirl 3 bead 1 for the S, Swirl 2 bead 1 for the A, and Swirl 1 bead 2
+  for the M. Each of them glows.
+- Right: the S is on Swirl 3, and the M is on Swirl 1. README.md says that you pick the path, and
+  "The page finds words that put its letters there." The same three picks in a fresh browser do that,
+  with EMERGE, ABOUND and SIMPLY. SAM isn't the same from both ends, as ANNA is, so this is another
+  hiding place. It's a much later one too: the page says that he reads 385 beads before the new S,
+  and 197 before the old.
+- Seen: the page goes back to "Plant the decoys", and says "SAM appears exactly once." The words are
+  still ESCORT, AFFIRM and MARMOT, with the S on Swirl 1 and the M on Swirl 3. There's no warning, and
+  nothing to undo.
+- README.md calls two things proved that seem to rule this out: "Hiding a name along a path leaves
+  just that copy", and that moving it "to where it's already hidden" changes nothing. Their claims
+  allow the name to run either way along the path.
