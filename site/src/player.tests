@@ -19,6 +19,15 @@ pub fn turn_to(tab: BrowserTab, name: Str) {
   if tab.is_visible("Choose for me") { tab.click("Choose for me") }
 }
 
+pub fn names_listed(tab: BrowserTab) -> List<Text> {
+  tab.texts(css(".drafts .link")).map(link => link.replace("Carry on with ", ""))
+}
+
+pub fn remove(tab: BrowserTab, name: Str) {
+  tab.click("Remove {name}")
+  tab.click("Remove")
+}
+
 // Hides SAM from the left of the ring up into the thumb.
 pub fn pick_sams_beads(tab: BrowserTab) {
   for bead in ["Left of the ring, bead 5", "Thumb, bead 4", "Thumb, bead 3"] { tab.click(bead) }

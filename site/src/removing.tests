@@ -2,21 +2,12 @@ import random
 import test_tabs { BrowserTab, css, open_blank_tab, open_tab, role, wait }
 import ./code
 import ./player {
-  begin, name_shown, open_sample, pick_sams_beads, plant, plant_sam, score, see_result, trace_sam,
+  begin, name_shown, names_listed, open_sample, pick_sams_beads, plant, plant_sam, remove, score, see_result, trace_sam,
   turn_to, words_planted,
 }
 import ./sample
 
 with test_tabs
-
-fn names_listed(tab: BrowserTab) -> List<Text> {
-  tab.texts(css(".drafts .link")).map(link => link.replace("Carry on with ", ""))
-}
-
-fn remove(tab: BrowserTab, name: Str) {
-  tab.click("Remove {name}")
-  tab.click("Remove")
-}
 
 // Presses Undo and then Redo as far as each goes, and gives the names that were shown.
 fn names_in_history(tab: BrowserTab) -> List<Text> {
