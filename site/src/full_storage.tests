@@ -1,7 +1,9 @@
 // These fill Chromium's real storage, which refuses a write only if that makes it too full.
-import test_tabs { BrowserTab, css, wait }
+import json { Json }
+import random
+import test_tabs { BrowserTab, css, open_tab, wait }
 import ./player {
-  name_shown, names_listed, open_sample, plant, score, see_result, trace_sam, turn_to,
+  name_shown, names_listed, open_sample, plant, remove, score, see_result, trace_sam, turn_to,
   words_planted,
 }
 
@@ -74,4 +76,92 @@ test "carrying on with another name leaves the saved design as it was" {
   expect names_listed(tab).sorted() == ["OMAR", "SAM"]
   tab.click("Carry on with OMAR")
   expect words_planted(tab) == omars
+}
+
+data StoredDrafts { by_name: Map<Text, Text> }
+StoredDrafts is Json
+
+// The line that a reload would find for each name.
+fn saved_lines(tab: BrowserTab) -> Map<Text, Text> {
+  var lines = json.decode<StoredDrafts>(tab.stored(:local, "drafts") else `{"by_name":{}}`).by_name
+  open = json.decode<Text>(tab.stored(:local, "design") else `""`)
+  if open != "" { lines[open.cut('-').0] = open }
+  lines
+}
+
+type Act = turn | fill | plant | undo | redo | remove | reload | squeeze | make_room
+
+const grooms: List<Text> = ["ARJUN", "SAM", "OMAR", "RAJ"]
+const acts: List<Act> = Act.all.list() + [:turn, :turn, :turn, :plant, :squeeze, :squeeze]
+
+// Does what it can of this act, from whichever screen the tab is on.
+fn perform(tab: BrowserTab, act: Act, name: Str) {
+  is_designing = tab.is_visible("Undo")
+  if is_designing and act is :turn | :remove { tab.click("Another name") }
+  match act {
+    :turn => {
+      tab.type("Whose name will you hide?", name)
+      tab.click("Begin")
+      if tab.is_visible("Choose for me") { tab.click("Choose for me") }
+    }
+    :remove => if names_listed(tab).has(name) { remove(tab, name) }
+    :reload => tab.reload()
+    _ if not is_designing => {}
+    :fill => if not tab.is_visible("Send in the groom") { tab.click(css("footer > button")) }
+    :plant => tab.press_in("Search the words", "enter")
+    :undo => if tab.is_enabled("Undo") { tab.click("Undo") }
+    :redo => if tab.is_enabled("Redo") { tab.click("Redo") }
+    :squeeze | :make_room => {}
+  }
+}
+
+fn line_shown(tab: BrowserTab) -> Text? {
+  if not tab.is_visible("Undo") { return none }
+  "{name_shown(tab)}-" + words_planted(tab).join("-").replace("bare", "")
+}
+
+// A session takes a while, so a few long ones are drawn.
+test "however full the storage is, no saved design is lost, and unsaved work is warned of" {
+  set_time_limit(240s)
+  (seed, tab_count) = each((1, 1), (2, 1), (3, 2), (4, 2))
+  var rng = random.new(seed)
+  tabs = [open_sample(), open_tab("/")]
+  fill_storage(tabs[0], 50)
+  var has_room = false
+
+  // For each tab, how it last showed each design that the other hasn't changed since.
+  var work = List.filled(2, Map<Text, Text>())
+  for _ in 0..40 {
+    (at, act) = (rng.below(tab_count), acts[rng.below(acts.size)])
+    (tab, name) = (tabs[at], grooms[rng.below(grooms.size)])
+    (before, was_shown) = (saved_lines(tab), line_shown(tab))
+    if act is :squeeze | :make_room { has_room = act == :make_room }
+    if act == :squeeze { fill_storage(tab, [0, 3, 50, 100, 160][rng.below(5)]) }
+    if act == :make_room { make_room(tab) }
+    perform(tab, act, name)
+
+    (after, shown) = (saved_lines(tab), line_shown(tab))
+    if act == :reload { work[at] = Map() }
+    if act == :remove {
+      expect not after.has(name) and not names_listed(tab).has(name)
+      _ = work[at].swap_remove(name)
+    }
+
+    if act == :turn and (work[at].get(name) else before.get(name)) is some(left) {
+      expect shown == left
+    }
+
+    if shown is some(line) { work[at][line.cut('-').0] = line }
+    for groom in grooms {
+      if after.get(groom) == before.get(groom) { continue }
+      _ = work[1 - at].swap_remove(groom)
+      is_removed = act == :remove and groom == name
+      expect is_removed or (after.has(groom) and after.get(groom) == work[at].get(groom))
+    }
+
+    expect is_warned(tab) or work[at].all((groom, line) => after.get(groom) == line)
+    if has_room and shown is not none and was_shown is not none and shown != was_shown {
+      expect not is_warned(tab)
+    }
+  }
 }
