@@ -68,11 +68,15 @@ The brief leaves some things open, and these are the choices that were made:
 - A double click, a double tap or a held Enter plants one word, in one step of Undo.
 - A name has 2 to 12 letters from A to Z. Accents, spaces, hyphens, dots and apostrophes are dropped.
 - Moving the name keeps every word that isn't in its way, unless the new path needs it.
-- All tabs show the same design. Undo and a half-traced path last only until a reload.
+- All tabs show the same design, once it's saved. Undo and a half-traced path last only until a reload.
 - The first screen warns of a broken link until that screen is left, by any way.
 
 These are the rules for what's saved:
 
+- **However full the storage is, work on one name never destroys another name's saved design.** A
+  change that there's no room for stays in its tab, and can be played. The page warns of it until
+  it's saved, which the next change or "Try again" does once there's room. Removing a design needs no
+  room. If another tab changes or removes the same design meanwhile, that wins.
 - Only a higher score replaces a name's best. After a tie, the page says that the earlier design is
   the one that's saved, and offers to bring it back.
 - A name leaves the first screen only when the player confirms its removal. Its design then stays
@@ -118,6 +122,8 @@ To drop another:
   the name from it. A search 50 times as long found up to 3% more openings for the names that were
   tried. A name is refused if no bead glows, as QU is.
 - A browser that's killed can lose its last minute of saves.
+- If there's no room for a best, and another tab saves one before this one can, this tab saves no
+  more bests until it's reloaded. It goes on warning, and nothing that was saved is lost.
 
 ## What's proved
 
@@ -230,6 +236,8 @@ That each screen uses these rules properly, and draws their answers, is only tes
   phone was only tried by hand.
 - Everything that's drawn, and saving, removing, links and undo. Page tests read these back, and try
   two tabs on the same designs and the same bests, with one of them left waiting on each screen.
+- That nearly full storage loses no saved design. Random sessions in one tab and two fill and empty
+  Chromium's real storage, and check what's saved after every step (full_storage.tests).
 
 ## The code
 
@@ -244,7 +252,8 @@ It's all in site/src. These files have the rules, and no vars or views:
 | name, words, design, puzzle, code | What the player makes, and its form as text |
 | hiding, choices, auntie, tapping | Finding and ranking words, the rival, and a friend's search |
 
-studio, drafts, records, last_time and sharing have the state. picture says what the hand shows, board
+studio, desk, drafts, records, last_time and sharing have the state. drafts has the designs that are
+saved, and desk adds the changes that are waiting for room. picture says what the hand shows, board
 and ornaments draw it, and screens/ has the screens. attention follows the pointer and the focus.
 plain_groom.tests has the model that the groom is tested against. proofs/found, at the project's top,
 is written by `stet prove` to save long searches.

@@ -2,6 +2,7 @@ import widgets/dialog
 import widgets/shortcuts { Command }
 import widgets/toasts
 import widgets/tooltips
+import ./desk
 import ./drafts
 import ./last_time
 import ./screens/designing { Designing }
@@ -14,7 +15,8 @@ import ./studio
 
 // A design is removed only when the player has said yes.
 claim before studio.remove_design(_) { dialog.confirm returned true }
-claim never uses drafts.discard except [studio.remove_design]
+claim never uses desk.remove except [studio.remove_design]
+claim never uses drafts.discard except [desk.remove, desk.save_changes]
 
 // "Last time" comes only from sending the groom into the player's own design.
 claim never uses last_time.remember except [studio.send_in_groom]

@@ -1,28 +1,28 @@
 // These fill Chromium's real storage, which refuses a write only if that makes it too full.
 import json { Json }
 import random
-import test_tabs { BrowserTab, css, open_tab, wait }
+import test_tabs { BrowserTab, css, open_tab }
 import ./player {
   name_shown, names_listed, open_sample, plant, remove, score, see_result, trace_sam, turn_to,
   words_planted,
 }
+import ./puzzles
 
 with test_tabs
 
-// In characters, of keys and values. Stet keeps a note of its own there, which a test can't list.
+// In characters, of keys and values.
 const quota = 5 * 1024 * 1024
-const stets_note = 102
 
 const filler = "other data"
 
 fn make_room(tab: BrowserTab) { tab.store(:local, filler, none) }
 
+// Do this before any best is saved, since Stet then adds a key of its own that a test can't list.
 fn fill_storage(tab: BrowserTab, free: Int) {
-  wait(1s)
   used = tab.stored_keys(:local)
     .filter(key => key != filler)
     .sum(key => key.size + (tab.stored(:local, key) else "").size)
-  tab.store(:local, filler, "x".repeat(Size(quota - stets_note - used - filler.size - free)))
+  tab.store(:local, filler, "x".repeat(Size(quota - used - filler.size - free)))
 }
 
 fn is_warned(tab: BrowserTab) -> Bool {
@@ -76,6 +76,81 @@ test "carrying on with another name leaves the saved design as it was" {
   expect names_listed(tab).sorted() == ["OMAR", "SAM"]
   tab.click("Carry on with OMAR")
   expect words_planted(tab) == omars
+}
+
+test "work on several names can be played without room, and is all saved once there is some" {
+  tab = begin_unsaved_sam()
+  plant(tab, "Index finger", "garden")
+  for name in ["Omar", "Arjun"] { turn_to(tab, name) }
+  plant(tab, "Thumb", "mint")
+  turn_to(tab, "Sam")
+  expect tab.is_visible("Index finger: GARDEN") and is_warned(tab)
+  make_room(tab)
+  tab.click("Try again")
+  expect not is_warned(tab)
+  tab.reload()
+  expect names_listed(tab).sorted() == ["ARJUN", "OMAR", "SAM"]
+  tab.click("Carry on with ARJUN")
+  expect tab.is_visible("Thumb: MINT")
+}
+
+test "any design can be removed while others wait for room, and the saved ones are kept" {
+  tab = trace_sam()
+  turn_to(tab, "Omar")
+  fill_storage(tab, 0)
+  for name in ["Muralidharan", "Raj"] { turn_to(tab, name) }
+  tab.click("Another name")
+  removed = each("SAM", "OMAR", "RAJ")
+  remove(tab, removed)
+  expect names_listed(tab).size == 3 and not names_listed(tab).has(removed)
+  tab.reload()
+  expect not names_listed(tab).has(removed)
+  expect ["SAM", "OMAR"].all(name => name == removed or names_listed(tab).has(name))
+}
+
+test "another tab's removal takes this one's unsaved changes to that design, and to no other" {
+  first = trace_sam()
+  turn_to(first, "Omar")
+  fill_storage(first, 0)
+  turn_to(first, "Sam")
+  plant(first, "Index finger", "garden")
+  second = open_tab("/")
+  if each(true, false) {
+    remove(second, "SAM")
+    expect names_listed(first) == ["OMAR"] and not is_warned(first)
+  } else {
+    remove(second, "OMAR")
+    plant(first, "Middle finger", "bazaar")
+    second.click("Carry on with SAM")
+    expect second.is_visible("Index finger: GARDEN") and not is_warned(first)
+  }
+}
+
+test "a best that there was no room for is saved with the next change" {
+  tab = open_sample()
+  fill_storage(tab, 50)
+  see_result(tab)
+  expect is_warned(tab) and tab.stored(:local, "records") is none
+  make_room(tab)
+  tab.click("Back to the design")
+  plant(tab, "Thumb", "mint")
+  expect not is_warned(tab)
+  tab.reload()
+  tab.click("Carry on with ARJUN")
+  see_result(tab)
+  expect tab.has_text(css(".record"), "Your best for ARJUN is 528.")
+}
+
+test "a best that there was no room for never overwrites another tab's" {
+  tab = open_sample()
+  fill_storage(tab, 50)
+  see_result(tab)
+  make_room(tab)
+  tab.store(:local, "records", `{"best_by_name":{"SAM":"` + puzzles.sam + `"}}`)
+  tab.click("Back to the design")
+  plant(tab, "Little finger", "arena")
+  see_result(tab)
+  expect tab.stored(:local, "records")?.contains(puzzles.sam) == true
 }
 
 data StoredDrafts { by_name: Map<Text, Text> }

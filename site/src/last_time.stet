@@ -16,7 +16,8 @@ var sent = Map<Text, Sent>()
 data Removals { count_by_name: Map<Text, Int> = Map() }
 Removals is Json
 
-live removals = storage.slot("removals", Removals {})
+live removals = storage.slot("removals", Removals {}, shows_notice: false)
+pub live has_unsaved = @removals.has_failed
 
 pub fn remember(finished: Puzzle) {
   name = finished.design.name
@@ -34,6 +35,12 @@ pub fn forget_in_every_tab(name: Str) {
   // A name with no best was never searched for, so there's no need to keep any trace of it.
   if records.best_for(name) is not none {
     @removals.change(it => it.count_by_name.get_or_insert(name, 0) += 1)
+  }
+}
+
+pub fn save_again() {
+  if @has_unsaved {
+    @removals.change(_ => {})
   }
 }
 

@@ -8,7 +8,8 @@ import ./puzzle { Puzzle }
 data Records { best_by_name: Map<Text, Text> = Map() }
 Records is Json
 
-live saved = storage.slot("records", Records {})
+live saved = storage.slot("records", Records {}, shows_notice: false)
+pub live has_unsaved = @saved.has_failed
 
 pub fn best_for(name: Str) -> Puzzle? { read_best(@saved.value, name) }
 
@@ -18,6 +19,12 @@ pub fn enter(entry: Puzzle) {
     if read_best(it, entry.design.name) is some(best) and best.score() >= entry.score() { return }
     it.best_by_name[entry.design.name] = code.encode(entry.design)
   })
+}
+
+pub fn save_again() {
+  if @has_unsaved {
+    @saved.change(_ => {})
+  }
 }
 
 fn read_best(records: Records, name: Str) -> Puzzle? {

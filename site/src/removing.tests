@@ -2,8 +2,8 @@ import random
 import test_tabs { BrowserTab, css, open_blank_tab, open_tab, role, wait }
 import ./code
 import ./player {
-  begin, name_shown, names_listed, open_sample, pick_sams_beads, plant, plant_sam, remove, score, see_result, trace_sam,
-  turn_to, words_planted,
+  begin, name_shown, names_listed, open_sample, pick_sams_beads, plant, plant_sam, remove, score,
+  see_result, trace_sam, turn_to, words_planted,
 }
 import ./sample
 

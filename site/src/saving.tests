@@ -1,9 +1,10 @@
 import random
 import test_tabs { BrowserTab, css, open_tab }
 import ./player {
-  begin, name_shown, open_sample, pick_sams_beads, plant, plant_sam, score, see_result, trace_sam,
-  turn_to,
+  begin, name_shown, names_listed, open_sample, pick_sams_beads, plant, plant_sam, score,
+  see_result, trace_sam, turn_to,
 }
+import ./puzzles
 
 with test_tabs
 
@@ -134,6 +135,21 @@ test "the game can still be played when nothing can be saved" {
   tab.set_storage_full(true)
   plant(tab, "Index finger", "garden")
   expect tab.is_visible("Index finger: GARDEN")
+}
+
+test "a design that this tab hasn't yet heard of is set aside, and not overwritten" {
+  tab = plant_sam()
+  tab.store(:local, "design", "\"{puzzles.anna}\"", is_heard: false)
+  plant(tab, "Index finger", "garden")
+  tab.reload()
+  expect names_listed(tab) == ["SAM", "ANNA"]
+}
+
+test "saved text that can't be read is copied before it's overwritten" {
+  tab = plant_sam()
+  tab.store(:local, "drafts", "damaged")
+  turn_to(tab, "Omar")
+  expect tab.stored(:local, "drafts.unread") == "damaged"
 }
 
 test "a worse design doesn't replace the best, which can be brought back" {

@@ -1,11 +1,9 @@
 // The designs that the player is working on, and which screen they're looking at.
 import random { Rng }
-import storage
 import extra/undo
 import widgets/toasts
-import ./code
 import ./design { Design }
-import ./drafts
+import ./desk
 import ./hiding
 import ./last_time
 import ./name { Name }
@@ -27,15 +25,9 @@ pub type Screen =
 
 pub var screen: Screen = if sharing.received() is some(sent) { :seeking(sent) } else { :welcome }
 var history = undo.History<Design?>.new()
+var tries_at_saving = 0
 
-live saved = storage.slot("design", "", on.outside_change: clear_history())
-pub live current: Design? = code.decode(@saved.value)
-
-// The latest design for each name, with the one that's open first.
-pub live designs: List<Design> = match @current {
-  some(design) => [design] + drafts.all.filter(draft => draft.name != design.name)
-  none => drafts.all
-}
+pub live current: Design? = desk.current
 
 // This is none until the design keeps all the rules.
 pub live ready: Puzzle? = if @current is some(design) { puzzle.from_design(design) } else { none }
@@ -57,7 +49,16 @@ task leave_removed_design {
   @screen = :welcome
 }
 
-pub fn design_for(name: Name) -> Design? { @designs.first_where(design => design.name == name) }
+// The warning goes once everything is saved. If it's dismissed, the next refusal brings it back.
+task warn_of_unsaved_work {
+  run while desk.has_unsaved or records.has_unsaved or last_time.has_unsaved
+  restart on @tries_at_saving
+
+  warning = "Your changes couldn't be saved on this device."
+  if await toasts.show_with_button(warning, "Try again", kind: :error, duration: 0s) {
+    save_changes()
+  }
+}
 
 pub fn show(next: Screen) { @screen = next }
 
@@ -68,7 +69,7 @@ pub fn go_home() {
 
 // Returns false if the built-in words can't hide this name.
 pub fn begin(name: Name) -> Bool {
-  if design_for(name) is some(design) {
+  if desk.design_for(name) is some(design) {
     open(design)
     return true
   }
@@ -80,7 +81,7 @@ pub fn begin(name: Name) -> Bool {
 }
 
 pub fn hide_along(name: Name, route: [Bead]) {
-  if hiding.hide_along(design_for(name) else Design(name), route) is some(moved) {
+  if hiding.hide_along(desk.design_for(name) else Design(name), route) is some(moved) {
     open(moved)
   } else {
     toasts.show("No words were found for that path. Try another.", kind: :warning)
@@ -98,16 +99,15 @@ pub fn stop_tracing(name: Name) {
 
 pub fn open(design: Design) {
   // If this takes the place of a design that was set aside, Undo has to lead back to that one.
-  if design_for(design.name) is some(latest) { replace_design(latest) }
+  if desk.design_for(design.name) is some(latest) { replace_design(latest) }
   replace_design(design)
   @screen = :designing(none)
 }
 
 pub fn remove_design(name: Name) {
-  // The draft goes first, or an out-of-date one would take the open design's place.
-  drafts.discard(name)
-  @saved.change(line => if code.decode(line)?.name == name { line = "" })
+  desk.remove(name)
   last_time.forget_in_every_tab(name)
+  save_changes()
   clear_history()
 }
 
@@ -131,6 +131,7 @@ pub fn fill_bare_vines() {
 
 pub fn send_in_groom() {
   finished = copy (@ready else return)
+  save_changes()
   records.enter(finished)
   last_time.remember(finished)
   @screen = :hunting(finished)
@@ -155,8 +156,16 @@ fn replace_design(design: Design) {
 }
 
 fn save(design: Design) {
-  if @current is some(outgoing) and outgoing.name != design.name { drafts.set_aside(outgoing) }
-  @saved.set(code.encode(design))
+  desk.put(design)
+  save_changes()
+}
+
+// This includes whatever there was no room for earlier.
+fn save_changes() {
+  desk.save_changes()
+  records.save_again()
+  last_time.save_again()
+  @tries_at_saving += 1
 }
 
 fn new_rng() -> Rng { random.new(Random.below(1_000_000_000)) }

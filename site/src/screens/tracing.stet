@@ -2,6 +2,7 @@
 import icons { Icon }
 import ../attention { Attention }
 import ../board { Board }
+import ../desk
 import ../hand
 import ../hiding
 import ../name { Name }
@@ -78,7 +79,7 @@ pub view Tracing(name: Name) {
       "The name can run either way along a vine, and has to cross the dots between two vines at "
       "least once. Beads only glow if real words can finish it from there."
     </p>
-    if studio.design_for(name) is some(design) and design.bare_count() < hand.vine_count {
+    if desk.design_for(name) is some(design) and design.bare_count() < hand.vine_count {
       <p>"Your words will come back, apart from any that are in the name’s way."</p>
     }
     <div class="muted">

@@ -3,6 +3,7 @@ import icons { Icon }
 import widgets/dialog
 import ../board { Board }
 import ../design { Design }
+import ../desk
 import ../name { Name, read_name }
 import ../picture
 import ../records
@@ -24,9 +25,9 @@ pub view Welcome() {
       </p>
     }
     <NameForm/>
-    if not studio.designs.is_empty() {
+    if not desk.designs.is_empty() {
       <ul class="drafts" tabindex="-1">
-        for design in studio.designs key design.name { <Draft design={design}/> }
+        for design in desk.designs key design.name { <Draft design={design}/> }
       </ul>
     }
     <aside class="sample">
