@@ -45,6 +45,9 @@ pub fn hide_along(design: Design, route: [Bead]) -> Design? {
     moved.name == design.name and moved.verdict() is :hidden(path) and is_same_path(path, route)
   }
 
+  // The first bead that was picked gets the first letter, and so on.
+  claim if result is some(moved) { moved.has_copy(route) }
+
   claim if result is some(moved) {
     every vine, planted in design.planted { is_back_or_blocked(moved, vine, planted) }
   }
