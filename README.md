@@ -67,6 +67,8 @@ The brief leaves some things open, and these are the choices that were made:
   moved last, and Enter plants it.
 - A double click, a double tap or a held Enter plants one word, in one step of Undo.
 - A name has 2 to 12 letters from A to Z. Accents, spaces, hyphens, dots and apostrophes are dropped.
+- **The name's letters land on the beads that you picked, in the order that you picked them.** So
+  turning it round on its own beads is a move like any other, unless it reads the same from both ends.
 - Moving the name keeps every word that isn't in its way, unless the new path needs it.
 - All tabs show the same design, once it's saved. Undo and a half-traced path last only until a reload.
 - The first screen warns of a broken link until that screen is left, by any way.
@@ -188,15 +190,15 @@ That each screen uses these rules properly, and draws their answers, is only tes
 **The helpers**
 
 - **Filling at random** keeps the words that you chose, and never adds or removes a copy. Hiding a
-  name along a path leaves just that copy. The page checks the copies on every call, and it's proved
-  that it never uses words that fail the check (hiding.stet). That it finds words that pass is only
-  tested.
+  name along a path leaves just that copy, with its letters on the beads in the order that they were
+  picked. The page checks the copies on every call, and it's proved that it never uses words that fail
+  the check (hiding.stet). That it finds words that pass is only tested.
 - **Moving the name** should keep every word that isn't in its way, and only part of that is proved.
   A word that's lost is now on another vine, or would make or break a copy if it were put back
   (hiding.stet). But that's judged after the page has picked words for the new path, so a word can be
   lost that other picks would have kept. REVIEWS.md has a case.
-- **Moving the name to where it's already hidden** changes nothing (hiding.stet). Planting or removing
-  a word leaves the other vines alone (design.stet).
+- **Moving the name to where it's already hidden,** with each letter on the same bead, changes nothing
+  (hiding.stet). Planting or removing a word leaves the other vines alone (design.stet).
 - **No dropped word is picked.** Filling at random, hiding or moving a name, and Auntie's turn at a
   vine leave a dropped word only on a vine that already had it (hiding.stet, auntie.stet). Her hiding
   place has none. Reading the dropped words from their file is only tested.

@@ -130,6 +130,14 @@ pub spec fn Design.adds_no_dropped_word(self, earlier: Design) -> Bool {
 
 pub fn Design.verdict(self) -> Verdict { judge(hand.layout, @letters(), @name) }
 
+// Whether the only copy begins on the route's first bead, and follows it.
+pub fn Design.is_hidden_along(self, route: [Bead]) -> Bool {
+  claim result == (@verdict() is :hidden(_) and @has_copy(route))
+
+  :hidden(path) = @verdict() else return false
+  path == route or (path == route.reversed() and @name.bytes == @name.bytes.reversed())
+}
+
 pub fn Design.false_starts(self) -> List<Trail> {
   trails.false_starts(hand.layout, @letters(), @name)
 }

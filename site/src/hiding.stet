@@ -53,13 +53,15 @@ pub fn hide_along(design: Design, route: [Bead]) -> Design? {
   }
 
   claim if result is some(moved) { moved.adds_no_dropped_word(design) }
-  claim if design.verdict() is :hidden(path) and is_same_path(path, route) { result == design }
+  claim if design.verdict() is :hidden(_) and design.has_copy(route) { result == design }
 
-  if design.verdict() is :hidden(path) and is_same_path(path, route) { return design }
+  if design.is_hidden_along(route) { return design }
   var moved = try plant_route(design.name, route)
 
   // Each turn brings one more word back, and none is taken away again.
   loop {
+    invariant moved.is_hidden_along(route)
+
     if not bring_back_word(edit moved, design)
         and not make_room_for_word(edit moved, design, route) {
       return moved
@@ -171,10 +173,7 @@ fn onward_routes(route: [Bead]) -> List<Trail> {
 
 // A design with words on just the route's vines. The same route always gets the same words.
 fn plant_route(name: Name, route: [Bead]) -> Design? {
-  claim if result is some(design) {
-    design.name == name and design.verdict() is :hidden(path) and is_same_path(path, route)
-  }
-
+  claim if result is some(design) { design.name == name and design.is_hidden_along(route) }
   claim if result is some(design) { design.has_no_dropped_word() }
 
   if not crosses_vines(hand.layout, route) { return none }
@@ -191,7 +190,7 @@ fn plant_route(name: Name, route: [Bead]) -> Design? {
     var design = Design(name)
     for vine, candidates in fitting { _ = design.plant(vine, try rng.choice(candidates)) }
 
-    if design.verdict() is :hidden(path) and is_same_path(path, route) { return design }
+    if design.is_hidden_along(route) { return design }
   }
 
   none
