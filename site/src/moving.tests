@@ -1,6 +1,6 @@
 // Moving the name, as the player does it. hiding.tests draws many more moves.
 import test_tabs { BrowserTab, css }
-import ./player { begin, words_planted }
+import ./player { begin, open_design, words_planted }
 
 with test_tabs
 
@@ -35,4 +35,51 @@ test "a move that leaves each letter on its bead changes nothing" {
   before = words_planted(tab)
   move_to(tab, beads)
   expect words_planted(tab) == before and tab.is_disabled("Undo")
+}
+
+// Gives the design's words that are no longer on their vines.
+fn lost_in_move(line: Str, beads: [Str]) -> List<Text> {
+  tab = open_design(line)
+  before = words_planted(tab)
+  move_to(tab, beads)
+  expect tab.is_visible("{line.cut('-').0} appears exactly once.")
+  after = words_planted(tab)
+  var lost = List<Text>()
+  for vine, word in before {
+    if after[vine] != word { lost.push(word) }
+  }
+
+  lost
+}
+
+test "a word stays if two of the path's vines can take other words" {
+  lost = lost_in_move(
+    "DEV-DEED-WEDDED-BEADED-EDGED-JADED-FOLDED-DEDUCE-DECADE-GILDED-INDEED-DRIVER-DECIDE-EMBED-"
+      + "DEEP-AIDE-ELDER-SPEED-HIDDEN",
+    ["Swirl 3, bead 6", "Swirl 3, bead 5", "Lower right of the ring, bead 3"],
+  )
+  expect ["INDEED", "DRIVER"].any(either => lost.join(" ") == "DECADE GILDED {either} DEEP")
+}
+
+test "no vine is left bare for the sake of words that the page picked" {
+  lost = lost_in_move(
+    "OMAR-AFAR-UPROAR-ABOARD-AROMA-MANOR-MAROON-MARINA-POTATO-MARMOT-FARMER-MADRAS-MARROW-ARDOR-"
+      + "MORE-MAMA-RADAR-RAZOR-HOORAY",
+    [
+      "Swirl 6, bead 2",
+      "Top of the ring, bead 2",
+      "Middle finger, bead 6",
+      "Middle finger, bead 5",
+    ],
+  )
+  expect lost == ["ABOARD", "MADRAS", "MARROW"]
+}
+
+test "a word on the path that already has the right letter stays" {
+  lost = lost_in_move(
+    "AARON-NAAN-MARINA-INDOOR-BROWN-APRON-LAGOON-NARROW-BONBON-MAROON-RUNNER-HANGAR-NATION-SONAR-"
+      + "RANK-AFAR-ROWAN-ACORN-ORATOR",
+    ["Swirl 4, bead 6", "Swirl 5, bead 6", "Swirl 6, bead 6", "Swirl 1, bead 1", "Swirl 2, bead 1"],
+  )
+  expect lost == ["LAGOON", "MAROON", "RUNNER"]
 }
