@@ -1,5 +1,6 @@
 import ./auntie
 import ./name { read_name }
+import ./plain_move { could_have_stayed }
 
 const names = [
   "Jo", "Al", "Raj", "Bob", "Anna", "Nitin", "Zain", "Qasim", "Aaron", "Xavier", "Tariq", "Rose",
@@ -56,33 +57,44 @@ test "a word isn't taken from a finger to make a hiding place in the palm" {
   expect moved.planted[1] == "RABBIT"
 }
 
-// Whether a word could go back on its vine, if the page chose again for one of the vines it filled.
-fn could_return(design: Design, moved: Design, vine: Vine, word: Str) -> Bool {
-  var tries: List<Design> = [moved.with_word(vine, word)]
-  for other, chosen in moved.planted {
-    if other == vine or chosen is none or chosen == design.planted[other] { continue }
-    for stand_in in words_for(design.name, moved.verdict().copies()[0], other) {
-      tries.push(moved.with_word(other, stand_in).with_word(vine, word))
-    }
-  }
-
-  tries.any(tried => tried.planted[vine] == word and tried.verdict() == moved.verdict())
+// The best decoys are full of the name's letters, so they're the words that a move may clash with.
+fn full_of_decoys(name: Name) -> Design {
+  var design = auntie.hide(name) else panic("no route for {name}")
+  for vine in 0..hand.vine_count { auntie.plant_top_word(edit design, vine) }
+  design
 }
 
-// The best decoys are full of the name's letters, so they're the words that a move may clash with.
+fn expect_no_needless_loss(design: Design, route: [Bead]) {
+  moved = hide_along(design, route) else panic("no words for {design.name}")
+  for vine, planted in design.planted {
+    expect moved.planted[vine] == planted or not could_have_stayed(design, moved, route, vine)
+  }
+}
+
 test "a move loses no word that the page could have made room for" (seed: u32) {
   var rng = random.new(seed)
   name = read_name(rng.choice(["Al", "Raj", "Anna", "Qasim", "Xavier"]) else panic("no names"))
-  var design = auntie.hide(name) else panic("no route for {name}")
-  for vine in 0..hand.vine_count { auntie.plant_top_word(edit design, vine) }
-
+  design = full_of_decoys(name)
   for _ in 0..4 {
-    route = random_route(name, edit rng) else panic("no route for {name}")
-    moved = hide_along(design, route) else panic("no words for {name}")
-    for vine, planted in design.planted {
-      word = planted else continue
-      expect moved.planted[vine] == word or not could_return(design, moved, vine, word)
+    expect_no_needless_loss(design, random_route(name, edit rng) else panic("no route for {name}"))
+  }
+}
+
+// Few moves need more than one of the route's words changed, so this draws many, bead by bead.
+test "nor does any of hundreds of moves, of names whose letters are everywhere" {
+  set_time_limit(120s)
+  name = read_name(each("Aaron", "Anna", "Renee", "Tess", "Ererer"))
+  design = full_of_decoys(name)
+  firsts = next_beads(name, [])
+  var rng = random.new(1)
+  for _ in 0..250 {
+    var route = Trail()
+    while route.size < name.size {
+      glowing = if route.is_empty() { copy firsts } else { next_beads(name, route) }
+      route.push(rng.choice(glowing) else panic("stuck at {route.size} letters"))
     }
+
+    expect_no_needless_loss(design, route)
   }
 }
 
