@@ -69,7 +69,9 @@ The brief leaves some things open, and these are the choices that were made:
 - A name has 2 to 12 letters from A to Z. Accents, spaces, hyphens, dots and apostrophes are dropped.
 - **The name's letters land on the beads that you picked, in the order that you picked them.** So
   turning it round on its own beads is a move like any other, unless it reads the same from both ends.
-- Moving the name keeps every word that isn't in its way, unless the new path needs it.
+- **A move loses a word only if it couldn't have stayed along with those that did,** whatever words
+  were picked for the path. Where two can't both stay, either may go. That search has no limit, and
+  never gives up.
 - All tabs show the same design, once it's saved. Undo and a half-traced path last only until a reload.
 - The first screen warns of a broken link until that screen is left, by any way.
 
@@ -193,10 +195,9 @@ That each screen uses these rules properly, and draws their answers, is only tes
   name along a path leaves just that copy, with its letters on the beads in the order that they were
   picked. The page checks the copies on every call, and it's proved that it never uses words that fail
   the check (hiding.stet). That it finds words that pass is only tested.
-- **Moving the name** should keep every word that isn't in its way, and only part of that is proved.
-  A word that's lost is now on another vine, or would make or break a copy if it were put back
-  (hiding.stet). But that's judged after the page has picked words for the new path, so a word can be
-  lost that other picks would have kept. REVIEWS.md has a case.
+- **Moving the name loses no word that could have stayed.** No design that hides the name along that
+  path, without a newly picked dropped word, keeps all the words that stayed on their vines and one
+  more (hiding.stet, fitting.stet). That a move is quick is only tested.
 - **Moving the name to where it's already hidden,** with each letter on the same bead, changes nothing
   (hiding.stet). Planting or removing a word leaves the other vines alone (design.stet).
 - **No dropped word is picked.** Filling at random, hiding or moving a name, and Auntie's turn at a
@@ -227,8 +228,6 @@ That each screen uses these rules properly, and draws their answers, is only tes
   Watch plays.
 - That words are found for all sorts of names, that filling at random leaves no vine bare, and that a
   glowing bead always leads somewhere, and is found quickly.
-- That a move doesn't lose a word, or take it to another vine, when the page could have picked a
-  different word for one of the route's vines.
 - That a bead doesn't glow if only a dropped word could serve it, and that the words that remain
   keep their order where they tie on the list.
 - Auntie's design, and how the henna darkens.
@@ -252,13 +251,13 @@ It's all in site/src. These files have the rules, and no vars or views:
 | groom, search, replay | His thinking, the score, and playing it back |
 | detours, costs, reach, shade | Where he lost his time, how soon he gets to a place, and how that's shaded |
 | name, words, design, puzzle, code | What the player makes, and its form as text |
-| hiding, choices, auntie, tapping | Finding and ranking words, the rival, and a friend's search |
+| hiding, fitting, choices, auntie, tapping | Finding and ranking words, the rival, and a friend's search |
 
 studio, desk, drafts, records, last_time and sharing have the state. drafts has the designs that are
 saved, and desk adds the changes that are waiting for room. picture says what the hand shows, board
 and ornaments draw it, and screens/ has the screens. attention follows the pointer and the focus.
-plain_groom.tests has the model that the groom is tested against. proofs/found, at the project's top,
-is written by `stet prove` to save long searches.
+plain_groom.tests and plain_move.tests have the models that the groom and a move are tested against.
+proofs/found, at the project's top, is written by `stet prove` to save long searches.
 
 The page uses Stet's look, icons, combobox, dialog, toasts, tooltips, shortcuts and undo. It leaves
 out two parts that might have fitted:

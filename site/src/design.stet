@@ -109,6 +109,21 @@ pub spec fn Design.has_copy(self, trail: [Bead]) -> Bool {
   spells(hand.layout, @letters(), trail, @name)
 }
 
+// A bead with one of the name's letters has it from its vine's word, and any other bead doesn't.
+pub proof fn letter_is_from_word(design: Design, bead: Bead, at: Size) {
+  require bead < hand.layout.bead_count() and at < design.name.size
+
+  spec vine = hand.layout.vine_of[bead]
+  spec position = bead - hand.first_beads[vine]
+  claim vine < hand.vine_count and 0 <= position < hand.length_of(vine)
+  claim (design.letters()[bead] == design.name[at])
+    == (design.planted[vine] is some(word) and word[position] == design.name[at])
+
+  hand.vine_is_one_run(vine)
+  prove hand.layout.beads_of(vine)[position] == bead
+  prove design.name.bytes[at] is 'A'..='Z'
+}
+
 pub spec fn Design.has_false_start(self, trail: [Bead]) -> Bool {
   trails.is_false_start(hand.layout, @letters(), @name, trail)
 }
@@ -125,6 +140,13 @@ pub spec fn Design.has_no_dropped_word(self) -> Bool {
 pub spec fn Design.adds_no_dropped_word(self, earlier: Design) -> Bool {
   every vine in 0..hand.vine_count {
     if @has_dropped_word(vine) { @planted[vine] == earlier.planted[vine] }
+  }
+}
+
+// Each word of the earlier design that the other has kept on its vine is here too.
+pub spec fn Design.keeps_words_of(self, other: Design, earlier: Design) -> Bool {
+  every vine, word in earlier.planted {
+    if word is not none and other.planted[vine] == word { @planted[vine] == word }
   }
 }
 

@@ -1,7 +1,8 @@
 // Helps the player to hide the name. They choose the route that it takes, one bead at a time, and
 // this finds words that put its letters there.
 import random { Rng }
-import ./design { Design }
+import ./design { Design, fits }
+import ./fitting { Options, all_fit, has_one_of, solves }
 import ./hand
 import ./name { Name }
 import ./pattern { Bead, Vine }
@@ -31,12 +32,9 @@ pub fn random_route(name: Name, edit rng: Rng) -> Trail? {
   none
 }
 
-// A word is only lost if it would make or break a copy, or is now on another vine.
-spec fn is_back_or_blocked(moved: Design, vine: Vine, planted: Text?) -> Bool {
-  word = planted else return true
-  moved.planted[vine] == word
-    or moved.uses_elsewhere(word, vine)
-    or moved.with_word(vine, word).verdict() != moved.verdict()
+// This is one way that the move could have gone, with any words that the page is allowed to pick.
+spec fn is_fair_move(moved: Design, design: Design, route: [Bead]) -> Bool {
+  moved.name == design.name and moved.is_hidden_along(route) and moved.adds_no_dropped_word(design)
 }
 
 // Hides the name along a route, and keeps each of the design's words that doesn't get in the way.
@@ -48,68 +46,61 @@ pub fn hide_along(design: Design, route: [Bead]) -> Design? {
   // The first bead that was picked gets the first letter, and so on.
   claim if result is some(moved) { moved.has_copy(route) }
 
+  // No other choice of words keeps all those that stayed, and one more.
   claim if result is some(moved) {
-    every vine, planted in design.planted { is_back_or_blocked(moved, vine, planted) }
+    every other: Design {
+      if is_fair_move(other, design, route) and other.keeps_words_of(moved, design) {
+        moved.keeps_words_of(other, design)
+      }
+    }
   }
 
   claim if result is some(moved) { moved.adds_no_dropped_word(design) }
   claim if design.verdict() is :hidden(_) and design.has_copy(route) { result == design }
 
   if design.is_hidden_along(route) { return design }
-  var moved = try plant_route(design.name, route)
-
-  // Each turn brings one more word back, and none is taken away again.
-  loop {
-    invariant moved.is_hidden_along(route)
-
-    if not bring_back_word(edit moved, design)
-        and not make_room_for_word(edit moved, design, route) {
-      return moved
-    }
-  }
+  first_try = try plant_route(design.name, route)
+  fitting.fit_keeping(design, route, options_for(design, route, first_try))
 }
 
-// Plants one more of the player's words. Returns false if each that's missing is in the way.
-fn bring_back_word(edit moved: Design, design: Design) -> Bool {
-  claim moved.name == old moved.name and moved.verdict() == (old moved).verdict()
-  claim result or every vine, planted in design.planted { is_back_or_blocked(moved, vine, planted) }
-  claim if (old moved).adds_no_dropped_word(design) { moved.adds_no_dropped_word(design) }
-
-  for vine, planted in design.planted {
-    word = planted else continue
-    if moved.planted[vine] != word and plant_harmlessly(edit moved, vine, word) { return true }
+// The words that each of the route's vines could have. The player's own may be a dropped one.
+fn options_for(design: Design, route: [Bead], first_try: Design) -> Options {
+  proved require first_try.has_no_dropped_word()
+  claim all_fit(result)
+  claim every vine, listed in result {
+    every word in listed { not words.dropped.has(word) or design.planted[vine] == word }
   }
 
-  false
+  claim every moved: Design {
+    if is_fair_move(moved, design, route) { solves(moved, design.name, route, result) }
+  }
+
+  options = List.filled_by(hand.vine_count, vine => options_on(design, route, first_try, vine))
+  options
 }
 
-// The route's words were picked without regard to the player's. So one of them may be the very word
-// that's missing, or spell the name again with it. This looks for another to take its place.
-fn make_room_for_word(edit moved: Design, design: Design, route: [Bead]) -> Bool {
-  claim moved.name == old moved.name and moved.verdict() == (old moved).verdict()
-  claim result or identical(moved, old moved)
-  claim if (old moved).adds_no_dropped_word(design) { moved.adds_no_dropped_word(design) }
+fn options_on(design: Design, route: [Bead], first_try: Design, vine: Vine) -> List<Text> {
+  proved require first_try.has_no_dropped_word() and vine < hand.vine_count
+  claim every word in result {
+    fits(word, vine) and (not words.dropped.has(word) or design.planted[vine] == word)
+  }
 
-  verdict = moved.verdict()
-  for vine, planted in design.planted {
-    word = planted else continue
-    if moved.planted[vine] == word or not meets(word, pins_on(design.name, route, vine)) {
-      continue
-    }
+  claim result.is_empty() or every moved: Design {
+    if is_fair_move(moved, design, route) { has_one_of(moved, vine, result) }
+  }
 
-    for other, picked in copy moved.planted {
-      if other == vine or picked is none or picked == design.planted[other] { continue }
-      for stand_in in words_for(design.name, route, other) {
-        var changed = moved.with_word(other, stand_in)
-        if changed.plant(vine, word) and changed.verdict() == verdict {
-          moved = changed
-          return true
-        }
-      }
+  pins = pins_on(design.name, route, vine)
+  if pins.is_empty() { return [] }
+  prove every moved: Design {
+    if is_fair_move(moved, design, route) {
+      has_pin(moved, vine, pins[0]) and moved.planted[vine] is some(word) and has_pins(word, pins)
     }
   }
 
-  false
+  var listed = words_for(design.name, route, vine)
+  if design.planted[vine] is some(own) and meets(own, pins) { listed.insert(0, own) }
+  if first_try.planted[vine] is some(picked) { listed.insert(0, picked) }
+  listed
 }
 
 // Puts a random word on each bare vine, and never makes another copy of the name.
@@ -184,11 +175,11 @@ fn plant_route(name: Name, route: [Bead]) -> Design? {
   if judge(hand.layout, alone, name) is :repeated(_) { return none }
 
   vines = Set.of(route.map(bead => hand.layout.vine_of[bead]))
-  fitting = Map.of(vines.keys(), vine => (vine, words_for(name, route, vine)))
+  by_vine = Map.of(vines.keys(), vine => (vine, words_for(name, route, vine)))
   var rng = random.new(route.sum())
   for _ in 0..max_word_sets {
     var design = Design(name)
-    for vine, candidates in fitting { _ = design.plant(vine, try rng.choice(candidates)) }
+    for vine, candidates in by_vine { _ = design.plant(vine, try rng.choice(candidates)) }
 
     if design.is_hidden_along(route) { return design }
   }
@@ -199,16 +190,45 @@ fn plant_route(name: Name, route: [Bead]) -> Design? {
 // A letter that a vine's word needs to have.
 data Pin { position: Size, letter: u8 }
 
+spec fn has_pin(design: Design, vine: Vine, pin: Pin) -> Bool {
+  design.planted.get(vine) is some(some(word)) and word.bytes.get(pin.position) == pin.letter
+}
+
+spec fn is_needed(pin: Pin, name: Name, route: [Bead], vine: Vine) -> Bool {
+  every hidden: Design {
+    if hidden.name == name and hidden.has_copy(route) { has_pin(hidden, vine, pin) }
+  }
+}
+
 fn pins_on(name: Name, route: [Bead], vine: Vine) -> List<Pin> {
+  claim every pin in result { is_needed(pin, name, route, vine) }
+
   var pins = List<Pin>()
   for position, bead in hand.layout.beads_of(vine) {
-    if route.find(bead) is some(at) { pins.push(Pin { position, letter: name[at] }) }
+    at = route.find(bead) else continue
+    pin = Pin { position, letter: name[at] }
+    prove every hidden: Design {
+      if hidden.name == name and hidden.has_copy(route) { has_pin(hidden, vine, pin) }
+    } by {
+      hand.vine_is_one_run(vine)
+      if hidden.name == name { design.letter_is_from_word(hidden, bead, at) }
+    }
+
+    pins.push(pin)
   }
 
   pins
 }
 
-fn meets(word: Str, pins: [Pin]) -> Bool { pins.all(pin => word[pin.position] == pin.letter) }
+spec fn has_pins(word: Str, pins: [Pin]) -> Bool {
+  every pin in pins { word.bytes.get(pin.position) == pin.letter }
+}
+
+fn meets(word: Str, pins: [Pin]) -> Bool {
+  claim result == has_pins(word, pins)
+
+  pins.all(pin => word[pin.position] == pin.letter)
+}
 
 fn has_word_for(name: Name, route: [Bead], vine: Vine) -> Bool {
   pins = pins_on(name, route, vine)

@@ -1,6 +1,7 @@
 import ./auntie
 import ./name { read_name }
 import ./plain_move { could_have_stayed }
+import ./puzzles { read_design }
 
 const names = [
   "Jo", "Al", "Raj", "Bob", "Anna", "Nitin", "Zain", "Qasim", "Aaron", "Xavier", "Tariq", "Rose",
@@ -95,6 +96,25 @@ test "nor does any of hundreds of moves, of names whose letters are everywhere" 
     }
 
     expect_no_needless_loss(design, route)
+  }
+}
+
+test "a dropped word stays on the route if it has the right letter" {
+  design = read_design("SAM------ESCORT-AFFAIR-MARMOT----------")
+  moved = hide_along(design, [38, 32, 27]) else panic("no words")
+  expect moved.verdict() == :hidden([38, 32, 27]) and moved.planted[6] == "AFFAIR"
+}
+
+// The search has no limit of its own. These share one run, so that a slow one overruns it.
+test "the longest names are moved quickly, even if they repeat themselves" {
+  var rng = random.new(1)
+  for typed in ["Anantharaman", "Muralidharan", "Erererererer", "Aaaaaaaaaaaa"] {
+    name = read_name(typed)
+    design = full_of_decoys(name)
+    for _ in 0..10 {
+      route = random_route(name, edit rng) else panic("no route for {name}")
+      expect hide_along(design, route)?.is_hidden_along(route) == true
+    }
   }
 }
 

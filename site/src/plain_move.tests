@@ -26,8 +26,7 @@ fn can_finish(design: Design, route: [Bead]) -> Bool {
 
 fn ways_to_fill(design: Design, route: [Bead], vine: Vine) -> List<Design> {
   at = route.find_where(bead => hand.layout.vine_of[bead] == vine) else panic("it's off the route")
-  words
-    .offered(hand.length_of(vine))
+  words.offered(hand.length_of(vine))
     .filter(word => word[route[at] - hand.first_beads[vine]] == design.name[at])
     .map(word => design.with_word(vine, word))
     .filter(filled => filled.planted[vine] is not none and is_fair_so_far(filled, route))

@@ -1,0 +1,235 @@
+// Picks a word for each vine from its options, so that the name appears along just one route.
+import ./design { Design, fits }
+import ./hand
+import ./name { Name }
+import ./pattern { Bead, Vine }
+import ./verdict { is_same_path }
+
+// The words that each vine may have, with the favorite first. A vine that has none is left bare.
+pub type Options = List<List<Text>>
+
+// One way to end a clash, which is to give this vine one of these words.
+data WayOut { vine: Vine, words: List<Text> }
+
+type Outcome = solved(Design) | clashed(List<WayOut>)
+
+pub spec fn all_fit(options: Options) -> Bool {
+  options.size == hand.vine_count and every vine, words in options {
+    every word in words { fits(word, vine) }
+  }
+}
+
+pub spec fn has_one_of(design: Design, vine: Vine, words: [Text]) -> Bool {
+  vine < hand.vine_count and design.planted[vine] is some(word) and words.has(word)
+}
+
+// The design hides the name along the route, and has one of the options wherever there are any.
+pub spec fn solves(design: Design, name: Name, route: [Bead], options: Options) -> Bool {
+  design.name == name
+    and design.is_hidden_along(route)
+    and every vine, words in options { words.is_empty() or has_one_of(design, vine, words) }
+}
+
+spec fn adds_nothing(design: Design, options: Options) -> Bool {
+  every vine, words in options { not words.is_empty() or design.planted[vine] is none }
+}
+
+spec fn narrows(way: WayOut, options: Options) -> Bool {
+  way.vine < options.size and every word in way.words { options[way.vine].has(word) }
+}
+
+// No solution is missed by trying just these.
+spec fn are_only_ways(ways: [WayOut], name: Name, route: [Bead], options: Options) -> Bool {
+  (every way in ways { narrows(way, options) }) and every design: Design {
+    if solves(design, name, route, options) {
+      any way in ways { has_one_of(design, way.vine, way.words) }
+    }
+  }
+}
+
+// Also keeps each of the player's words that can stay along with those before it. One may stay on a
+// vine that has no options, or if it's among them.
+pub fn fit_keeping(players: Design, route: [Bead], options: Options) -> Design? {
+  proved require all_fit(options)
+  claim if result is some(best) {
+    solves(best, players.name, route, options) and every vine, word in best.planted {
+      word is none or word == players.planted[vine] or has_one_of(best, vine, options[vine])
+    }
+  }
+
+  claim if result is some(best) {
+    every other: Design {
+      if solves(other, players.name, route, options) and other.keeps_words_of(best, players) {
+        best.keeps_words_of(other, players)
+      }
+    }
+  }
+
+  var best = try fit(players.name, route, options), settled = options
+  for vine, planted in players.planted {
+    invariant all_fit(settled)
+      and solves(best, players.name, route, settled)
+      and adds_nothing(best, settled)
+    invariant every at, words in settled {
+      words == options[at]
+        or (at < vine
+          and is_settled(words, players.planted[at])
+          and (options[at].is_empty() or options[at].has(words[0])))
+    }
+
+    // A word that didn't stay is in no solution that's left.
+    invariant every other: Design {
+      if solves(other, players.name, route, settled) {
+        every done in 0..vine {
+          players.planted[done] is none
+            or other.planted[done] != players.planted[done]
+            or is_settled(settled[done], players.planted[done])
+        }
+      }
+    }
+
+    word = planted else continue
+    if not options[vine].is_empty() and not options[vine].has(word) { continue }
+    var wanted = settled
+    wanted[vine] = [word]
+    best = fit(players.name, route, wanted) else continue
+    settled = wanted
+  }
+
+  best
+}
+
+spec fn is_settled(words: [Text], planted: Text?) -> Bool {
+  words.size == 1 and planted == words[0]
+}
+
+// Tries the favorites, and if they clash, each way out of that clash. Every option has to have the
+// route's letters. The search never gives up, but each clash rules out so much that it's short.
+fn fit(name: Name, route: [Bead], options: Options) -> Design? {
+  proved require all_fit(options)
+  claim match result {
+    some(design) => solves(design, name, route, options) and adds_nothing(design, options)
+    none => every design: Design { not solves(design, name, route, options) }
+  }
+
+  ways = match try_favorites(name, route, options) {
+    :solved(design) => return design
+    :clashed(found) => found
+  }
+
+  for done, way in ways {
+    invariant every design: Design {
+      if solves(design, name, route, options) {
+        every tried in ways[..done] { not has_one_of(design, tried.vine, tried.words) }
+      }
+    }
+
+    if way.words.is_empty() { continue }
+    var narrowed = options
+    narrowed[way.vine] = way.words
+    if fit(name, route, narrowed) is some(design) { return design }
+  }
+
+  none
+}
+
+fn try_favorites(name: Name, route: [Bead], options: Options) -> Outcome {
+  proved require all_fit(options)
+  claim match result {
+    :solved(design) => solves(design, name, route, options) and adds_nothing(design, options)
+    :clashed(ways) => are_only_ways(ways, name, route, options)
+  }
+
+  var favorites = Design(name)
+  for vine, words in options {
+    invariant favorites.name == name
+    invariant every at, planted in favorites.planted {
+      planted == if at < vine { options[at].first() } else { none }
+    }
+
+    word = words.first() else continue
+    if favorites.planted.find(word) is some(other) {
+      return :clashed(ways_to_part(name, route, options, word, other, vine))
+    }
+
+    _ = favorites.plant(vine, word)
+  }
+
+  if favorites.is_hidden_along(route) { return :solved(favorites) }
+
+  // The copy with the fewest ways out is the quickest to show that nothing will do.
+  var fewest: List<WayOut>? = none
+  for path in favorites.verdict().copies() {
+    if is_same_path(path, route) { continue }
+    ways = ways_to_break(favorites, path, route, options)
+    if fewest is some(known) and known.size <= ways.size { continue }
+    fewest = ways
+  }
+
+  :clashed(fewest else panic("the options don't spell the name"))
+}
+
+// Two vines can't have the same word.
+fn ways_to_part(
+  name: Name,
+  route: [Bead],
+  options: Options,
+  word: Text,
+  first: Vine,
+  second: Vine,
+) -> List<WayOut> {
+  proved require all_fit(options) and first < second < hand.vine_count
+  proved require not options[first].is_empty() and not options[second].is_empty()
+  claim are_only_ways(result, name, route, options)
+
+  var ways = List<WayOut>()
+  ways.push(WayOut { vine: second, words: options[second].filter(other => other != word) })
+  ways.push(WayOut { vine: first, words: options[first].filter(other => other != word) })
+  prove every design: Design {
+    if solves(design, name, route, options) {
+      has_one_of(design, ways[0].vine, ways[0].words)
+        or has_one_of(design, ways[1].vine, ways[1].words)
+    }
+  }
+
+  ways
+}
+
+// A copy goes once any of its beads has another letter.
+fn ways_to_break(favorites: Design, path: [Bead], route: [Bead], options: Options) -> List<WayOut> {
+  proved require all_fit(options) and adds_nothing(favorites, options)
+  proved require favorites.has_copy(path) and not is_same_path(path, route)
+  claim are_only_ways(result, favorites.name, route, options)
+
+  name = favorites.name
+  var ways = List<WayOut>()
+  for i, bead in path {
+    invariant every way in ways { narrows(way, options) }
+    invariant every other: Design {
+      if solves(other, name, route, options) {
+        (any way in ways { has_one_of(other, way.vine, way.words) })
+          or every done in 0..i { other.letters()[path[done]] == name[done] }
+      }
+    }
+
+    vine = hand.layout.vine_of[bead]
+    words = options[vine].filter(word => word[bead - hand.first_beads[vine]] != name[i])
+    proof design.letter_is_from_word(favorites, bead, i)
+    prove not options[vine].is_empty()
+    prove every other: Design {
+      if solves(other, name, route, options) {
+        has_one_of(other, vine, words) or other.letters()[bead] == name[i]
+      }
+    } by {
+      if other.name == name { design.letter_is_from_word(other, bead, i) }
+    }
+
+    if not words.is_empty() { ways.push(WayOut { vine, words }) }
+  }
+
+  prove every other: Design {
+    if solves(other, name, route, options) { not other.has_copy(path) }
+  }
+
+  ways
+}
