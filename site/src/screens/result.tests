@@ -1,5 +1,8 @@
-import test_tabs { css, wait }
-import ../player { open_sample, plant, score, see_result, words_planted }
+import test_tabs { BrowserTab, css, wait }
+import ../code
+import ../design { Design }
+import ../player { open_design, open_sample, plant, score, see_result, words_planted }
+import ../sample
 
 test "Auntie's score arrives after a moment, even if the player leaves and comes back"
     with test_tabs {
@@ -56,4 +59,34 @@ test "a design is called the best just when it's the saved one, and otherwise th
     tab.click(if is_saved { "Back to the design" } else { "Bring it back" })
     expect tab.is_visible("{best.vine}: {best.word.upper_ascii()}")
   }
+}
+
+// Opens a design that's also the best for its name, as it might be in an old save.
+fn open_best(best: Design) -> BrowserTab {
+  tab = open_design(code.encode(best))
+  see_result(tab)
+  expect tab.texts(css(".record")) == ["That’s your best for {best.name}."]
+  tab.click("Back to the design")
+  tab
+}
+
+test "a tied best that has a dropped word says so, and comes back whole" with test_tabs {
+  tab = open_best(sample.arjun.design.with_word(0, "BEEF"))
+  plant(tab, "Thumb", "bees")
+  see_result(tab)
+  told = "That ties your best for ARJUN. The earlier design is the one that’s saved. "
+    + "It has BEEF, which is no longer on the word list."
+  expect tab.texts(css(".record")) == ["{told} Bring it back"]
+  tab.click("Bring it back")
+  expect tab.is_visible("Thumb: BEEF")
+  see_result(tab)
+  expect score(tab) == "510"
+}
+
+test "a higher best lists its dropped words in the order of Next vine" with test_tabs {
+  tab = open_best(sample.arjun.design.with_word(0, "WINE").with_word(13, "BEEF"))
+  plant(tab, "Middle finger", "violet")
+  see_result(tab)
+  told = "Your best for ARJUN is 438. It has WINE and BEEF, which are no longer on the word list."
+  expect score(tab) == "406" and tab.texts(css(".record")) == ["{told} Bring it back"]
 }
