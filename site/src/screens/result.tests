@@ -1,8 +1,11 @@
+import random
 import test_tabs { BrowserTab, css, wait }
 import ../code
 import ../design { Design }
 import ../player { open_design, open_sample, plant, score, see_result, words_planted }
+import ../puzzles { read_design }
 import ../sample
+import ../words
 
 test "Auntie's score arrives after a moment, even if the player leaves and comes back"
     with test_tabs {
@@ -89,4 +92,31 @@ test "a higher best lists its dropped words in the order of Next vine" with test
   see_result(tab)
   told = "Your best for ARJUN is 438. It has WINE and BEEF, which are no longer on the word list."
   expect score(tab) == "406" and tab.texts(css(".record")) == ["{told} Bring it back"]
+}
+
+// Any of these can take the place of the sample's word, and all of them together score badly.
+const old_words = "ARJUN-JINX--JINXED-LAGER-TIPSY---AFFAIR------BEEF-FEUD--UNWED-LONELY"
+
+fn sample_with_old_words(vines: [Int]) -> Design {
+  var changed = sample.arjun.design
+  for vine in vines {
+    _ = changed.plant(Size(vine), read_design(old_words).planted[vine] else "")
+  }
+
+  changed
+}
+
+test "the offer names just the dropped words that pressing it puts on the hand" with test_tabs {
+  set_time_limit(120s)
+  count = each(0..=5)
+  var vines = [0, 2, 3, 4, 7, 13, 14, 16, 17].list(), rng = random.new(count)
+  rng.shuffle(edit vines)
+  open_best(sample_with_old_words(vines[..count])).close()
+  tab = open_design(code.encode(sample_with_old_words(vines)))
+  see_result(tab)
+  told = tab.texts(css(".record"))[0].replace(",", "").words().list().map(word => Text(word))
+  tab.click("Bring it back")
+  returned = words_planted(tab).filter(word => words.dropped.has(word))
+  expect returned.size == count and told.filter(word => words.dropped.has(word)) == returned
+  expect told.has("longer") == (count > 0)
 }
