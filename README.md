@@ -109,6 +109,8 @@ AFFAIR, BEEF, FEUD, JINX, JINXED, LAGER, LAMENT, LONELY, TIPSY, UNWED, VEAL, WIN
 - A design, a best or a link that already has a dropped word keeps it, and its score. It stays on its
   vine like any of the player's words, even when the name is moved or the bare vines are filled. It
   isn't on that vine's list, so once it's changed, only Undo or bringing back a best returns it.
+- When the best that's offered has dropped words, the page names them just before "Bring it back", in
+  the order of "Next vine". The best still comes back whole, with its score.
 
 To drop another:
 
@@ -230,6 +232,7 @@ That each screen uses these rules properly, and draws their answers, is only tes
   glowing bead always leads somewhere, and is found quickly.
 - That a bead doesn't glow if only a dropped word could serve it, and that the words that remain
   keep their order where they tie on the list.
+- That the offer of a best names its dropped words.
 - Auntie's design, and how the henna darkens.
 - That no promised word is lost, that the hand is unchanged, and that links and saves from January
   2027 open with the same score, even with dropped words (compatibility.tests).

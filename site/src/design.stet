@@ -128,6 +128,11 @@ pub spec fn Design.has_false_start(self, trail: [Bead]) -> Bool {
   trails.is_false_start(hand.layout, @letters(), @name, trail)
 }
 
+// They're in the order of their vines.
+pub fn Design.dropped_words(self) -> List<Text> {
+  @planted.filter_map(word => word).filter(word => words.dropped.has(word))
+}
+
 pub spec fn Design.has_dropped_word(self, vine: Vine) -> Bool {
   @planted[vine] is some(word) and words.dropped.has(word)
 }

@@ -94,6 +94,7 @@ view Record(design: Design, score: Int) {
         } else {
           "Your best for {design.name} is {best.score().with_commas()}. "
         }
+        if mention_dropped(best.design.dropped_words()) is some(mention) { "{mention} " }
         <button class="link" on.click={studio.open(best.design)}>"Bring it back"</button>
       </span>
     } else {
@@ -101,3 +102,13 @@ view Record(design: Design, score: Int) {
     }
   </p>
 }
+
+fn mention_dropped(dropped: [Text]) -> Text? {
+  last = try dropped.last()
+  if dropped.size == 1 { return "It has {last}, which is no longer on the word list." }
+  others = dropped[..dropped.size - 1].join(", ")
+  "It has {others} and {last}, which are no longer on the word list."
+}
+
+expect mention_dropped(["WINE", "BEEF", "FEUD"])
+  == "It has WINE, BEEF and FEUD, which are no longer on the word list."
