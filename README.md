@@ -125,8 +125,9 @@ To drop another:
 ## Limits
 
 - The search for a hiding place is a quick one, so a bead may not glow although words could finish
-  the name from it. A search 50 times as long found up to 3% more openings for the names that were
-  tried. A name is refused if no bead glows, as QU is.
+  the name from it. For ANANTHARAMAN, 74 beads glow for the first letter, and 9 more would work, which
+  is 12%. Swirl 1 bead 5 is one of them. Other names may miss more: for twelve As, 59 glow and 16 more
+  would work, which is 27%. A name is refused if no bead glows, as QU is.
 - A browser that's killed can lose its last minute of saves.
 - If there's no room for a best, and another tab saves one before this one can, this tab saves no
   more bests until it's reloaded. It goes on warning, and nothing that was saved is lost.

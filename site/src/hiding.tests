@@ -127,3 +127,12 @@ test "the glowing beads are found quickly for names that repeat themselves" {
     }
   }
 }
+
+test "a bead that would work may not glow, as the README's Limits say" {
+  design = read_design("ANANTHARAMAN-----PLAZA-NOUGAT-MAHOUT-RANDOM-STREAM---PROVEN-NURSE-----")
+  :hidden(path) = design.verdict() else panic("the name isn't hidden")
+  glowing = next_beads(design.name, [])
+  expect hand.bead_label(path[0]) == "Swirl 1, bead 5"
+  expect glowing.size == 74 and not glowing.has(path[0])
+  expect next_beads("AAAAAAAAAAAA", []).size == 59
+}
