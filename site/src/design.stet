@@ -109,7 +109,7 @@ pub spec fn Design.has_copy(self, trail: [Bead]) -> Bool {
   spells(hand.layout, @letters(), trail, @name)
 }
 
-// A bead with one of the name's letters has it from its vine's word, and any other bead doesn't.
+// A bead shows one of the name's letters just when its vine has a word with that letter there.
 pub proof fn letter_is_from_word(design: Design, bead: Bead, at: Size) {
   require bead < hand.layout.bead_count() and at < design.name.size
 
@@ -120,8 +120,6 @@ pub proof fn letter_is_from_word(design: Design, bead: Bead, at: Size) {
     == (design.planted[vine] is some(word) and word[position] == design.name[at])
 
   hand.vine_is_one_run(vine)
-  prove hand.layout.beads_of(vine)[position] == bead
-  prove design.name.bytes[at] is 'A'..='Z'
 }
 
 pub spec fn Design.has_false_start(self, trail: [Bead]) -> Bool {

@@ -47,8 +47,8 @@ spec fn are_only_ways(ways: [WayOut], name: Name, route: [Bead], options: Option
   }
 }
 
-// Also keeps each of the player's words that can stay along with those before it. One may stay on a
-// vine that has no options, or if it's among them.
+// Finds a solution that keeps each of the player's words that can stay along with those before it.
+// A word may stay if it's among its vine's options, or if that vine has none.
 pub fn fit_keeping(players: Design, route: [Bead], options: Options) -> Design? {
   proved require all_fit(options)
   claim if result is some(best) {
@@ -99,6 +99,7 @@ pub fn fit_keeping(players: Design, route: [Bead], options: Options) -> Design? 
   best
 }
 
+// The planted word is the only option left.
 spec fn is_settled(words: [Text], planted: Text?) -> Bool {
   words.size == 1 and planted == words[0]
 }
@@ -142,7 +143,6 @@ fn try_favorites(name: Name, route: [Bead], options: Options) -> Outcome {
 
   var favorites = Design(name)
   for vine, words in options {
-    invariant favorites.name == name
     invariant every at, planted in favorites.planted {
       planted == if at < vine { options[at].first() } else { none }
     }
@@ -182,17 +182,10 @@ fn ways_to_part(
   proved require not options[first].is_empty() and not options[second].is_empty()
   claim are_only_ways(result, name, route, options)
 
-  var ways = List<WayOut>()
-  ways.push(WayOut { vine: second, words: options[second].filter(other => other != word) })
-  ways.push(WayOut { vine: first, words: options[first].filter(other => other != word) })
-  prove every design: Design {
-    if solves(design, name, route, options) {
-      has_one_of(design, ways[0].vine, ways[0].words)
-        or has_one_of(design, ways[1].vine, ways[1].words)
-    }
-  }
-
-  ways
+  [
+    WayOut { vine: second, words: options[second].filter(other => other != word) },
+    WayOut { vine: first, words: options[first].filter(other => other != word) },
+  ]
 }
 
 // A copy goes once any of its beads has another letter.
@@ -204,7 +197,6 @@ fn ways_to_break(favorites: Design, path: [Bead], route: [Bead], options: Option
   name = favorites.name
   var ways = List<WayOut>()
   for i, bead in path {
-    invariant every way in ways { narrows(way, options) }
     invariant every other: Design {
       if solves(other, name, route, options) {
         (any way in ways { has_one_of(other, way.vine, way.words) })

@@ -37,7 +37,7 @@ spec fn is_fair_move(moved: Design, design: Design, route: [Bead]) -> Bool {
   moved.name == design.name and moved.is_hidden_along(route) and moved.adds_no_dropped_word(design)
 }
 
-// Hides the name along a route, and keeps each of the design's words that doesn't get in the way.
+// Hides the name along a route, and keeps each of the design's words that can stay.
 pub fn hide_along(design: Design, route: [Bead]) -> Design? {
   claim if result is some(moved) {
     moved.name == design.name and moved.verdict() is :hidden(path) and is_same_path(path, route)
@@ -75,8 +75,7 @@ fn options_for(design: Design, route: [Bead], first_try: Design) -> Options {
     if is_fair_move(moved, design, route) { solves(moved, design.name, route, result) }
   }
 
-  options = List.filled_by(hand.vine_count, vine => options_on(design, route, first_try, vine))
-  options
+  List.filled_by(hand.vine_count, vine => options_on(design, route, first_try, vine))
 }
 
 fn options_on(design: Design, route: [Bead], first_try: Design, vine: Vine) -> List<Text> {
@@ -93,10 +92,13 @@ fn options_on(design: Design, route: [Bead], first_try: Design, vine: Vine) -> L
   if pins.is_empty() { return [] }
   prove every moved: Design {
     if is_fair_move(moved, design, route) {
-      has_pin(moved, vine, pins[0]) and moved.planted[vine] is some(word) and has_pins(word, pins)
+      is_needed(pins[0], design.name, route, vine)
+        and moved.planted[vine] is some(word)
+        and has_pins(word, pins)
     }
   }
 
+  // The words that were tried first stay the favorites, so the same route gets the same words.
   var listed = words_for(design.name, route, vine)
   if design.planted[vine] is some(own) and meets(own, pins) { listed.insert(0, own) }
   if first_try.planted[vine] is some(picked) { listed.insert(0, picked) }
@@ -190,13 +192,12 @@ fn plant_route(name: Name, route: [Bead]) -> Design? {
 // A letter that a vine's word needs to have.
 data Pin { position: Size, letter: u8 }
 
-spec fn has_pin(design: Design, vine: Vine, pin: Pin) -> Bool {
-  design.planted.get(vine) is some(some(word)) and word.bytes.get(pin.position) == pin.letter
-}
-
+// However the name is hidden along the route, this vine has a word with the pin's letter.
 spec fn is_needed(pin: Pin, name: Name, route: [Bead], vine: Vine) -> Bool {
   every hidden: Design {
-    if hidden.name == name and hidden.has_copy(route) { has_pin(hidden, vine, pin) }
+    if hidden.name == name and hidden.has_copy(route) {
+      hidden.planted.get(vine) is some(some(word)) and word.bytes.get(pin.position) == pin.letter
+    }
   }
 }
 
@@ -205,16 +206,7 @@ fn pins_on(name: Name, route: [Bead], vine: Vine) -> List<Pin> {
 
   var pins = List<Pin>()
   for position, bead in hand.layout.beads_of(vine) {
-    at = route.find(bead) else continue
-    pin = Pin { position, letter: name[at] }
-    prove every hidden: Design {
-      if hidden.name == name and hidden.has_copy(route) { has_pin(hidden, vine, pin) }
-    } by {
-      hand.vine_is_one_run(vine)
-      if hidden.name == name { design.letter_is_from_word(hidden, bead, at) }
-    }
-
-    pins.push(pin)
+    if route.find(bead) is some(at) { pins.push(Pin { position, letter: name[at] }) }
   }
 
   pins
