@@ -1,5 +1,8 @@
 # Reviews
 
+Bugs 1 to 3 below have since been fixed, and the offer of a best now names its dropped words. The
+other two gaps are under Limits in README.md.
+
 ## 9 January 2027, at 346abac
 
 The built page was tried in Chromium, against a separate model of the README's rules.
