@@ -63,6 +63,42 @@ test "once there's room again, the next change saves both names" {
   expect tab.is_visible("Index finger: GARDEN")
 }
 
+test "a dismissed warning stays away until another change is refused" {
+  tab = begin_unsaved_sam()
+  tab.click("Try again")
+  expect is_warned(tab)
+  tab.click("Dismiss")
+  tab.click("Next vine")
+  expect not is_warned(tab)
+  plant(tab, "Index finger", "garden")
+  expect is_warned(tab)
+}
+
+test "a change that needs no more room is saved, while the warning stays for one that does" {
+  tab = begin_unsaved_sam()
+  turn_to(tab, "Arjun")
+  plant(tab, "Thumb", "mint")
+  expect is_warned(tab)
+  tab.reload()
+  expect names_listed(tab) == ["ARJUN"]
+  tab.click("Carry on with ARJUN")
+  expect tab.is_visible("Thumb: MINT")
+  see_result(tab)
+  expect score(tab) == "510"
+}
+
+test "a removal that makes room saves the design that was waiting for it" {
+  tab = begin_unsaved_sam()
+  sams = words_planted(tab)
+  tab.click("Another name")
+  remove(tab, "ARJUN")
+  expect not is_warned(tab)
+  tab.reload()
+  expect names_listed(tab) == ["SAM"]
+  tab.click("Carry on with SAM")
+  expect words_planted(tab) == sams
+}
+
 test "carrying on with another name leaves the saved design as it was" {
   tab = trace_sam()
   turn_to(tab, "Omar")
@@ -124,6 +160,19 @@ test "another tab's removal takes this one's unsaved changes to that design, and
     second.click("Carry on with SAM")
     expect second.is_visible("Index finger: GARDEN") and not is_warned(first)
   }
+}
+
+test "another tab's change to a design wins over this one's unsaved change to it" {
+  first = trace_sam()
+  fill_storage(first, 0)
+  plant(first, "Index finger", "garden")
+  expect is_warned(first)
+  make_room(first)
+  second = open_tab("/")
+  second.click("Carry on with SAM")
+  plant(second, "Middle finger", "bazaar")
+  expect first.is_visible("Middle finger: BAZAAR") and first.is_visible("Index finger: bare")
+  expect not is_warned(first) and first.is_disabled("Undo")
 }
 
 test "a best that there was no room for is saved with the next change" {

@@ -52,13 +52,23 @@ fn lost_in_move(line: Str, beads: [Str]) -> List<Text> {
   lost
 }
 
+const dev = "DEV-DEED-WEDDED-BEADED-EDGED-JADED-FOLDED-DEDUCE-DECADE-GILDED-INDEED-DRIVER-DECIDE-"
+  + "EMBED-DEEP-AIDE-ELDER-SPEED-HIDDEN"
+
+const devs_new_path = ["Swirl 3, bead 6", "Swirl 3, bead 5", "Lower right of the ring, bead 3"]
+
 test "a word stays if two of the path's vines can take other words" {
-  lost = lost_in_move(
-    "DEV-DEED-WEDDED-BEADED-EDGED-JADED-FOLDED-DEDUCE-DECADE-GILDED-INDEED-DRIVER-DECIDE-EMBED-"
-      + "DEEP-AIDE-ELDER-SPEED-HIDDEN",
-    ["Swirl 3, bead 6", "Swirl 3, bead 5", "Lower right of the ring, bead 3"],
-  )
+  lost = lost_in_move(dev, devs_new_path)
   expect ["INDEED", "DRIVER"].any(either => lost.join(" ") == "DECADE GILDED {either} DEEP")
+}
+
+test "the same move always picks the same words, and gives up the same ones" {
+  tab = open_design(dev)
+  move_to(tab, devs_new_path)
+  expect "DEV-" + words_planted(tab).join("-").replace("bare", "")
+    == "DEV-DEED-WEDDED-BEADED-EDGED-JADED-FOLDED-DEDUCE-ADORED--INDEED--DECIDE-EMBED-DIVA-AIDE-"
+      + "ELDER-SPEED-HIDDEN"
+  expect tab.texts(css(".verdict p")) == ["DEV appears exactly once.", "44 false starts"]
 }
 
 test "no vine is left bare for the sake of words that the page picked" {

@@ -40,6 +40,26 @@ test "it plays each step of the detour, and the report returns with the vine sti
   expect picked(tab) == ["JAGUAR +81"] and score(tab) == "528" and tab.is_focused("Watch")
 }
 
+test "Watch keeps the pace that was chosen, and lingers on a detour's first and last steps" {
+  tab = open_sample()
+  for button in ["Send in the groom", "Slow", "Skip to the end", "Where he lost his time"] {
+    tab.click(button)
+  }
+
+  pick(tab, "JAGUAR")
+  tab.click("Watch")
+  expect tab.texts(css(".controls [aria-pressed=true]")) == ["Slow"]
+  var waited = 0s
+  for (time, step) in [(1.1s, 243), (1.3s, 244), (1.7s, 245), (7.1s, 258)] {
+    wait(time - waited)
+    waited = time
+    expect tab.value("Steps played") == "{step}"
+  }
+
+  wait(8.4s - waited)
+  expect picked(tab) == ["JAGUAR +81"]
+}
+
 test "it waits while paused, can be skipped, and starts over the next time" {
   tab = watch("JAGUAR")
   tab.type("Steps played", "258")

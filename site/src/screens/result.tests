@@ -2,7 +2,7 @@ import random
 import test_tabs { BrowserTab, css, wait }
 import ../code
 import ../design { Design }
-import ../player { open_design, open_sample, plant, score, see_result, words_planted }
+import ../player { begin, open_design, open_sample, plant, score, see_result, words_planted }
 import ../puzzles { read_design }
 import ../sample
 import ../words
@@ -16,6 +16,16 @@ test "Auntie's score arrives after a moment, even if the player leaves and comes
   see_result(tab)
   wait(1s)
   expect tab.has_text(css(".rival"), "Auntie’s design costs him 403. You beat her by 125!")
+}
+
+test "Auntie's score for a name is always the same" with test_tabs {
+  (name, hers) = each(("Sam", 363), ("Anna", 217), ("Muralidharan", 299))
+  tab = begin(name)
+  tab.click("Choose for me")
+  tab.click(css("footer > button"))
+  see_result(tab)
+  wait(1s)
+  expect tab.has_text(css(".rival"), "Auntie’s design costs him {hers}.")
 }
 
 test "a tie isn't called the best, and the earlier design can be brought back" with test_tabs {

@@ -1,5 +1,5 @@
 import test_tabs { BrowserTab, css, open_blank_tab, wait }
-import ../player { begin }
+import ../player { beads_marked, begin, open_design, words_planted }
 
 with test_tabs
 
@@ -11,6 +11,22 @@ const hint = "The bigger and darker a bead’s dot, the more beads he reads befo
 
 fn dot_on(bead: Bead) -> Text {
   css("[transform='translate({hand.points[bead].svg()})'] > .dot")
+}
+
+test "the glowing beads and a path's words are the quick search's, which may miss a bead" {
+  tab = begin("Dev")
+  for bead in ["Swirl 2, bead 3", "Swirl 2, bead 2"] { tab.click(bead) }
+  expect beads_marked(tab, "offered").map(bead => hand.bead_label(Size(bead)))
+    == ["Swirl 1, bead 3", "Swirl 3, bead 1"]
+  tab.click("Swirl 1, bead 3")
+  expect words_planted(tab)[5..7] == ["LOVERS", "MEDLEY"]
+  expect words_planted(tab).count(word => word == "bare") == 16
+
+  // Swirl 1's fourth bead didn't glow for the V, although these words put it there.
+  missed = open_design("DEV------CANVAS-MEDIAN-----------")
+  expect missed.is_visible("DEV appears exactly once.")
+  expect beads_marked(missed, "name").map(bead => hand.bead_label(Size(bead)))
+    == ["Swirl 1, bead 4", "Swirl 2, bead 2", "Swirl 2, bead 3"]
 }
 
 test "each glowing bead is shaded by how late he gets to it, with a key" {
