@@ -15,8 +15,8 @@ import ./studio
 
 // A design is removed only when the player has said yes.
 claim before studio.remove_design(_) { dialog.confirm returned true }
-claim never uses desk.remove except [studio.remove_design]
-claim never uses drafts.discard except [desk.remove, desk.save_changes]
+claim never uses desk.remove_and_save except [studio.remove_design]
+claim never uses drafts.save_removal except [desk.remove_and_save, desk.save_unsaved]
 
 // "Last time" comes only from sending the groom into the player's own design.
 claim never uses last_time.remember except [studio.send_in_groom]

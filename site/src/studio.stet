@@ -1,10 +1,10 @@
 // The designs that the player is working on, and which screen they're looking at.
 import random { Rng }
-import extra/undo
 import widgets/toasts
 import ./design { Design }
 import ./desk
 import ./hiding
+import ./history
 import ./last_time
 import ./name { Name }
 import ./pattern { Bead, Vine }
@@ -24,16 +24,12 @@ pub type Screen =
   | watching(Puzzle)
 
 pub var screen: Screen = if sharing.received() is some(sent) { :seeking(sent) } else { :welcome }
-var history = undo.History<Design?>.new()
 var tries_at_saving = 0
 
 pub live current: Design? = desk.current
 
 // This is none until the design keeps all the rules.
 pub live ready: Puzzle? = if @current is some(design) { puzzle.from_design(design) } else { none }
-
-pub live can_undo = @history.can_undo()
-pub live can_redo = @history.can_redo()
 
 // The first screen warns of a broken link for as long as that's in the address.
 task forget_broken_link {
@@ -105,10 +101,10 @@ pub fn open(design: Design) {
 }
 
 pub fn remove_design(name: Name) {
-  desk.remove(name)
+  desk.remove_and_save(name)
   last_time.forget_in_every_tab(name)
   save_changes()
-  clear_history()
+  history.clear()
 }
 
 pub fn plant(vine: Vine, word: Str) {
@@ -138,31 +134,27 @@ pub fn send_in_groom() {
 }
 
 pub fn undo_change() {
-  var design = copy @current
-  if @history.undo(edit design) { save(design else return) }
+  if @current is some(design) and history.undo(design) is some(earlier) { open_and_save(earlier) }
 }
 
 pub fn redo_change() {
-  var design = copy @current
-  if @history.redo(edit design) { save(design else return) }
+  if @current is some(design) and history.redo(design) is some(later) { open_and_save(later) }
 }
-
-pub fn clear_history() { @history.clear() }
 
 fn replace_design(design: Design) {
   if @current == design { return }
-  if @current is not none { @history.record(@current) }
-  save(design)
+  if @current is some(outgoing) { history.record(outgoing) }
+  open_and_save(design)
 }
 
-fn save(design: Design) {
-  desk.put(design)
+fn open_and_save(design: Design) {
+  desk.open_in_tab(design)
   save_changes()
 }
 
 // This includes whatever there was no room for earlier.
 fn save_changes() {
-  desk.save_changes()
+  desk.save_unsaved()
   records.save_again()
   last_time.save_again()
   @tries_at_saving += 1

@@ -3,6 +3,7 @@ import icons { Icon }
 import ../attention { Attention }
 import ../board { Board }
 import ../design { Design }
+import ../history
 import ../parts { VineButton }
 import ../pattern { Vine }
 import ../picture
@@ -69,7 +70,7 @@ view Heading() {
       class="ghost icon"
       aria-label="Undo"
       data-tip="Undo"
-      disabled={not studio.can_undo}
+      disabled={not history.can_undo}
       on.click={studio.undo_change()}
     >
       <Icon name={icons.undo_2}/>
@@ -78,7 +79,7 @@ view Heading() {
       class="ghost icon"
       aria-label="Redo"
       data-tip="Redo"
-      disabled={not studio.can_redo}
+      disabled={not history.can_redo}
       on.click={studio.redo_change()}
     >
       <Icon name={icons.redo_2}/>
