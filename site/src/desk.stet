@@ -58,7 +58,7 @@ fn save_change_to(name: Str) {
   }
 
   if is_saved { _ = @unsaved.swap_remove(name) }
-  follow_saved_name()
+  settle_turn()
 }
 
 // What another tab has saved or removed wins over this one's unsaved change to the same design.
@@ -67,12 +67,13 @@ fn follow_other_tab() {
     if @saved.design_for(name) != change.replaces { _ = @unsaved.swap_remove(name) }
   }
 
-  follow_saved_name()
+  settle_turn()
 
   // Undo would otherwise erase the other tab's work.
   history.clear()
 }
 
-fn follow_saved_name() {
+// Once the browser has the same name open, this tab goes back to following the browser.
+fn settle_turn() {
   if @turned_to == @saved.open?.name { @turned_to = none }
 }

@@ -202,6 +202,19 @@ test "a best that there was no room for never overwrites another tab's" {
   expect tab.stored(:local, "records")?.contains(puzzles.sam) == true
 }
 
+test "a removal that there was no room to count is warned of, and counted once there is some" {
+  tab = open_sample()
+  see_result(tab)
+  for button in ["Back to the design", "Another name"] { tab.click(button) }
+  tab.set_storage_full(true)
+  remove(tab, "ARJUN")
+  expect is_warned(tab) and tab.stored(:local, "removals") is none
+  tab.set_storage_full(false)
+  tab.click("Try again")
+  expect not is_warned(tab)
+  expect tab.stored(:local, "removals") == `{"count_by_name":{"ARJUN":1}}`
+}
+
 data StoredDrafts { by_name: Map<Text, Text> }
 StoredDrafts is Json
 

@@ -1,4 +1,4 @@
-// The designs that the player is working on, and which screen they're looking at.
+// Which screen the player is looking at, and what each of their actions does.
 import random { Rng }
 import widgets/toasts
 import ./design { Design }
@@ -10,6 +10,7 @@ import ./name { Name }
 import ./pattern { Bead, Vine }
 import ./puzzle { Puzzle }
 import ./records
+import ./saving
 import ./sharing
 
 pub type Screen =
@@ -24,7 +25,6 @@ pub type Screen =
   | watching(Puzzle)
 
 pub var screen: Screen = if sharing.received() is some(sent) { :seeking(sent) } else { :welcome }
-var tries_at_saving = 0
 
 pub live current: Design? = desk.current
 
@@ -43,17 +43,6 @@ task leave_removed_design {
   run while @screen is :designing(_) and @current is none
 
   @screen = :welcome
-}
-
-// The warning goes once everything is saved. If it's dismissed, the next refusal brings it back.
-task warn_of_unsaved_work {
-  run while desk.has_unsaved or records.has_unsaved or last_time.has_unsaved
-  restart on @tries_at_saving
-
-  warning = "Your changes couldn't be saved on this device."
-  if await toasts.show_with_button(warning, "Try again", kind: :error, duration: 0s) {
-    save_changes()
-  }
 }
 
 pub fn show(next: Screen) { @screen = next }
@@ -102,8 +91,9 @@ pub fn open(design: Design) {
 
 pub fn remove_design(name: Name) {
   desk.remove_and_save(name)
-  last_time.forget_in_every_tab(name)
-  save_changes()
+  last_time.forget(name)
+  records.save_one_more_removal(name)
+  saving.save_all()
   history.clear()
 }
 
@@ -127,8 +117,8 @@ pub fn fill_bare_vines() {
 
 pub fn send_in_groom() {
   finished = copy (@ready else return)
-  save_changes()
-  records.enter(finished)
+  saving.save_all()
+  records.save_if_best(finished)
   last_time.remember(finished)
   @screen = :hunting(finished)
 }
@@ -149,15 +139,7 @@ fn replace_design(design: Design) {
 
 fn open_and_save(design: Design) {
   desk.open_in_tab(design)
-  save_changes()
-}
-
-// This includes whatever there was no room for earlier.
-fn save_changes() {
-  desk.save_unsaved()
-  records.save_again()
-  last_time.save_again()
-  @tries_at_saving += 1
+  saving.save_all()
 }
 
 fn new_rng() -> Rng { random.new(Random.below(1_000_000_000)) }
