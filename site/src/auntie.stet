@@ -12,7 +12,7 @@ pub fn hide(name: Name) -> Design? {
   claim if result is some(design) { design.has_no_dropped_word() }
 
   var rng = random.new(name.bytes.sum(letter => Int(letter)))
-  hiding.hide_along(Design(name), try hiding.random_route(name, edit rng))
+  hiding.hide_along(Design(name), try hiding.random_path(name, edit rng))
 }
 
 pub fn plant_top_word(edit design: Design, vine: Vine) {

@@ -155,12 +155,12 @@ pub spec fn Design.keeps_words_of(self, other: Design, earlier: Design) -> Bool 
 
 pub fn Design.verdict(self) -> Verdict { judge(hand.layout, @letters(), @name) }
 
-// Whether the only copy begins on the route's first bead, and follows it.
-pub fn Design.is_hidden_along(self, route: [Bead]) -> Bool {
-  claim result == (@verdict() is :hidden(_) and @has_copy(route))
+// Whether the only copy begins on the path's first bead, and follows it.
+pub fn Design.is_hidden_along(self, path: [Bead]) -> Bool {
+  claim result == (@verdict() is :hidden(_) and @has_copy(path))
 
-  :hidden(path) = @verdict() else return false
-  path == route or (path == route.reversed() and @name.bytes == @name.bytes.reversed())
+  :hidden(only) = @verdict() else return false
+  only == path or (only == path.reversed() and @name.bytes == @name.bytes.reversed())
 }
 
 pub fn Design.false_starts(self) -> List<Trail> {

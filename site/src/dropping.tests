@@ -109,16 +109,16 @@ test "a bead that only a dropped word could serve doesn't glow" {
 }
 
 // Follows every glowing bead from here on.
-fn expect_all_hidden(name: Name, route: [Bead]) {
-  if route.size == name.size {
-    design = hiding.hide_along(Design(name), route) else panic("no words for {name}")
+fn expect_all_hidden(name: Name, path: [Bead]) {
+  if path.size == name.size {
+    design = hiding.hide_along(Design(name), path) else panic("no words for {name}")
     expect design.verdict() is :hidden(_) and dropped_in(design) == []
     return
   }
 
-  glowing = hiding.next_beads(name, route)
+  glowing = hiding.next_beads(name, path)
   expect not glowing.is_empty()
-  for bead in glowing { expect_all_hidden(name, route + [bead]) }
+  for bead in glowing { expect_all_hidden(name, path + [bead]) }
 }
 
 test "every glowing bead leads to a hidden name, for names that dropped words used to serve" {
@@ -149,10 +149,10 @@ test "filling an old design, or moving its name, keeps its dropped word and adds
   expect dropped_on(tab) == ["AFFAIR"]
 
   var rng = random.new(1)
-  route = hiding.random_route("FAISAL", edit rng) else panic("no route")
-  expect route.all(bead => hand.layout.vine_of[bead] != 2)
-  moved = hiding.hide_along(read_design(old_faisal), route) else panic("no words")
-  expect moved.verdict() == :hidden(route) and moved.planted[2] == "AFFAIR"
+  path = hiding.random_path("FAISAL", edit rng) else panic("no path")
+  expect path.all(bead => hand.layout.vine_of[bead] != 2)
+  moved = hiding.hide_along(read_design(old_faisal), path) else panic("no words")
+  expect moved.verdict() == :hidden(path) and moved.planted[2] == "AFFAIR"
   expect dropped_in(moved) == ["AFFAIR"]
 }
 

@@ -1,4 +1,4 @@
-// Picks a word for each vine from its options, so that the name appears along just one route.
+// Picks a word for each vine from its options, so that the name appears along just one path.
 import ./design { Design, fits }
 import ./hand
 import ./name { Name }
@@ -23,10 +23,10 @@ pub spec fn has_one_of(design: Design, vine: Vine, words: [Text]) -> Bool {
   vine < hand.vine_count and design.planted[vine] is some(word) and words.has(word)
 }
 
-// The design hides the name along the route, and has one of the options wherever there are any.
-pub spec fn solves(design: Design, name: Name, route: [Bead], options: Options) -> Bool {
+// The design hides the name along the path, and has one of the options wherever there are any.
+pub spec fn solves(design: Design, name: Name, path: [Bead], options: Options) -> Bool {
   design.name == name
-    and design.is_hidden_along(route)
+    and design.is_hidden_along(path)
     and every vine, words in options { words.is_empty() or has_one_of(design, vine, words) }
 }
 
@@ -39,9 +39,9 @@ spec fn narrows(way: WayOut, options: Options) -> Bool {
 }
 
 // No solution is missed by trying just these.
-spec fn are_only_ways(ways: [WayOut], name: Name, route: [Bead], options: Options) -> Bool {
+spec fn are_only_ways(ways: [WayOut], name: Name, path: [Bead], options: Options) -> Bool {
   (every way in ways { narrows(way, options) }) and every design: Design {
-    if solves(design, name, route, options) {
+    if solves(design, name, path, options) {
       any way in ways { has_one_of(design, way.vine, way.words) }
     }
   }
@@ -49,26 +49,26 @@ spec fn are_only_ways(ways: [WayOut], name: Name, route: [Bead], options: Option
 
 // Finds a solution that keeps each of the player's words that can stay along with those before it.
 // A word may stay if it's among its vine's options, or if that vine has none.
-pub fn fit_keeping(players: Design, route: [Bead], options: Options) -> Design? {
+pub fn fit_keeping(players: Design, path: [Bead], options: Options) -> Design? {
   proved require all_fit(options)
   claim if result is some(best) {
-    solves(best, players.name, route, options) and every vine, word in best.planted {
+    solves(best, players.name, path, options) and every vine, word in best.planted {
       word is none or word == players.planted[vine] or has_one_of(best, vine, options[vine])
     }
   }
 
   claim if result is some(best) {
     every other: Design {
-      if solves(other, players.name, route, options) and other.keeps_words_of(best, players) {
+      if solves(other, players.name, path, options) and other.keeps_words_of(best, players) {
         best.keeps_words_of(other, players)
       }
     }
   }
 
-  var best = try fit(players.name, route, options), settled = options
+  var best = try fit(players.name, path, options), settled = options
   for vine, planted in players.planted {
     invariant all_fit(settled)
-      and solves(best, players.name, route, settled)
+      and solves(best, players.name, path, settled)
       and adds_nothing(best, settled)
     invariant every at, words in settled {
       words == options[at]
@@ -79,7 +79,7 @@ pub fn fit_keeping(players: Design, route: [Bead], options: Options) -> Design? 
 
     // A word that didn't stay is in no solution that's left.
     invariant every other: Design {
-      if solves(other, players.name, route, settled) {
+      if solves(other, players.name, path, settled) {
         every done in 0..vine {
           players.planted[done] is none
             or other.planted[done] != players.planted[done]
@@ -92,7 +92,7 @@ pub fn fit_keeping(players: Design, route: [Bead], options: Options) -> Design? 
     if not options[vine].is_empty() and not options[vine].has(word) { continue }
     var wanted = settled
     wanted[vine] = [word]
-    best = fit(players.name, route, wanted) else continue
+    best = fit(players.name, path, wanted) else continue
     settled = wanted
   }
 
@@ -105,22 +105,22 @@ spec fn is_settled(words: [Text], planted: Text?) -> Bool {
 }
 
 // Tries the favorites, and if they clash, each way out of that clash. Every option has to have the
-// route's letters. The search never gives up, but each clash rules out so much that it's short.
-fn fit(name: Name, route: [Bead], options: Options) -> Design? {
+// path's letters. The search never gives up, but each clash rules out so much that it's short.
+fn fit(name: Name, path: [Bead], options: Options) -> Design? {
   proved require all_fit(options)
   claim match result {
-    some(design) => solves(design, name, route, options) and adds_nothing(design, options)
-    none => every design: Design { not solves(design, name, route, options) }
+    some(design) => solves(design, name, path, options) and adds_nothing(design, options)
+    none => every design: Design { not solves(design, name, path, options) }
   }
 
-  ways = match try_favorites(name, route, options) {
+  ways = match try_favorites(name, path, options) {
     :solved(design) => return design
     :clashed(found) => found
   }
 
   for done, way in ways {
     invariant every design: Design {
-      if solves(design, name, route, options) {
+      if solves(design, name, path, options) {
         every tried in ways[..done] { not has_one_of(design, tried.vine, tried.words) }
       }
     }
@@ -128,17 +128,17 @@ fn fit(name: Name, route: [Bead], options: Options) -> Design? {
     if way.words.is_empty() { continue }
     var narrowed = options
     narrowed[way.vine] = way.words
-    if fit(name, route, narrowed) is some(design) { return design }
+    if fit(name, path, narrowed) is some(design) { return design }
   }
 
   none
 }
 
-fn try_favorites(name: Name, route: [Bead], options: Options) -> Outcome {
+fn try_favorites(name: Name, path: [Bead], options: Options) -> Outcome {
   proved require all_fit(options)
   claim match result {
-    :solved(design) => solves(design, name, route, options) and adds_nothing(design, options)
-    :clashed(ways) => are_only_ways(ways, name, route, options)
+    :solved(design) => solves(design, name, path, options) and adds_nothing(design, options)
+    :clashed(ways) => are_only_ways(ways, name, path, options)
   }
 
   var favorites = Design(name)
@@ -149,19 +149,19 @@ fn try_favorites(name: Name, route: [Bead], options: Options) -> Outcome {
 
     word = words.first() else continue
     if favorites.planted.find(word) is some(other) {
-      return :clashed(ways_to_part(name, route, options, word, other, vine))
+      return :clashed(ways_to_part(name, path, options, word, other, vine))
     }
 
     _ = favorites.plant(vine, word)
   }
 
-  if favorites.is_hidden_along(route) { return :solved(favorites) }
+  if favorites.is_hidden_along(path) { return :solved(favorites) }
 
   // The copy with the fewest ways out is the quickest to show that nothing will do.
   var fewest: List<WayOut>? = none
-  for path in favorites.verdict().copies() {
-    if is_same_path(path, route) { continue }
-    ways = ways_to_break(favorites, path, route, options)
+  for extra in favorites.verdict().copies() {
+    if is_same_path(extra, path) { continue }
+    ways = ways_to_break(favorites, extra, path, options)
     if fewest is some(known) and known.size <= ways.size { continue }
     fewest = ways
   }
@@ -172,7 +172,7 @@ fn try_favorites(name: Name, route: [Bead], options: Options) -> Outcome {
 // Two vines can't have the same word.
 fn ways_to_part(
   name: Name,
-  route: [Bead],
+  path: [Bead],
   options: Options,
   word: Text,
   first: Vine,
@@ -180,7 +180,7 @@ fn ways_to_part(
 ) -> List<WayOut> {
   proved require all_fit(options) and first < second < hand.vine_count
   proved require not options[first].is_empty() and not options[second].is_empty()
-  claim are_only_ways(result, name, route, options)
+  claim are_only_ways(result, name, path, options)
 
   [
     WayOut { vine: second, words: options[second].filter(other => other != word) },
@@ -189,18 +189,18 @@ fn ways_to_part(
 }
 
 // A copy goes once any of its beads has another letter.
-fn ways_to_break(favorites: Design, path: [Bead], route: [Bead], options: Options) -> List<WayOut> {
+fn ways_to_break(favorites: Design, extra: [Bead], path: [Bead], options: Options) -> List<WayOut> {
   proved require all_fit(options) and adds_nothing(favorites, options)
-  proved require favorites.has_copy(path) and not is_same_path(path, route)
-  claim are_only_ways(result, favorites.name, route, options)
+  proved require favorites.has_copy(extra) and not is_same_path(extra, path)
+  claim are_only_ways(result, favorites.name, path, options)
 
   name = favorites.name
   var ways = List<WayOut>()
-  for i, bead in path {
+  for i, bead in extra {
     invariant every other: Design {
-      if solves(other, name, route, options) {
+      if solves(other, name, path, options) {
         (any way in ways { has_one_of(other, way.vine, way.words) })
-          or every done in 0..i { other.letters()[path[done]] == name[done] }
+          or every done in 0..i { other.letters()[extra[done]] == name[done] }
       }
     }
 
@@ -209,7 +209,7 @@ fn ways_to_break(favorites: Design, path: [Bead], route: [Bead], options: Option
     proof design.letter_is_from_word(favorites, bead, i)
     prove not options[vine].is_empty()
     prove every other: Design {
-      if solves(other, name, route, options) {
+      if solves(other, name, path, options) {
         has_one_of(other, vine, words) or other.letters()[bead] == name[i]
       }
     } by {
@@ -220,7 +220,7 @@ fn ways_to_break(favorites: Design, path: [Bead], route: [Bead], options: Option
   }
 
   prove every other: Design {
-    if solves(other, name, route, options) { not other.has_copy(path) }
+    if solves(other, name, path, options) { not other.has_copy(extra) }
   }
 
   ways

@@ -12,42 +12,42 @@ const names = [
 test "all sorts of names can be hidden, and the rest of the hand filled round them" {
   name = read_name(names[each(0..names.size)])
   var rng = random.new(1)
-  route = random_route(name, edit rng) else panic("no route for {name}")
-  var design = hide_along(Design(name), route) else panic("no words for {name}")
+  path = random_path(name, edit rng) else panic("no path for {name}")
+  var design = hide_along(Design(name), path) else panic("no words for {name}")
   fill_bare_vines(edit design, edit rng)
   expect design.bare_count() == 0
   expect design.verdict() is :hidden(_)
-  expect route.map(bead => design.letters()[bead]) == name.bytes
+  expect path.map(bead => design.letters()[bead]) == name.bytes
 }
 
 test "taking any bead that's offered always leads to a hidden name" {
   name = read_name(each("Jo", "Anna", "Qasim", "Siddharth"))
-  var rng = random.new(each(1, 2)), route = Trail()
-  while route.size < name.size {
-    route.push(rng.choice(next_beads(name, route)) else panic("stuck at {route.size} letters"))
+  var rng = random.new(each(1, 2)), path = Trail()
+  while path.size < name.size {
+    path.push(rng.choice(next_beads(name, path)) else panic("stuck at {path.size} letters"))
   }
 
-  expect hide_along(Design(name), route) is not none
+  expect hide_along(Design(name), path) is not none
 }
 
-test "a route along just one vine isn't offered" {
+test "a path along just one vine isn't offered" {
   // Beads 4 to 9 are the index finger, where only the last one touches another vine.
   expect next_beads("MARK", [4]).is_empty()
   expect hide_along(Design("MARK"), [4, 5, 6, 7]) is none
 }
 
-test "a name that the words can't spell has no route" {
+test "a name that the words can't spell has no path" {
   var rng = random.new(1)
-  expect random_route("QQQQQQQQQQQQ", edit rng) is none
+  expect random_path("QQQQQQQQQQQQ", edit rng) is none
 }
 
 test "moving the name removes the old copy, and keeps the other words" {
   var rng = random.new(1)
   var design = hide_along(Design("RAJ"), [26, 32, 38]) else panic("no words")
   fill_bare_vines(edit design, edit rng)
-  route = finish("RAJ", [91]) else panic("no route from the wrist")
-  moved = hide_along(design, route) else panic("no words")
-  expect moved.verdict() == :hidden(route)
+  path = finish("RAJ", [91]) else panic("no path from the wrist")
+  moved = hide_along(design, path) else panic("no words")
+  expect moved.verdict() == :hidden(path)
   expect moved.planted[..5] == design.planted[..5]
 }
 
@@ -60,15 +60,15 @@ test "a word isn't taken from a finger to make a hiding place in the palm" {
 
 // The best decoys are full of the name's letters, so they're the words that a move may clash with.
 fn full_of_decoys(name: Name) -> Design {
-  var design = auntie.hide(name) else panic("no route for {name}")
+  var design = auntie.hide(name) else panic("no path for {name}")
   for vine in 0..hand.vine_count { auntie.plant_top_word(edit design, vine) }
   design
 }
 
-fn expect_no_needless_loss(design: Design, route: [Bead]) {
-  moved = hide_along(design, route) else panic("no words for {design.name}")
+fn expect_no_needless_loss(design: Design, path: [Bead]) {
+  moved = hide_along(design, path) else panic("no words for {design.name}")
   for vine, planted in design.planted {
-    expect moved.planted[vine] == planted or not could_have_stayed(design, moved, route, vine)
+    expect moved.planted[vine] == planted or not could_have_stayed(design, moved, path, vine)
   }
 }
 
@@ -77,11 +77,11 @@ test "a move loses no word that the page could have made room for" (seed: u32) {
   name = read_name(rng.choice(["Al", "Raj", "Anna", "Qasim", "Xavier"]) else panic("no names"))
   design = full_of_decoys(name)
   for _ in 0..4 {
-    expect_no_needless_loss(design, random_route(name, edit rng) else panic("no route for {name}"))
+    expect_no_needless_loss(design, random_path(name, edit rng) else panic("no path for {name}"))
   }
 }
 
-// Few moves need more than one of the route's words changed, so this draws many, bead by bead.
+// Few moves need more than one of the path's words changed, so this draws many, bead by bead.
 test "nor does any of hundreds of moves, of names whose letters are everywhere" {
   set_time_limit(120s)
   name = read_name(each("Aaron", "Anna", "Renee", "Tess", "Ererer"))
@@ -89,17 +89,17 @@ test "nor does any of hundreds of moves, of names whose letters are everywhere" 
   firsts = next_beads(name, [])
   var rng = random.new(1)
   for _ in 0..250 {
-    var route = Trail()
-    while route.size < name.size {
-      glowing = if route.is_empty() { copy firsts } else { next_beads(name, route) }
-      route.push(rng.choice(glowing) else panic("stuck at {route.size} letters"))
+    var path = Trail()
+    while path.size < name.size {
+      glowing = if path.is_empty() { copy firsts } else { next_beads(name, path) }
+      path.push(rng.choice(glowing) else panic("stuck at {path.size} letters"))
     }
 
-    expect_no_needless_loss(design, route)
+    expect_no_needless_loss(design, path)
   }
 }
 
-test "a dropped word stays on the route if it has the right letter" {
+test "a dropped word stays on the path if it has the right letter" {
   design = read_design("SAM------ESCORT-AFFAIR-MARMOT----------")
   moved = hide_along(design, [38, 32, 27]) else panic("no words")
   expect moved.verdict() == :hidden([38, 32, 27]) and moved.planted[6] == "AFFAIR"
@@ -112,8 +112,8 @@ test "the longest names are moved quickly, even if they repeat themselves" {
     name = read_name(typed)
     design = full_of_decoys(name)
     for _ in 0..10 {
-      route = random_route(name, edit rng) else panic("no route for {name}")
-      expect hide_along(design, route)?.is_hidden_along(route) == true
+      path = random_path(name, edit rng) else panic("no path for {name}")
+      expect hide_along(design, path)?.is_hidden_along(path) == true
     }
   }
 }

@@ -122,11 +122,11 @@ pub fn Picture.picked_copy(self) -> Trail? {
 }
 
 // A bare hand with the start of the name on it.
-pub fn sketch(name: Name, route: [Bead], offered: [Bead]) -> Picture {
+pub fn sketch(name: Name, path: [Bead], offered: [Bead]) -> Picture {
   var picture = unmarked(Design(name))
-  for i, bead in route { picture.letters[bead] = name[i] }
+  for i, bead in path { picture.letters[bead] = name[i] }
   for bead in offered { picture.marks[bead] = :offered }
-  picture.draw(route, :name)
+  picture.draw(path, :name)
   picture
 }
 

@@ -60,13 +60,13 @@ pub fn begin(name: Name) -> Bool {
   }
 
   var rng = new_rng()
-  if hiding.random_route(name, edit rng) is none { return false }
+  if hiding.random_path(name, edit rng) is none { return false }
   @screen = :tracing(name)
   true
 }
 
-pub fn hide_along(name: Name, route: [Bead]) {
-  if hiding.hide_along(desk.design_for(name) else Design(name), route) is some(moved) {
+pub fn hide_along(name: Name, path: [Bead]) {
+  if hiding.hide_along(desk.design_for(name) else Design(name), path) is some(moved) {
     open(moved)
   } else {
     toasts.show("No words were found for that path. Try another.", kind: :warning)
@@ -75,7 +75,7 @@ pub fn hide_along(name: Name, route: [Bead]) {
 
 pub fn hide_anywhere(name: Name) {
   var rng = new_rng()
-  hide_along(name, hiding.random_route(name, edit rng) else [])
+  hide_along(name, hiding.random_path(name, edit rng) else [])
 }
 
 pub fn stop_tracing(name: Name) {

@@ -4,6 +4,8 @@ import ./pattern { Bead, Pattern }
 // The letter of a bead whose vine has no word yet.
 pub const blank: u8 = '.'
 
+// Any beads, one after another. A trail that has the whole name on it, or is being picked for the
+// name, is called a path.
 pub type Trail = List<Bead>
 
 // A trail spells some text if it goes from bead to joined bead, never visits one twice, and meets

@@ -16,29 +16,29 @@ import ../trails { Trail }
 import ./rules_dialog { RulesLink }
 
 pub view Tracing(name: Name) {
-  var route = Trail()
-  live offered = hiding.next_beads(name, @route)
-  live letter = Char(name[@route.size])
+  var path = Trail()
+  live offered = hiding.next_beads(name, @path)
+  live letter = Char(name[@path.size])
   var attention = Attention<Bead>()
 
   fn add(bead: Bead) {
     if not @offered.has(bead) { return }
     @attention = Attention()
-    if @route.size + 1 < name.size {
-      @route.push(bead)
+    if @path.size + 1 < name.size {
+      @path.push(bead)
     } else {
-      studio.hide_along(name, @route + [bead])
+      studio.hide_along(name, @path + [bead])
     }
   }
 
   fn take_back() {
-    @route.pop()
+    @path.pop()
     @attention = Attention()
   }
 
-  <Board picture={picture.sketch(name, @route, @offered)}>
+  <Board picture={picture.sketch(name, @path, @offered)}>
     for bead in @offered {
-      if @route.is_empty() {
+      if @path.is_empty() {
         <g transform="translate({hand.points[bead].svg()})">
           <Dot shade={shade.for_lateness(reach.beads_before(bead))}/>
         </g>
@@ -57,9 +57,9 @@ pub view Tracing(name: Name) {
   <section class="panel tracing">
     <p class="eyebrow">"Step 1 of 3"</p>
     <h1>"Choose a hiding place"</h1>
-    <NameTiles name={name} lit={@route.size}/>
+    <NameTiles name={name} lit={@path.size}/>
     <p class="prompt" role="status">
-      if @route.is_empty() {
+      if @path.is_empty() {
         "Pick a glowing bead for the {@letter}."
       } else {
         "Now pick a glowing bead beside it for the {@letter}."
@@ -67,13 +67,13 @@ pub view Tracing(name: Name) {
     </p>
     <div class="lateness">
       <p role="status">
-        if (@route.first() else @attention.target()) is some(bead) {
+        if (@path.first() else @attention.target()) is some(bead) {
           "He reads {reach.beads_before(bead)} beads before this one, over six searches"
         } else {
           "The bigger and darker a bead’s dot, the more beads he reads before it."
         }
       </p>
-      if @route.is_empty() { <Key/> }
+      if @path.is_empty() { <Key/> }
     </div>
     <p>
       "The name can run either way along a vine, and has to cross the dots between two vines at "
@@ -91,7 +91,7 @@ pub view Tracing(name: Name) {
       <button class="primary" on.click={studio.hide_anywhere(name)}>
         <Icon name={icons.dices}/>"Choose for me"
       </button>
-      <button disabled={@route.is_empty()} on.click={take_back()}>
+      <button disabled={@path.is_empty()} on.click={take_back()}>
         <Icon name={icons.delete}/>"Take one back"
       </button>
       <button class="ghost" on.click={studio.stop_tracing(name)}>"Cancel"</button>
