@@ -3,6 +3,7 @@
 import random
 import ./choices
 import ./design { Design }
+import ./glowing
 import ./hiding
 import ./name { Name }
 import ./pattern { Vine }
@@ -12,7 +13,7 @@ pub fn hide(name: Name) -> Design? {
   claim if result is some(design) { design.has_no_dropped_word() }
 
   var rng = random.new(name.bytes.sum(letter => Int(letter)))
-  hiding.hide_along(Design(name), try hiding.random_path(name, edit rng))
+  hiding.hide_along(Design(name), try glowing.random_path(name, edit rng))
 }
 
 pub fn plant_top_word(edit design: Design, vine: Vine) {

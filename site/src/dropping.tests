@@ -4,6 +4,8 @@ import test_tabs { BrowserTab, css }
 import ./auntie
 import ./design { Design }
 import ./hand
+import ./filling
+import ./glowing
 import ./hiding
 import ./name { Name }
 import ./pattern { Bead }
@@ -116,9 +118,9 @@ fn expect_all_hidden(name: Name, path: [Bead]) {
     return
   }
 
-  glowing = hiding.next_beads(name, path)
-  expect not glowing.is_empty()
-  for bead in glowing { expect_all_hidden(name, path + [bead]) }
+  offered = glowing.next_beads(name, path)
+  expect not offered.is_empty()
+  for bead in offered { expect_all_hidden(name, path + [bead]) }
 }
 
 test "every glowing bead leads to a hidden name, for names that dropped words used to serve" {
@@ -136,7 +138,7 @@ test "filling at random never picks a dropped word" {
   var rng = random.new(1)
   for _ in 0..200 {
     var design = read_design(faisal)
-    hiding.fill_bare_vines(edit design, edit rng)
+    filling.fill_bare_vines(edit design, edit rng)
     expect design.bare_count() == 0 and design.verdict() is :hidden(_)
     expect dropped_in(design) == []
   }
@@ -149,7 +151,7 @@ test "filling an old design, or moving its name, keeps its dropped word and adds
   expect dropped_on(tab) == ["AFFAIR"]
 
   var rng = random.new(1)
-  path = hiding.random_path("FAISAL", edit rng) else panic("no path")
+  path = glowing.random_path("FAISAL", edit rng) else panic("no path")
   expect path.all(bead => hand.layout.vine_of[bead] != 2)
   moved = hiding.hide_along(read_design(old_faisal), path) else panic("no words")
   expect moved.verdict() == :hidden(path) and moved.planted[2] == "AFFAIR"

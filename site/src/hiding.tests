@@ -1,7 +1,11 @@
+import random
 import ./auntie
-import ./name { read_name }
+import ./filling { fill_bare_vines }
+import ./glowing { next_beads, random_path }
+import ./name { Name, read_name }
 import ./plain_move { could_have_stayed }
 import ./puzzles { read_design }
+import ./trails { Trail }
 
 const names = [
   "Jo", "Al", "Raj", "Bob", "Anna", "Nitin", "Zain", "Qasim", "Aaron", "Xavier", "Tariq", "Rose",
@@ -20,34 +24,13 @@ test "all sorts of names can be hidden, and the rest of the hand filled round th
   expect path.map(bead => design.letters()[bead]) == name.bytes
 }
 
-test "taking any bead that's offered always leads to a hidden name" {
-  name = read_name(each("Jo", "Anna", "Qasim", "Siddharth"))
-  var rng = random.new(each(1, 2)), path = Trail()
-  while path.size < name.size {
-    path.push(rng.choice(next_beads(name, path)) else panic("stuck at {path.size} letters"))
-  }
-
-  expect hide_along(Design(name), path) is not none
-}
-
-test "a path along just one vine isn't offered" {
-  // Beads 4 to 9 are the index finger, where only the last one touches another vine.
-  expect next_beads("MARK", [4]).is_empty()
-  expect hide_along(Design("MARK"), [4, 5, 6, 7]) is none
-}
-
-test "a name that the words can't spell has no path" {
-  var rng = random.new(1)
-  expect random_path("QQQQQQQQQQQQ", edit rng) is none
-}
-
 test "moving the name removes the old copy, and keeps the other words" {
   var rng = random.new(1)
   var design = hide_along(Design("RAJ"), [26, 32, 38]) else panic("no words")
   fill_bare_vines(edit design, edit rng)
-  path = finish("RAJ", [91]) else panic("no path from the wrist")
-  moved = hide_along(design, path) else panic("no words")
-  expect moved.verdict() == :hidden(path)
+  from_the_wrist: Trail = [91, 86, 79]
+  moved = hide_along(design, from_the_wrist) else panic("no words")
+  expect moved.verdict() == :hidden(from_the_wrist)
   expect moved.planted[..5] == design.planted[..5]
 }
 
@@ -91,8 +74,8 @@ test "nor does any of hundreds of moves, of names whose letters are everywhere" 
   for _ in 0..250 {
     var path = Trail()
     while path.size < name.size {
-      glowing = if path.is_empty() { copy firsts } else { next_beads(name, path) }
-      path.push(rng.choice(glowing) else panic("stuck at {path.size} letters"))
+      offered = if path.is_empty() { copy firsts } else { next_beads(name, path) }
+      path.push(rng.choice(offered) else panic("stuck at {path.size} letters"))
     }
 
     expect_no_needless_loss(design, path)
@@ -116,23 +99,4 @@ test "the longest names are moved quickly, even if they repeat themselves" {
       expect hide_along(design, path)?.is_hidden_along(path) == true
     }
   }
-}
-
-// The page is frozen until these are found. They share one run, so that a slow search overruns it.
-test "the glowing beads are found quickly for names that repeat themselves" {
-  expect next_beads("ANANTHANARAY", []).size == 74
-  for first in ["A", "E", "I", "O"] {
-    for second in ["A", "B", "E", "L", "N", "R", "S", "T"] {
-      expect not next_beads(read_name((first + second).repeat(6)), []).is_empty()
-    }
-  }
-}
-
-test "a bead that would work may not glow, as the README's Limits say" {
-  design = read_design("ANANTHARAMAN-----PLAZA-NOUGAT-MAHOUT-RANDOM-STREAM---PROVEN-NURSE-----")
-  :hidden(path) = design.verdict() else panic("the name isn't hidden")
-  glowing = next_beads(design.name, [])
-  expect hand.bead_label(path[0]) == "Swirl 1, bead 5"
-  expect glowing.size == 74 and not glowing.has(path[0])
-  expect next_beads("AAAAAAAAAAAA", []).size == 59
 }

@@ -4,6 +4,8 @@ import ./auntie
 import ./code
 import ./design { Design }
 import ./hand
+import ./filling
+import ./glowing
 import ./hiding
 import ./name { Name }
 import ./puzzle { Puzzle }
@@ -31,9 +33,9 @@ const names: List<Name> = ["JO", "SAM", "ANNA", "AARON", "NITIN", "MOHAMMED", "M
 // A name is hidden anywhere, with a good decoy on one vine and random words on the rest.
 pub fn random_puzzle(edit rng: Rng) -> Puzzle {
   name = names[rng.below(names.size)]
-  path = hiding.random_path(name, edit rng) else panic("no path for {name}")
+  path = glowing.random_path(name, edit rng) else panic("no path for {name}")
   var design = hiding.hide_along(Design(name), path) else panic("no words for {name}")
-  hiding.fill_bare_vines(edit design, edit rng)
+  filling.fill_bare_vines(edit design, edit rng)
   auntie.plant_top_word(edit design, Size(rng.below(hand.vine_count)))
   puzzle.from_design(design) else panic("the design for {name} breaks a rule")
 }

@@ -3,6 +3,8 @@ import random { Rng }
 import widgets/toasts
 import ./design { Design }
 import ./desk
+import ./filling
+import ./glowing
 import ./hiding
 import ./history
 import ./last_time
@@ -60,7 +62,7 @@ pub fn begin(name: Name) -> Bool {
   }
 
   var rng = new_rng()
-  if hiding.random_path(name, edit rng) is none { return false }
+  if glowing.random_path(name, edit rng) is none { return false }
   @screen = :tracing(name)
   true
 }
@@ -75,7 +77,7 @@ pub fn hide_along(name: Name, path: [Bead]) {
 
 pub fn hide_anywhere(name: Name) {
   var rng = new_rng()
-  hide_along(name, hiding.random_path(name, edit rng) else [])
+  hide_along(name, glowing.random_path(name, edit rng) else [])
 }
 
 pub fn stop_tracing(name: Name) {
@@ -111,7 +113,7 @@ pub fn clear(vine: Vine) {
 pub fn fill_bare_vines() {
   var design = copy (@current else return)
   var rng = new_rng()
-  hiding.fill_bare_vines(edit design, edit rng)
+  filling.fill_bare_vines(edit design, edit rng)
   replace_design(design)
 }
 

@@ -4,7 +4,7 @@ import ../attention { Attention }
 import ../board { Board }
 import ../desk
 import ../hand
-import ../hiding
+import ../glowing
 import ../name { Name }
 import ../parts { BeadButton, NameTiles }
 import ../pattern { Bead }
@@ -17,7 +17,7 @@ import ./rules_dialog { RulesLink }
 
 pub view Tracing(name: Name) {
   var path = Trail()
-  live offered = hiding.next_beads(name, @path)
+  live offered = glowing.next_beads(name, @path)
   live letter = Char(name[@path.size])
   var attention = Attention<Bead>()
 
