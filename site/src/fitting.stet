@@ -1,21 +1,27 @@
 // Picks a word for each vine from its options, so that the name appears along just one path.
+// Words clash if two vines have the same one, or if they make an extra copy of the name.
 import ./design { Design, fits }
 import ./hand
 import ./name { Name }
 import ./pattern { Bead, Vine }
 import ./verdict { is_same_path }
 
-// The words that each vine may have, with the favorite first. A vine that has none is left bare.
-pub type Options = List<List<Text>>
+// The words that a vine may have, with the favorite first.
+pub type Words = List<Text> where it.size >= 1
+
+// There's one for each vine. It's none if the vine needs no word, and that vine is left bare.
+pub type Options = List<Words?>
 
 // One way to end a clash, which is to give this vine one of these words.
-data WayOut { vine: Vine, words: List<Text> }
+data WayOut { vine: Vine, words: Words }
 
 type Outcome = solved(Design) | clashed(List<WayOut>)
 
 pub spec fn all_fit(options: Options) -> Bool {
-  options.size == hand.vine_count and every vine, words in options {
-    every word in words { fits(word, vine) }
+  options.size == hand.vine_count and every vine, allowed in options {
+    if allowed is some(words) {
+      every word in words { fits(word, vine) }
+    }
   }
 }
 
@@ -25,17 +31,17 @@ pub spec fn has_one_of(design: Design, vine: Vine, words: [Text]) -> Bool {
 
 // The design hides the name along the path, and has one of the options wherever there are any.
 pub spec fn solves(design: Design, name: Name, path: [Bead], options: Options) -> Bool {
-  design.name == name
-    and design.is_hidden_along(path)
-    and every vine, words in options { words.is_empty() or has_one_of(design, vine, words) }
+  design.name == name and design.is_hidden_along(path) and every vine, allowed in options {
+    if allowed is some(words) { has_one_of(design, vine, words) }
+  }
 }
 
 spec fn adds_nothing(design: Design, options: Options) -> Bool {
-  every vine, words in options { not words.is_empty() or design.planted[vine] is none }
+  every vine, allowed in options { allowed is not none or design.planted[vine] is none }
 }
 
 spec fn narrows(way: WayOut, options: Options) -> Bool {
-  way.vine < options.size and every word in way.words { options[way.vine].has(word) }
+  options.get(way.vine) is some(some(words)) and every word in way.words { words.has(word) }
 }
 
 // No solution is missed by trying just these.
@@ -48,12 +54,13 @@ spec fn are_only_ways(ways: [WayOut], name: Name, path: [Bead], options: Options
 }
 
 // Finds a solution that keeps each of the player's words that can stay along with those before it.
-// A word may stay if it's among its vine's options, or if that vine has none.
 pub fn fit_keeping(players: Design, path: [Bead], options: Options) -> Design? {
   proved require all_fit(options)
   claim if result is some(best) {
     solves(best, players.name, path, options) and every vine, word in best.planted {
-      word is none or word == players.planted[vine] or has_one_of(best, vine, options[vine])
+      word is none
+        or word == players.planted[vine]
+        or (options[vine] is some(words) and has_one_of(best, vine, words))
     }
   }
 
@@ -70,11 +77,12 @@ pub fn fit_keeping(players: Design, path: [Bead], options: Options) -> Design? {
     invariant all_fit(settled)
       and solves(best, players.name, path, settled)
       and adds_nothing(best, settled)
-    invariant every at, words in settled {
-      words == options[at]
+    invariant every at, allowed in settled {
+      allowed == options[at]
         or (at < vine
-          and is_settled(words, players.planted[at])
-          and (options[at].is_empty() or options[at].has(words[0])))
+          and is_settled(allowed, players.planted[at])
+          and players.planted[at] is some(word)
+          and may_stay(word, options[at]))
     }
 
     // A word that didn't stay is in no solution that's left.
@@ -89,7 +97,7 @@ pub fn fit_keeping(players: Design, path: [Bead], options: Options) -> Design? {
     }
 
     word = planted else continue
-    if not options[vine].is_empty() and not options[vine].has(word) { continue }
+    if not may_stay(word, options[vine]) { continue }
     var wanted = settled
     wanted[vine] = [word]
     best = fit(players.name, path, wanted) else continue
@@ -99,9 +107,12 @@ pub fn fit_keeping(players: Design, path: [Bead], options: Options) -> Design? {
   best
 }
 
+// A player's word may stay if it's among its vine's options, or if that vine needs no word.
+fn may_stay(word: Text, allowed: Words?) -> Bool { allowed?.has(word) else true }
+
 // The planted word is the only option left.
-spec fn is_settled(words: [Text], planted: Text?) -> Bool {
-  words.size == 1 and planted == words[0]
+spec fn is_settled(allowed: Words?, planted: Text?) -> Bool {
+  allowed is some(words) and words.size == 1 and planted == words[0]
 }
 
 // Tries the favorites, and if they clash, each way out of that clash. Every option has to have the
@@ -125,7 +136,6 @@ fn fit(name: Name, path: [Bead], options: Options) -> Design? {
       }
     }
 
-    if way.words.is_empty() { continue }
     var narrowed = options
     narrowed[way.vine] = way.words
     if fit(name, path, narrowed) is some(design) { return design }
@@ -142,12 +152,12 @@ fn try_favorites(name: Name, path: [Bead], options: Options) -> Outcome {
   }
 
   var favorites = Design(name)
-  for vine, words in options {
+  for vine, allowed in options {
     invariant every at, planted in favorites.planted {
-      planted == if at < vine { options[at].first() } else { none }
+      planted == if at < vine and options[at] is some(words) { some(words[0]) } else { none }
     }
 
-    word = words.first() else continue
+    word = (allowed else continue)[0]
     if favorites.planted.find(word) is some(other) {
       return :clashed(ways_to_part(name, path, options, word, other, vine))
     }
@@ -179,13 +189,13 @@ fn ways_to_part(
   second: Vine,
 ) -> List<WayOut> {
   proved require all_fit(options) and first < second < hand.vine_count
-  proved require not options[first].is_empty() and not options[second].is_empty()
+  proved require options[first] is not none and options[second] is not none
   claim are_only_ways(result, name, path, options)
 
-  [
-    WayOut { vine: second, words: options[second].filter(other => other != word) },
-    WayOut { vine: first, words: options[first].filter(other => other != word) },
-  ]
+  var ways = List<WayOut>()
+  if way_out(options, second, other => other != word) is some(way) { ways.push(way) }
+  if way_out(options, first, other => other != word) is some(way) { ways.push(way) }
+  ways
 }
 
 // A copy goes once any of its beads has another letter.
@@ -205,18 +215,19 @@ fn ways_to_break(favorites: Design, extra: [Bead], path: [Bead], options: Option
     }
 
     vine = hand.layout.vine_of[bead]
-    words = options[vine].filter(word => word[bead - hand.first_beads[vine]] != name[i])
+    found = way_out(options, vine, word => word[bead - hand.first_beads[vine]] != name[i])
     proof design.letter_is_from_word(favorites, bead, i)
-    prove not options[vine].is_empty()
+    prove options[vine] is not none
     prove every other: Design {
       if solves(other, name, path, options) {
-        has_one_of(other, vine, words) or other.letters()[bead] == name[i]
+        (found is some(way) and has_one_of(other, vine, way.words))
+          or other.letters()[bead] == name[i]
       }
     } by {
       if other.name == name { design.letter_is_from_word(other, bead, i) }
     }
 
-    if not words.is_empty() { ways.push(WayOut { vine, words }) }
+    if found is some(way) { ways.push(way) }
   }
 
   prove every other: Design {
@@ -224,4 +235,10 @@ fn ways_to_break(favorites: Design, extra: [Bead], path: [Bead], options: Option
   }
 
   ways
+}
+
+// Narrows a vine to the words that would end a clash. If none would, that vine is no way out.
+fn way_out(options: Options, vine: Vine, ends_clash: fn(Text) -> Bool) -> WayOut? {
+  allowed = try options[vine]
+  WayOut { vine, words: try Words.of(allowed.filter(ends_clash)) }
 }

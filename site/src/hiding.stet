@@ -3,11 +3,10 @@
 // Two searches find the words. path_words' quick pick ignores the player's words, and is the one
 // that made the path's beads glow. fitting's full search then works round the player's words.
 import ./design { Design, fits }
-import ./fitting { Options, all_fit, has_one_of, solves }
+import ./fitting { Options, Words, all_fit, has_one_of, solves }
 import ./hand
 import ./path_words { has_pins, is_needed, meets }
 import ./pattern { Bead, Vine }
-import ./verdict { is_same_path }
 import ./words
 
 // This is one way that the move could have gone, with any words that the page is allowed to pick.
@@ -17,12 +16,10 @@ spec fn is_fair_move(moved: Design, design: Design, path: [Bead]) -> Bool {
 
 // Hides the name along a path, and keeps each of the design's words that can stay.
 pub fn hide_along(design: Design, path: [Bead]) -> Design? {
+  // There's just one copy, and its letters are on the beads in the order that they were picked.
   claim if result is some(moved) {
-    moved.name == design.name and moved.verdict() is :hidden(only) and is_same_path(only, path)
+    moved.name == design.name and moved.verdict() is :hidden(_) and moved.has_copy(path)
   }
-
-  // The first bead that was picked gets the first letter, and so on.
-  claim if result is some(moved) { moved.has_copy(path) }
 
   // No other choice of words keeps all those that stayed, and one more.
   claim if result is some(moved) {
@@ -48,8 +45,10 @@ pub fn hide_along(design: Design, path: [Bead]) -> Design? {
 fn options_for(design: Design, path: [Bead], quick: Design) -> Options {
   proved require quick.has_no_dropped_word()
   claim all_fit(result)
-  claim every vine, listed in result {
-    every word in listed { not words.dropped.has(word) or design.planted[vine] == word }
+  claim every vine, allowed in result {
+    if allowed is some(listed) {
+      every word in listed { not words.dropped.has(word) or design.planted[vine] == word }
+    }
   }
 
   claim every moved: Design {
@@ -59,18 +58,22 @@ fn options_for(design: Design, path: [Bead], quick: Design) -> Options {
   List.filled_by(hand.vine_count, vine => options_on(design, path, quick, vine))
 }
 
-fn options_on(design: Design, path: [Bead], quick: Design, vine: Vine) -> List<Text> {
+fn options_on(design: Design, path: [Bead], quick: Design, vine: Vine) -> Words? {
   proved require quick.has_no_dropped_word() and vine < hand.vine_count
-  claim every word in result {
-    fits(word, vine) and (not words.dropped.has(word) or design.planted[vine] == word)
+  claim if result is some(listed) {
+    every word in listed {
+      fits(word, vine) and (not words.dropped.has(word) or design.planted[vine] == word)
+    }
   }
 
-  claim result.is_empty() or every moved: Design {
-    if is_fair_move(moved, design, path) { has_one_of(moved, vine, result) }
+  claim if result is some(listed) {
+    every moved: Design {
+      if is_fair_move(moved, design, path) { has_one_of(moved, vine, listed) }
+    }
   }
 
   pins = path_words.pins_on(design.name, path, vine)
-  if pins.is_empty() { return [] }
+  if pins.is_empty() { return none }
   prove every moved: Design {
     if is_fair_move(moved, design, path) {
       is_needed(pins[0], design.name, path, vine)
@@ -82,6 +85,6 @@ fn options_on(design: Design, path: [Bead], quick: Design, vine: Vine) -> List<T
   // The quick pick's word is the favorite, and the player's own comes next.
   var listed = path_words.all_for(design.name, path, vine)
   if design.planted[vine] is some(own) and meets(own, pins) { listed.insert(0, own) }
-  if quick.planted[vine] is some(picked) { listed.insert(0, picked) }
+  listed.insert(0, quick.planted[vine] else panic("the quick pick left the path bare"))
   listed
 }
