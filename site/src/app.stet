@@ -7,7 +7,6 @@ import ./drafts
 import ./last_time
 import ./screens/designing { Designing }
 import ./screens/hunt { Hunt }
-import ./screens/result { Result }
 import ./screens/seeking { Seeking }
 import ./screens/tracing { Tracing }
 import ./screens/welcome { Welcome }
@@ -51,22 +50,9 @@ view Page() {
     match (studio.screen, studio.current) {
       (:tracing(name), _) => <Tracing name={name}/>
       (:designing(vine), some(design)) => <Designing design={design} first_vine={vine}/>
-      (:hunting(puzzle), _) => <Hunt
-        puzzle={puzzle}
-        eyebrow="Step 3 of 3"
-        leave_label="Back to the design"
-        can_change={true}
-        on.leave={studio.show(:designing(value))}
-      >
-        <Result finished={puzzle}/>
-      </Hunt>
+      (:hunting(puzzle), _) => <Hunt puzzle={puzzle} owner={:player}/>
       (:seeking(puzzle), _) => <Seeking puzzle={puzzle}/>
-      (:watching(puzzle), _) => <Hunt
-        puzzle={puzzle}
-        eyebrow="Hidden in the Henna"
-        leave_label="Hide a name of your own"
-        on.leave={studio.go_home()}
-      ></Hunt>
+      (:watching(puzzle), _) => <Hunt puzzle={puzzle} owner={:someone_else}/>
       else => <Welcome/>
     }
     <dialog.ConfirmDialog/>

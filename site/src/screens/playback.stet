@@ -1,7 +1,16 @@
-// The pieces for playing back the groom's steps, whether all of them or one detour.
+// Plays back the groom's steps, and has the pieces that show them. Each screen sets those out in its
+// own order, and says what happens at the end.
 import icons { Icon }
+import ../board { Board }
+import ../detours { Detour }
 import ../groom { Step }
 import ../hand
+import ../parts { NameTiles }
+import ../picture
+import ../puzzle { Puzzle }
+import ../replay
+
+pub type Stretch = all_searches | one_detour(Detour)
 
 table Pace | label: Str | step_time: Duration {
   slow     | "Slow"     | 400ms
@@ -9,13 +18,89 @@ table Pace | label: Str | step_time: Duration {
   flying   | "Flying"   | 16ms
 }
 
-// He stays this long where there's something to take in, such as on the name.
+// He stays this long where there's something to take in.
 pub const lingering_time = 1200ms
 
+// The choice carries over from one playback to the next.
 var pace = Pace.brisk
-pub live step_time = @pace.step_time
 
-pub fn narrate(name: Str, latest: Step?) -> Text {
+// Moves through a stretch by itself, and stops on its last step. `played` counts from the start of
+// the first search, whichever stretch this is.
+pub helper playhead(puzzle: Puzzle, stretch: Stretch) {
+  pub live attempts = puzzle.attempts()
+  pub live total = Size(replay.total_steps(@attempts))
+  pub live first: Size = match stretch {
+    :all_searches => 0
+    :one_detour(detour) => replay.played_at(@attempts, detour)
+  }
+
+  pub live last: Size = match stretch {
+    :all_searches => @total
+    :one_detour(detour) => @first + detour.beads.size
+  }
+
+  pub var played: Size = @first
+  pub var is_paused = false
+  pub live is_at_end = @played >= @last
+
+  // These are just the steps of the search that he's on.
+  pub live steps = replay.current_steps(@attempts, @played)
+
+  // He lingers on the name after each search, and at the start of a detour, which can be very short.
+  live is_lingering = match stretch {
+    :all_searches => @steps.last()?.trail.size == puzzle.path.size
+    :one_detour(_) => @played == @first
+  }
+
+  task play {
+    run while not @is_paused and not @is_at_end
+
+    loop {
+      await sleep(if @is_lingering { lingering_time } else { @pace.step_time })
+      @played = min(@played + 1, @last)
+    }
+  }
+
+  pub fn toggle_pause() { @is_paused = not @is_paused }
+
+  pub fn pause_at(step: Size) {
+    @played = step
+    @is_paused = true
+  }
+
+  pub fn skip_to_end() { @played = @last }
+}
+
+// The hand as he knows it, with him on it. Once he has finished, it shows the name in his place.
+pub view SearchedHand(puzzle: Puzzle, playing: playhead, has_finished: Bool = false) {
+  <Board
+    picture={
+      if has_finished {
+        picture.searched(puzzle, playing.played)
+      } else {
+        picture.searching(puzzle, playing.steps, playing.played)
+      }
+    }
+  >
+    if not has_finished {
+      <Groom bead={playing.steps.last()?.bead else hand.starts[0].round[0]}/>
+    }
+  </Board>
+}
+
+// The letters that he has traced, and what he's doing.
+pub view Narration(name: Str, playing: playhead, has_finished: Bool = false) {
+  <NameTiles name={name} lit={playing.steps.last()?.trail.size else 0}/>
+  <p class="prompt">
+    if has_finished {
+      "The darker the henna, the deeper the love."
+    } else {
+      {narrate(name, playing.steps.last())}
+    }
+  </p>
+}
+
+fn narrate(name: Str, latest: Step?) -> Text {
   step = latest else return "He knows the name, and nothing else."
   traced = name[..step.trail.size]
   if traced == name { return "Found it! Now he forgets, and starts again." }
@@ -27,14 +112,25 @@ pub fn narrate(name: Str, latest: Step?) -> Text {
   }
 }
 
-pub view Controls(edit is_paused: Bool, on.skip) {
+pub view Slider(playing: playhead) {
+  <input
+    type="range"
+    aria-label="Steps played"
+    min={playing.first}
+    max={playing.last}
+    value={playing.played}
+    on.input={playing.pause_at(value)}
+  />
+}
+
+pub view Controls(playing: playhead, on.skip) {
   <div class="controls">
     <button
       class="icon"
-      aria-label={if @is_paused { "Play" } else { "Pause" }}
-      on.click={@is_paused = not @is_paused}
+      aria-label={if playing.is_paused { "Play" } else { "Pause" }}
+      on.click={playing.toggle_pause()}
     >
-      <Icon name={if @is_paused { icons.play } else { icons.pause }}/>
+      <Icon name={if playing.is_paused { icons.play } else { icons.pause }}/>
     </button>
     <div class="segmented" role="group" aria-label="Pace">
       for choice in Pace.all {
@@ -53,7 +149,7 @@ pub view Controls(edit is_paused: Bool, on.skip) {
 }
 
 // A ring round the bead that he's on, under a wedding turban.
-pub view Groom(bead: Size) {
+view Groom(bead: Size) {
   <g
     class="groom"
     aria-hidden="true"
