@@ -1,6 +1,13 @@
 @import "stet/look";
+
+/* Several screens use these. */
 @import "./styles/board.css";
 @import "./styles/panel.css";
+@import "./styles/parts.css";
+@import "./styles/playback.css";
+
+/* Each of these is for one screen. */
+@import "./styles/welcome.css";
 @import "./styles/tracing.css";
 @import "./styles/designing.css";
 @import "./styles/hunt.css";
@@ -15,12 +22,22 @@
   --radius: 10px;
   --silk: #0b3b37;
   --paper: #fff8ec;
+  --cream: #f7ead2;
+  --tan: #c98a4b;
+  --henna: #b04a12;
+  --dark-henna: #5c1d08;
+  --darkest-henna: #3a0c06;
+  --ink: #3a1405;
+  --glow: #fffbe0;
+  --glow-edge: #e08a00;
   --gold: #ffc93c;
   --teal: #0c7a70;
   --pink: #d6166b;
+  --dark-pink: #6d0a36;
+  --pale-pink: #fde3ec;
   --secondary: light-dark(#f7e8cc, #3a2c1e);
-  --accent: light-dark(#f7ead2, #3a2c1e);
-  --muted: light-dark(#f7ead2, #3a2c1e);
+  --accent: light-dark(var(--cream), #3a2c1e);
+  --muted: light-dark(var(--cream), #3a2c1e);
 }
 
 body {

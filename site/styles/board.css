@@ -5,7 +5,7 @@
   display: block;
   width: 100%;
   height: 100%;
-  color: color-mix(in oklab, #b04a12, #2a0806 calc(var(--stain) * 100%));
+  color: color-mix(in oklab, var(--henna), #2a0806 calc(var(--stain) * 100%));
   stroke-linecap: round;
   stroke-linejoin: round;
   user-select: none;
@@ -31,11 +31,11 @@
 .bead circle { fill: currentColor; stroke: currentColor; stroke-width: 2; transition: fill 0.2s, scale 0.2s }
 .bead text { fill: #fff1d9; font: 700 22px var(--font-heading); text-anchor: middle }
 .bead.is-bare circle { fill: #f9dcb8; scale: 0.74; stroke-width: 3.5 }
-.bead.is-offered circle { fill: #fffbe0; scale: 0.88; stroke: #e08a00; stroke-width: 3.5; filter: drop-shadow(0 0 5px #fff) }
+.bead.is-offered circle { fill: var(--glow); scale: 0.88; stroke: var(--glow-edge); stroke-width: 3.5; filter: drop-shadow(0 0 5px #fff) }
 .bead.is-unread circle { fill: #f3cfa4 }
 .bead.is-unread text { fill: currentColor; opacity: 0.35 }
 .bead.is-name circle { fill: var(--gold) }
-.bead.is-name text { fill: #3a1405 }
+.bead.is-name text { fill: var(--ink) }
 .bead.is-decoy circle { fill: var(--teal) }
 .bead.is-repeat circle { fill: var(--pink) }
 .bead:is(.is-opening, .is-detour) circle { fill: var(--teal); stroke: none }
@@ -43,19 +43,19 @@
 .bead.is-opening .frame { fill: var(--teal); stroke: #fff; stroke-width: 4 }
 
 .trail { fill: none; stroke-width: 10 }
-.trail.is-name { stroke: var(--gold); filter: drop-shadow(0 0 1.5px #3a1405) }
+.trail.is-name { stroke: var(--gold); filter: drop-shadow(0 0 1.5px var(--ink)) }
 .trail.is-decoy { stroke: var(--teal); stroke-width: 8 }
 .trail.is-repeat { stroke: var(--pink) }
 
 /* While one copy is picked out, the others are pale, with thin and broken lines. */
 .has-picked-copy .bead.is-repeat circle { fill: #f9c4d8; stroke: var(--pink); stroke-dasharray: 4 5 }
-.has-picked-copy .bead.is-repeat text { fill: #6d0a36 }
+.has-picked-copy .bead.is-repeat text { fill: var(--dark-pink) }
 .has-picked-copy .trail.is-repeat { stroke: #f08ab4; stroke-width: 5; stroke-dasharray: 1 7 }
 .has-picked-copy .trail.is-decoy { opacity: 0.25 }
-.bead.is-picked_copy circle { fill: #6d0a36; stroke: #fff; stroke-width: 3 }
-.trail.is-picked_copy { stroke: #6d0a36; stroke-width: 13; filter: drop-shadow(0 0 2px #fff) drop-shadow(0 0 1px #fff) }
-.place circle { fill: #fff; stroke: #6d0a36; stroke-width: 1.5 }
-.place text { fill: #6d0a36; font: 700 17px var(--font-sans); letter-spacing: -1px; text-anchor: middle }
+.bead.is-picked_copy circle { fill: var(--dark-pink); stroke: #fff; stroke-width: 3 }
+.trail.is-picked_copy { stroke: var(--dark-pink); stroke-width: 13; filter: drop-shadow(0 0 2px #fff) drop-shadow(0 0 1px #fff) }
+.place circle { fill: #fff; stroke: var(--dark-pink); stroke-width: 1.5 }
+.place text { fill: var(--dark-pink); font: 700 17px var(--font-sans); letter-spacing: -1px; text-anchor: middle }
 
 .bead-button { fill: transparent; cursor: pointer; outline: none }
 .bead-button:focus-visible { stroke: var(--teal); stroke-width: 4 }

@@ -1,11 +1,7 @@
 .designing { gap: 0.7rem; height: min(100dvh - 2.5rem, 54rem); padding: 1.5rem }
-.panel header { display: flex; gap: 0.15rem; align-items: center }
-.panel header :is(h1, h2) { flex: 1; margin: 0 }
-.panel footer { display: grid; gap: 0.5rem }
-.links { display: flex; flex-wrap: wrap; gap: 0.25rem 1.25rem; justify-content: center; font-size: 0.875rem }
 
-.verdict { display: flex; flex-wrap: wrap; gap: 0.2rem 1rem; padding: 0.55rem 0.8rem; border-radius: var(--radius); background: #f7ead2 }
-.verdict.is-wrong { background: #fde3ec; color: #6d0a36 }
+.verdict { display: flex; flex-wrap: wrap; gap: 0.2rem 1rem; padding: 0.55rem 0.8rem; border-radius: var(--radius); background: var(--cream) }
+.verdict.is-wrong { background: var(--pale-pink); color: var(--dark-pink) }
 .verdict p { margin: 0 }
 .verdict ol { width: 100%; margin: 0; padding: 0 }
 /* Three and a half lines show, so that the list looks cut off too. */
@@ -14,13 +10,7 @@
 .more-copies { display: flex; gap: 0.3rem; align-items: center; font-size: 0.8125rem; font-weight: 600 }
 
 .copy-number { flex: none; margin-left: -2.15rem; box-sizing: border-box; min-width: 1.7rem; height: 1.7rem; padding: 0 0.2rem; border: 1.5px solid var(--pink); border-radius: 1rem; background: #fff; color: inherit; font-weight: 700; text-align: center; cursor: pointer; outline-offset: 0 }
-.copy-number[aria-pressed="true"] { border-color: #6d0a36; background: #6d0a36; color: #fff }
-
-/* A dot in the color that the hand uses, and then what it means. */
-.key { display: flex; gap: 0.45rem; align-items: center; margin: 0 }
-.key i { flex: none; width: 0.8rem; height: 0.8rem; border: 1px solid #8a3a0e; border-radius: 50% }
-.key .is-name { background: var(--gold) }
-.key .is-decoy { background: var(--teal) }
+.copy-number[aria-pressed="true"] { border-color: var(--dark-pink); background: var(--dark-pink); color: #fff }
 
 .panel > .picker { display: flex; flex: 1; flex-direction: column; gap: 0.4rem; min-height: 13rem }
 .picker h2 { font-size: 1.15rem }
@@ -35,11 +25,10 @@
 .words [role="option"][aria-selected="true"] { background: var(--accent) }
 
 .choice { display: flex; flex: 1; gap: 0.4rem; align-items: center; align-self: stretch; padding: 0.35rem 0.6rem; cursor: pointer }
-.word { color: #5c1d08; font: 700 1.05rem var(--font-heading); letter-spacing: 0.08em }
 .effects { display: flex; flex-wrap: wrap; gap: 0.25rem; justify-content: end; margin-left: auto; font-size: 0.75rem; font-weight: 600 }
 .lure, .harm { padding: 0.05rem 0.45rem; border-radius: 1rem }
 .lure { background: #d5eee7; color: #07524b }
-.harm { background: #fde3ec; color: #8f0c46 }
+.harm { background: var(--pale-pink); color: #8f0c46 }
 
 @media (max-width: 860px) {
   .designing { height: auto }

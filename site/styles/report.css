@@ -3,10 +3,10 @@
 .report .score strong { font-size: 1.75rem }
 
 /* It's as tall with nothing picked, so that the list doesn't move under the pointer. */
-.picked { display: grid; gap: 0.4rem; align-content: center; min-height: 7.6rem; padding: 0.6rem 0.9rem; border-radius: var(--radius); background: #f7ead2 }
+.picked { display: grid; gap: 0.4rem; align-content: center; min-height: 7.6rem; padding: 0.6rem 0.9rem; border-radius: var(--radius); background: var(--cream) }
 .picked h2 { margin: 0 0 0.2rem; font-size: 1.1rem }
 .picked .row { --gap: 0.4rem }
-.picked button { padding-inline: 0.55rem; border: 1px solid #c98a4b; background: var(--paper) }
+.picked button { padding-inline: 0.55rem; border: 1px solid var(--tan); background: var(--paper) }
 .picked p { margin: 0 }
 .picked .legend { flex-wrap: wrap; gap: 0 1rem; color: inherit }
 .key .is-opening { border: none; border-radius: 2px; background: var(--teal) }
@@ -27,16 +27,16 @@
 .is-shaded .ornaments { opacity: 0.35 }
 :is(.stem, .bead.is-plain, .swatch)[data-shade="faint"] { color: #fff6e6 }
 :is(.stem, .bead.is-plain, .swatch)[data-shade="light"] { color: #eeac68 }
-:is(.stem, .bead.is-plain, .swatch)[data-shade="deep"] { color: #b04a12 }
-:is(.stem, .bead.is-plain, .swatch)[data-shade="darkest"] { color: #3a0c06 }
-.stem[data-shade="faint"] { stroke: #b04a12; stroke-width: 3 }
+:is(.stem, .bead.is-plain, .swatch)[data-shade="deep"] { color: var(--henna) }
+:is(.stem, .bead.is-plain, .swatch)[data-shade="darkest"] { color: var(--darkest-henna) }
+.stem[data-shade="faint"] { stroke: var(--henna); stroke-width: 3 }
 .stem[data-shade="light"] { stroke: #c9772f; stroke-width: 12 }
 .stem[data-shade="deep"] { stroke-width: 26 }
 .stem[data-shade="darkest"] { stroke-width: 43 }
-.bead.is-plain:is([data-shade="faint"], [data-shade="light"]) circle { stroke: #b04a12; stroke-width: 1.2; scale: 0.92 }
-.bead.is-plain:is([data-shade="faint"], [data-shade="light"]) text { fill: #3a1405 }
+.bead.is-plain:is([data-shade="faint"], [data-shade="light"]) circle { stroke: var(--henna); stroke-width: 1.2; scale: 0.92 }
+.bead.is-plain:is([data-shade="faint"], [data-shade="light"]) text { fill: var(--ink) }
 
-.swatch { flex: none; box-sizing: border-box; width: 1.1rem; height: 0.25rem; border: 1px solid #b04a12; border-radius: 1rem; background: currentColor }
+.swatch { flex: none; box-sizing: border-box; width: 1.1rem; height: 0.25rem; border: 1px solid var(--henna); border-radius: 1rem; background: currentColor }
 .swatch[data-shade="light"] { height: 0.45rem }
 .swatch[data-shade="deep"] { height: 0.7rem }
 .swatch[data-shade="darkest"] { height: 1rem; border-color: currentColor }
