@@ -1,5 +1,8 @@
 import test_tabs { css, open_tab, wait }
-import ./player { begin, letters_marked, open_sample, pick_sams_beads, plant, plant_sam, trace_sam }
+import ./player {
+  begin, fill_bare_vines, letters_marked, name_field, open_sample, pick_sams_beads, plant,
+  plant_sam, trace_sam,
+}
 
 with test_tabs
 
@@ -16,7 +19,7 @@ test "a name that can't be used is explained, until it's retyped" {
   tab = open_tab("/")
   tab.click("Begin")
   expect tab.is_visible("A name needs at least two letters.")
-  tab.type("Whose name will you hide?", "q".repeat(12))
+  tab.type(name_field, "q".repeat(12))
   expect not tab.is_visible("A name needs at least two letters.")
   tab.click("Begin")
   expect tab.is_visible("The built-in words can’t hide QQQQQQQQQQQQ. Try another spelling.")
@@ -68,13 +71,13 @@ test "moving the name to where it already is leaves every word in place" {
 test "each screen fits a phone, and opens with the hand in view" {
   tab = open_tab("/")
   tab.resize(360, 640)
-  tab.type("Whose name will you hide?", "Muralidharan")
+  tab.type(name_field, "Muralidharan")
   for button in ["Begin", "Choose for me", "Next vine"] {
     tab.click(button)
     expect not tab.overflows_horizontally(css("html"))
   }
 
-  tab.click(css("footer > button"))
+  fill_bare_vines(tab)
   tab.click("Send in the groom")
   wait(1s)
   expect not tab.overflows_horizontally(css("html"))

@@ -5,7 +5,7 @@ import sha256
 import test_tabs { css, open_blank_tab, open_tab }
 import ./code
 import ./hand
-import ./player { plant, score, see_result, words_planted }
+import ./player { line_shown, plant, score, see_result, watch_link_to_end }
 
 // The words that designs may have. Add new ones at the end, once they're in words.txt.
 const promised: Str = embed "promised_words.txt"
@@ -39,7 +39,7 @@ const arjun = "ARJUN-{first_words}JOYFUL-SITAR-RAJA-AURA-KARMA-ALTAR-VIOLET"
 test "a link that was sent in January 2027 opens, with the same score" with test_tabs {
   tab = open_tab("/?henna={arjun}")
   expect tab.is_visible("Can you find ARJUN?")
-  for button in ["Show me where", "Watch the groom search", "Skip to the end"] { tab.click(button) }
+  watch_link_to_end(tab)
   expect score(tab) == "515"
 }
 
@@ -70,7 +70,7 @@ test "a link with words that have since been dropped opens, with the same score"
   (line, scored) = each((with_eight_dropped, "310"), (with_four_dropped, "376"))
   tab = open_tab("/?henna={line}")
   expect tab.texts(css(".bead")).join("") == line["ARJUN".size..].replace("-", "")
-  for button in ["Show me where", "Watch the groom search", "Skip to the end"] { tab.click(button) }
+  watch_link_to_end(tab)
   expect score(tab) == scored
 }
 
@@ -84,9 +84,9 @@ test "so do a design, a draft and a best with those words" with test_tabs {
   expect tab.is_visible("Index finger: AFFAIR")
   tab.click("Another name")
   tab.click("Carry on with ARJUN")
-  expect "ARJUN-" + words_planted(tab).join("-") == with_eight_dropped
+  expect line_shown(tab) == with_eight_dropped
   see_result(tab)
   expect score(tab) == "310" and tab.has_text(css(".record"), "Your best for ARJUN is 376.")
   tab.click("Bring it back")
-  expect "ARJUN-" + words_planted(tab).join("-") == with_four_dropped
+  expect line_shown(tab) == with_four_dropped
 }

@@ -3,24 +3,24 @@ import ./plain_groom { plain_detours }
 import ./puzzles { anna, random_puzzle, read_puzzle, sam }
 import ./sample
 
-fn listed(puzzle: Puzzle) -> List<Text> {
+fn ranked_costs(puzzle: Puzzle) -> List<Text> {
   ranked(by_vine(puzzle)).map(row => "{row.word} {signed(row.cost)}")
 }
 
 test "the costliest vine comes first, and ties go in the order of the vines" {
-  expect listed(sample.arjun).join(", ")
+  expect ranked_costs(sample.arjun).join(", ")
     == "JAGUAR +81, CARAFE +71, RAJA +63, AURA +52, KARMA +47, PARADE +32, MAROON +32, ALTAR +28, "
       + "SITAR +25, AURORA +22, JASPER +17, BAZAAR +16, AROMA +12, RAJAH +11, ORANGE +10, DEAR +9, "
       + "JUNGLE 0, JOYFUL 0"
 }
 
 test "a vine can save him steps" {
-  expect listed(read_puzzle(sam))[14..] == ["BASALT +6", "ASSET +6", "FIESTA +6", "QUASAR −1"]
+  expect ranked_costs(read_puzzle(sam))[14..] == ["BASALT +6", "ASSET +6", "FIESTA +6", "QUASAR −1"]
   expect by_vine(read_puzzle(sam)).sum(row => row.cost) == 363
 }
 
 test "the costs add up for a name that can be finished from either end" {
-  expect listed(read_puzzle(anna))[..3] == ["NOMAD +40", "AFAR +25", "BANANA +24"]
+  expect ranked_costs(read_puzzle(anna))[..3] == ["NOMAD +40", "AFAR +25", "BANANA +24"]
   expect by_vine(read_puzzle(anna)).sum(row => row.cost) == 217
 }
 

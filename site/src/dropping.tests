@@ -1,17 +1,19 @@
 // The page never offers or picks a dropped word. compatibility.tests has the old saves with them.
 import random
 import test_tabs { BrowserTab, css }
-import ./auntie
 import ./design { Design }
-import ./hand
 import ./filling
 import ./glowing
+import ./hand
 import ./hiding
 import ./name { Name }
 import ./pattern { Bead }
-import ./player { beads_marked, begin, open_design, open_sample, plant, select, words_planted }
+import ./player {
+  beads_marked, begin, hide_on_swirls, open_design, open_sample, places_marked, plant, select,
+  words_planted,
+}
 import ./puzzle
-import ./puzzles { read_design }
+import ./puzzles { aunties_design, read_design }
 import ./sample
 import ./words
 
@@ -33,11 +35,11 @@ fn dropped_in(design: Design) -> List<Text> {
 
 fn dropped_on(tab: BrowserTab) -> List<Text> { words_planted(tab).filter(word => twelve.has(word)) }
 
-fn listed(tab: BrowserTab) -> List<Text> { tab.texts(css(".word")) }
+fn words_offered(tab: BrowserTab) -> List<Text> { tab.texts(css(".word")) }
 
 fn search(tab: BrowserTab, typed: Str) -> List<Text> {
   tab.type("Search the words", typed)
-  listed(tab)
+  words_offered(tab)
 }
 
 fn prompt(tab: BrowserTab) -> Text? { tab.attribute("Search the words", "placeholder") }
@@ -78,7 +80,7 @@ test "typing finds none of the twelve" {
 test "the words below a dropped one move up, in the same order" {
   tab = open_design(faisal)
   select(tab, "Middle finger")
-  expect listed(tab)[..4] == ["SAFARI", "AFFIRM", "AFFORD", "FAIRLY"]
+  expect words_offered(tab)[..4] == ["SAFARI", "AFFIRM", "AFFORD", "FAIRLY"]
 }
 
 test "an old design's dropped word isn't on its own vine's list, but Undo brings it back" {
@@ -96,8 +98,7 @@ test "the first screen's sample has no dropped word" {
 }
 
 test "the words that are found for a traced hiding place aren't dropped ones" {
-  tab = begin("Sam")
-  for bead in ["Swirl 1, bead 2", "Swirl 2, bead 1", "Swirl 3, bead 1"] { tab.click(bead) }
+  tab = hide_on_swirls("Sam")
   expect tab.is_visible("SAM appears exactly once.") and beads_marked(tab, "name") == [27, 32, 38]
   expect words_planted(tab).count(word => word != "bare") == 3 and dropped_on(tab) == []
 }
@@ -106,8 +107,7 @@ test "a bead that only a dropped word could serve doesn't glow" {
   tab = begin("Jinay")
   for bead in 1..=2 { tab.click("Lower left of the ring, bead {bead}") }
   expect tab.is_visible("Now pick a glowing bead beside it for the N.")
-  expect beads_marked(tab, "offered").map(bead => hand.bead_label(Size(bead)))
-    == ["Swirl 4, bead 1", "Swirl 4, bead 2"]
+  expect places_marked(tab, "offered") == ["Swirl 4, bead 1", "Swirl 4, bead 2"]
 }
 
 // Follows every glowing bead from here on.
@@ -158,15 +158,9 @@ test "filling an old design, or moving its name, keeps its dropped word and adds
   expect dropped_in(moved) == ["AFFAIR"]
 }
 
-fn aunties(name: Name) -> Design {
-  var design = auntie.hide(name) else panic("she couldn't hide {name}")
-  for vine in 0..hand.vine_count { auntie.plant_top_word(edit design, vine) }
-  design
-}
-
 test "Auntie finishes a fair design with no dropped word, and the same one every time" {
   name: Name = each("FAISAL", "FELIX", "JIM")
-  hers = aunties(name)
+  hers = aunties_design(name)
   expect puzzle.from_design(hers) is not none and dropped_in(hers) == []
-  expect aunties(name) == hers
+  expect aunties_design(name) == hers
 }

@@ -3,8 +3,8 @@ import json { Json }
 import random
 import test_tabs { BrowserTab, css, open_tab }
 import ./player {
-  name_shown, names_listed, open_sample, plant, remove, score, see_result, trace_sam, turn_to,
-  words_planted,
+  carry_on_with, enter_name, fill_bare_vines, line_shown, name_shown, names_listed, open_sample,
+  plant, remove, score, see_result, trace_sam, turn_to, words_planted,
 }
 import ./puzzles
 
@@ -102,7 +102,7 @@ test "a removal that makes room saves the design that was waiting for it" {
 test "carrying on with another name leaves the saved design as it was" {
   tab = trace_sam()
   turn_to(tab, "Omar")
-  tab.click(css("footer > button"))
+  fill_bare_vines(tab)
   omars = words_planted(tab)
   expect not omars.has("bare")
   fill_storage(tab, 50)
@@ -168,8 +168,7 @@ test "another tab's change to a design wins over this one's unsaved change to it
   plant(first, "Index finger", "garden")
   expect is_warned(first)
   make_room(first)
-  second = open_tab("/")
-  second.click("Carry on with SAM")
+  second = carry_on_with("SAM")
   plant(second, "Middle finger", "bazaar")
   expect first.is_visible("Middle finger: BAZAAR") and first.is_visible("Index finger: bare")
   expect not is_warned(first) and first.is_disabled("Undo")
@@ -237,14 +236,13 @@ fn perform(tab: BrowserTab, act: Act, name: Str) {
   if is_designing and act is :turn | :remove { tab.click("Another name") }
   match act {
     :turn => {
-      tab.type("Whose name will you hide?", name)
-      tab.click("Begin")
+      enter_name(tab, name)
       if tab.is_visible("Choose for me") { tab.click("Choose for me") }
     }
     :remove => if names_listed(tab).has(name) { remove(tab, name) }
     :reload => tab.reload()
     _ if not is_designing => {}
-    :fill => if not tab.is_visible("Send in the groom") { tab.click(css("footer > button")) }
+    :fill => if not tab.is_visible("Send in the groom") { fill_bare_vines(tab) }
     :plant => tab.press_in("Search the words", "enter")
     :undo => if tab.is_enabled("Undo") { tab.click("Undo") }
     :redo => if tab.is_enabled("Redo") { tab.click("Redo") }
@@ -252,9 +250,8 @@ fn perform(tab: BrowserTab, act: Act, name: Str) {
   }
 }
 
-fn line_shown(tab: BrowserTab) -> Text? {
-  if not tab.is_visible("Undo") { return none }
-  "{name_shown(tab)}-" + words_planted(tab).join("-").replace("bare", "")
+fn line_if_designing(tab: BrowserTab) -> Text? {
+  if tab.is_visible("Undo") { line_shown(tab) } else { none }
 }
 
 // A session takes a while, so a few long ones are drawn.
@@ -271,13 +268,13 @@ test "however full the storage is, no saved design is lost, and unsaved work is 
   for _ in 0..40 {
     (at, act) = (rng.below(tab_count), acts[rng.below(acts.size)])
     (tab, name) = (tabs[at], grooms[rng.below(grooms.size)])
-    (before, was_shown) = (saved_lines(tab), line_shown(tab))
+    (before, was_shown) = (saved_lines(tab), line_if_designing(tab))
     if act is :squeeze | :make_room { has_room = act == :make_room }
     if act == :squeeze { fill_storage(tab, [0, 3, 50, 100, 160][rng.below(5)]) }
     if act == :make_room { make_room(tab) }
     perform(tab, act, name)
 
-    (after, shown) = (saved_lines(tab), line_shown(tab))
+    (after, shown) = (saved_lines(tab), line_if_designing(tab))
     if act == :reload { work[at] = Map() }
     if act == :remove {
       expect not after.has(name) and not names_listed(tab).has(name)

@@ -1,10 +1,9 @@
 import random
-import ./auntie
 import ./filling { fill_bare_vines }
 import ./glowing { next_beads, random_path }
 import ./name { Name, read_name }
 import ./plain_move { could_have_stayed }
-import ./puzzles { read_design }
+import ./puzzles { aunties_design, read_design }
 import ./trails { Trail }
 
 const names = [
@@ -41,13 +40,6 @@ test "a word isn't taken from a finger to make a hiding place in the palm" {
   expect moved.planted[1] == "RABBIT"
 }
 
-// The best decoys are full of the name's letters, so they're the words that a move may clash with.
-fn full_of_decoys(name: Name) -> Design {
-  var design = auntie.hide(name) else panic("no path for {name}")
-  for vine in 0..hand.vine_count { auntie.plant_top_word(edit design, vine) }
-  design
-}
-
 fn expect_no_needless_loss(design: Design, path: [Bead]) {
   moved = hide_along(design, path) else panic("no words for {design.name}")
   for vine, planted in design.planted {
@@ -58,7 +50,7 @@ fn expect_no_needless_loss(design: Design, path: [Bead]) {
 test "a move loses no word that the page could have made room for" (seed: u32) {
   var rng = random.new(seed)
   name = read_name(rng.choice(["Al", "Raj", "Anna", "Qasim", "Xavier"]) else panic("no names"))
-  design = full_of_decoys(name)
+  design = aunties_design(name)
   for _ in 0..4 {
     expect_no_needless_loss(design, random_path(name, edit rng) else panic("no path for {name}"))
   }
@@ -68,7 +60,7 @@ test "a move loses no word that the page could have made room for" (seed: u32) {
 test "nor does any of hundreds of moves, of names whose letters are everywhere" {
   set_time_limit(120s)
   name = read_name(each("Aaron", "Anna", "Renee", "Tess", "Ererer"))
-  design = full_of_decoys(name)
+  design = aunties_design(name)
   firsts = next_beads(name, [])
   var rng = random.new(1)
   for _ in 0..250 {
@@ -93,7 +85,7 @@ test "the longest names are moved quickly, even if they repeat themselves" {
   var rng = random.new(1)
   for typed in ["Anantharaman", "Muralidharan", "Erererererer", "Aaaaaaaaaaaa"] {
     name = read_name(typed)
-    design = full_of_decoys(name)
+    design = aunties_design(name)
     for _ in 0..10 {
       path = random_path(name, edit rng) else panic("no path for {name}")
       expect hide_along(design, path)?.is_hidden_along(path) == true

@@ -2,7 +2,8 @@ import test_tabs { BrowserTab, css, open_tab }
 import ./code
 import ./hand
 import ./player {
-  open_sample, pick, plant, score, see_report, see_result, select, trace_sam, turn_to,
+  fill_bare_vines, hide_anywhere, open_sample, pick, plant, remove, score, see_report, see_result,
+  select, trace_sam, turn_to, watch_link_to_end,
 }
 import ./sample
 
@@ -25,15 +26,6 @@ fn search_with_afar() -> BrowserTab {
   tab.click("Back to the design")
   expect last_time(tab) == "Last time: AFAR, +12"
   tab
-}
-
-fn remove_arjun(tab: BrowserTab) {
-  for button in ["Remove ARJUN", "Remove"] { tab.click(button) }
-}
-
-fn hide_arjun_afresh(tab: BrowserTab) {
-  tab.type("Whose name will you hide?", "Arjun")
-  for button in ["Begin", "Choose for me"] { tab.click(button) }
 }
 
 test "a vine gives the word and cost that it had last time, until he's sent in again" {
@@ -71,32 +63,25 @@ test "it's kept for each name, and never comes from the sample" {
   tab = search_with_afar()
   turn_to(tab, "Omar")
   expect no_vine_has_one(tab)
-  tab.click(css("footer > button"))
+  fill_bare_vines(tab)
   see_result(tab)
   for button in [
     "Back to the design", "Another name", "Watch the groom search", "Skip to the end",
-    "Where he lost his time", "Hide a name of your own", "Remove OMAR", "Remove",
-    "Carry on with ARJUN",
+    "Where he lost his time", "Hide a name of your own",
   ] {
     tab.click(button)
   }
 
+  remove(tab, "OMAR")
+  tab.click("Carry on with ARJUN")
   expect last_time(tab) == "Last time: AFAR, +12"
 }
 
 test "it never comes from a link, or from another tab" {
   first = search_with_afar()
   second = open_tab("/?henna={code.encode(sample.arjun.design)}")
-  for button in [
-    "Show me where",
-    "Watch the groom search",
-    "Skip to the end",
-    "Hide a name of your own",
-    "Carry on with ARJUN",
-  ] {
-    second.click(button)
-  }
-
+  watch_link_to_end(second)
+  for button in ["Hide a name of your own", "Carry on with ARJUN"] { second.click(button) }
   expect last_time(second) == ""
   plant(second, "Thumb", "mint")
   see_result(second)
@@ -116,10 +101,10 @@ test "removing the design in any tab forgets it, until he's sent in again" {
   tab = search_with_afar()
   if each(false, true) { turn_to(tab, "Omar") }
   tab.click("Another name")
-  remove_arjun(if each(false, true) { open_tab("/") } else { tab })
-  hide_arjun_afresh(tab)
+  remove(if each(false, true) { open_tab("/") } else { tab }, "ARJUN")
+  hide_anywhere(tab, "Arjun")
   expect no_vine_has_one(tab)
-  tab.click(css("footer > button"))
+  fill_bare_vines(tab)
   see_result(tab)
   tab.click("Back to the design")
   expect last_time(tab) != ""
@@ -130,14 +115,15 @@ test "a tab that slept while the design was removed and hidden afresh forgets it
   sleeper = search_with_afar()
   other = open_tab("/", browser: "other")
   for key in sleeper.stored_keys(:local) { other.store(:local, key, sleeper.stored(:local, key)) }
-  remove_arjun(other)
-  hide_arjun_afresh(other)
+  remove(other, "ARJUN")
+  hide_anywhere(other, "Arjun")
   for key in other.stored_keys(:local) { sleeper.store(:local, key, other.stored(:local, key)) }
   expect sleeper.texts(css(".bead")) == other.texts(css(".bead")) and last_time(sleeper) == ""
 }
 
 test "a removed name that he was never sent after leaves no trace" {
   tab = trace_sam()
-  for button in ["Another name", "Remove SAM", "Remove"] { tab.click(button) }
+  tab.click("Another name")
+  remove(tab, "SAM")
   expect tab.stored_keys(:local).all(key => tab.stored(:local, key)?.contains("SAM") == false)
 }

@@ -1,16 +1,8 @@
 // Moving the name, as the player does it. hiding.tests draws many more moves.
 import test_tabs { BrowserTab, css }
-import ./player { begin, open_design, words_planted }
+import ./player { hide_on_swirls, line_shown, open_design, swirls, words_planted }
 
 with test_tabs
-
-const swirls = ["Swirl 1, bead 2", "Swirl 2, bead 1", "Swirl 3, bead 1"]
-
-fn hide_on_swirls(name: Str) -> BrowserTab {
-  tab = begin(name)
-  for bead in swirls { tab.click(bead) }
-  tab
-}
 
 fn move_to(tab: BrowserTab, beads: [Str]) {
   tab.click("Move the name")
@@ -65,7 +57,7 @@ test "a word stays if two of the path's vines can take other words" {
 test "the same move always picks the same words, and gives up the same ones" {
   tab = open_design(dev)
   move_to(tab, devs_new_path)
-  expect "DEV-" + words_planted(tab).join("-").replace("bare", "")
+  expect line_shown(tab)
     == "DEV-DEED-WEDDED-BEADED-EDGED-JADED-FOLDED-DEDUCE-ADORED--INDEED--DECIDE-EMBED-DIVA-AIDE-"
       + "ELDER-SPEED-HIDDEN"
   expect tab.texts(css(".verdict p")) == ["DEV appears exactly once.", "44 false starts"]

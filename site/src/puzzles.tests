@@ -28,6 +28,13 @@ pub fn read_puzzle(line: Str) -> Puzzle {
   puzzle.from_design(read_design(line)) else panic("{line} breaks a rule")
 }
 
+// The best decoys are full of the name's letters, so hers are the words that a move may clash with.
+pub fn aunties_design(name: Name) -> Design {
+  var design = auntie.hide(name) else panic("she couldn't hide {name}")
+  for vine in 0..hand.vine_count { auntie.plant_top_word(edit design, vine) }
+  design
+}
+
 const names: List<Name> = ["JO", "SAM", "ANNA", "AARON", "NITIN", "MOHAMMED", "MURALIDHARAN"]
 
 // A name is hidden anywhere, with a good decoy on one vine and random words on the rest.

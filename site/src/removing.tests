@@ -1,9 +1,10 @@
 import random
-import test_tabs { BrowserTab, css, open_blank_tab, open_tab, role, wait }
+import test_tabs { BrowserTab, css, open_tab, role, wait }
 import ./code
 import ./player {
-  begin, name_shown, names_listed, open_sample, pick_sams_beads, plant, plant_sam, remove, score,
-  see_result, trace_sam, turn_to, words_planted,
+  begin, enter_name, fill_bare_vines, hide_anywhere, name_shown, names_listed, open_phone,
+  open_sample, pick_sams_beads, plant, plant_sam, remove, score, see_result, trace_sam, turn_to,
+  words_planted,
 }
 import ./sample
 
@@ -62,8 +63,7 @@ test "a removed name starts afresh, with none of its old words" {
   tab.click("Another name")
   remove(tab, "SAM")
   expect names_listed(tab).is_empty()
-  tab.type("Whose name will you hide?", "Sam")
-  tab.click("Begin")
+  enter_name(tab, "Sam")
   expect tab.is_visible("Choose a hiding place")
   pick_sams_beads(tab)
   expect words_planted(tab) == fresh and tab.is_disabled("Undo")
@@ -81,9 +81,8 @@ test "the open design can be removed, and its best is kept" {
   tab.click("Remove")
   expect names_listed(tab) == ["OMAR"]
 
-  tab.type("Whose name will you hide?", "Arjun")
-  for button in ["Begin", "Choose for me"] { tab.click(button) }
-  tab.click(css("footer > button"))
+  hide_anywhere(tab, "Arjun")
+  fill_bare_vines(tab)
   see_result(tab)
   expect (score(tab).to_int() else panic("there's no score")) < 528
   expect tab.has_text(css(".record"), "Your best for ARJUN is 528.")
@@ -102,12 +101,10 @@ test "a name can be removed with the keyboard, and the focus stays in the list" 
 }
 
 test "the longest name can be removed on a phone" {
-  tab = open_blank_tab()
-  tab.add_touch_screen()
-  tab.resize(320, 640)
+  tab = open_phone(320, 640)
   tab.visit("/")
-  tab.type("Whose name will you hide?", "Muralidharan")
-  for button in ["Begin", "Choose for me", "Another name"] { tab.click(button) }
+  hide_anywhere(tab, "Muralidharan")
+  tab.click("Another name")
   expect not tab.overflows_horizontally(css("html, .welcome"))
   tab.tap("Remove MURALIDHARAN")
   expect not tab.overflows_horizontally(role(:dialog))
@@ -201,8 +198,7 @@ test "whatever is done in two tabs, just the designs whose removal was confirmed
     match act {
       :hide => {
         name = grooms[rng.below(grooms.size)]
-        tab.type("Whose name will you hide?", name)
-        tab.click("Begin")
+        enter_name(tab, name)
         expect tab.is_visible("Choose for me") == not left.has(name)
         if not left.has(name) {
           tab.click("Choose for me")

@@ -1,8 +1,8 @@
 import random
 import test_tabs { BrowserTab, css, open_tab }
 import ./player {
-  begin, name_shown, names_listed, open_sample, pick_sams_beads, plant, plant_sam, score,
-  see_result, trace_sam, turn_to,
+  begin, carry_on_with, enter_name, hide_anywhere, name_shown, names_listed, open_sample,
+  pick_sams_beads, plant, plant_sam, score, see_result, trace_sam, turn_to,
 }
 import ./puzzles
 
@@ -19,13 +19,10 @@ test "a half-finished design is still there after a reload" {
 test "the old design survives starting another name and giving up, or undoing it" {
   tab = plant_sam()
   tab.click("Another name")
-  tab.type("Whose name will you hide?", "Omar")
-  tab.click("Begin")
+  enter_name(tab, "Omar")
   tab.click("Cancel")
   expect tab.is_visible("Carry on with SAM")
-  tab.type("Whose name will you hide?", "Omar")
-  tab.click("Begin")
-  tab.click("Choose for me")
+  hide_anywhere(tab, "Omar")
   expect tab.is_visible("OMAR appears exactly once.")
   tab.click("Undo")
   expect tab.is_visible("SAM appears exactly once.")
@@ -34,12 +31,9 @@ test "the old design survives starting another name and giving up, or undoing it
 test "a half-finished design is still there after hiding another name and reloading" {
   tab = plant_sam()
   tab.click("Another name")
-  tab.type("Whose name will you hide?", "Omar")
-  tab.click("Begin")
-  tab.click("Choose for me")
+  hide_anywhere(tab, "Omar")
   tab.reload()
-  tab.type("Whose name will you hide?", "Sam")
-  tab.click("Begin")
+  enter_name(tab, "Sam")
   expect tab.is_visible("Thumb: PUMA") and tab.is_visible("Left of the ring: ROSES")
 }
 
@@ -68,8 +62,7 @@ test "bringing the best back can be undone, even if another tab has turned to an
 
 test "two tabs work on the same design, and neither can undo the other's word" {
   first = plant_sam()
-  second = open_tab("/")
-  second.click("Carry on with SAM")
+  second = carry_on_with("SAM")
   plant(second, "Index finger", "garden")
   expect first.is_visible("Index finger: GARDEN") and first.is_disabled("Undo")
   plant(first, "Middle finger", "bazaar")
@@ -79,8 +72,7 @@ test "two tabs work on the same design, and neither can undo the other's word" {
 test "moving the name keeps a word that another tab planted meanwhile" {
   first = plant_sam()
   first.click("Move the name")
-  second = open_tab("/")
-  second.click("Carry on with SAM")
+  second = carry_on_with("SAM")
   plant(second, "Index finger", "garden")
   pick_sams_beads(first)
   expect second.is_visible("Index finger: GARDEN")

@@ -1,5 +1,5 @@
-// Plays back the groom's steps, and has the pieces that show them. Each screen sets those out in its
-// own order, and says what happens at the end.
+// Plays back the groom's steps, and has the pieces that show them. Each screen sets those out in
+// its own order, and says what happens at the end.
 import icons { Icon }
 import ../board { Board }
 import ../detours { Detour }
@@ -29,6 +29,7 @@ var pace = Pace.brisk
 pub helper playhead(puzzle: Puzzle, stretch: Stretch) {
   pub live attempts = puzzle.attempts()
   pub live total = Size(replay.total_steps(@attempts))
+
   pub live first: Size = match stretch {
     :all_searches => 0
     :one_detour(detour) => replay.played_at(@attempts, detour)
@@ -46,7 +47,7 @@ pub helper playhead(puzzle: Puzzle, stretch: Stretch) {
   // These are just the steps of the search that he's on.
   pub live steps = replay.current_steps(@attempts, @played)
 
-  // He lingers on the name after each search, and at the start of a detour, which can be very short.
+  // He lingers on the name after each search, and at the start of a detour, which may be brief.
   live is_lingering = match stretch {
     :all_searches => @steps.last()?.trail.size == puzzle.path.size
     :one_detour(_) => @played == @first

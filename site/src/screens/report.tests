@@ -1,8 +1,8 @@
-import test_tabs { BrowserTab, css, open_blank_tab, open_tab, role, wait }
+import test_tabs { BrowserTab, css, open_tab, role, wait }
 import ../code
 import ../player {
-  beads_marked, letters_marked, open_design, open_sample, pick, plant, score, see_report,
-  see_result, select, words_planted,
+  beads_marked, letters_marked, open_design, open_phone, open_sample, pick, plant, remove, score,
+  see_report, see_result, select, watch_link_to_end, words_planted,
 }
 import ../puzzles { anna, sam }
 import ../sample
@@ -17,7 +17,7 @@ fn report_on_sample() -> BrowserTab {
   tab
 }
 
-fn listed(tab: BrowserTab) -> List<Text> { tab.texts(css(".costs button")) }
+fn report_rows(tab: BrowserTab) -> List<Text> { tab.texts(css(".costs button")) }
 
 fn detour_beads(tab: BrowserTab) -> List<Int> {
   (beads_marked(tab, "opening") + beads_marked(tab, "detour")).sorted()
@@ -25,7 +25,7 @@ fn detour_beads(tab: BrowserTab) -> List<Int> {
 
 test "the report lists every vine with its cost, highest first" {
   tab = report_on_sample()
-  expect listed(tab).join(", ")
+  expect report_rows(tab).join(", ")
     == "JAGUAR +81, CARAFE +71, RAJA +63, AURA +52, KARMA +47, PARADE +32, MAROON +32, ALTAR +28, "
       + "SITAR +25, AURORA +22, JASPER +17, BAZAAR +16, AROMA +12, RAJAH +11, ORANGE +10, DEAR +9, "
       + "JUNGLE 0, JOYFUL 0"
@@ -66,7 +66,7 @@ test "the costliest vines are the thickest and darkest" {
 test "the report on a name that can be finished from either end adds up to its score" {
   tab = open_design(anna)
   see_report(tab)
-  expect listed(tab)[..3] == ["NOMAD +40", "AFAR +25", "BANANA +24"] and score(tab) == "217"
+  expect report_rows(tab)[..3] == ["NOMAD +40", "AFAR +25", "BANANA +24"] and score(tab) == "217"
   shown = tab.texts(css(".costs strong")).filter_map(cost => cost.replace("−", "-").to_int())
   expect shown.size == 18 and shown.sum() == 217
 }
@@ -86,8 +86,8 @@ test "a friend gets the report only once the computer groom has finished" {
   tab.click("Skip to the end")
   expect score(tab) == "363"
   tab.click(offer)
-  expect listed(tab)[..3] == ["SPLASH +76", "PASS +65", "BRASS +58"]
-  expect listed(tab)[14..] == ["BASALT +6", "ASSET +6", "FIESTA +6", "QUASAR −1"]
+  expect report_rows(tab)[..3] == ["SPLASH +76", "PASS +65", "BRASS +58"]
+  expect report_rows(tab)[14..] == ["BASALT +6", "ASSET +6", "FIESTA +6", "QUASAR −1"]
   pick(tab, "SPLASH")
   expect tab.texts(css(".picked button")) == ["Watch"]
 }
@@ -100,7 +100,7 @@ test "the sample's report is offered on his last step, and not before" {
   tab.type("Steps played", "889")
   tab.click(offer)
   pick(tab, "JAGUAR")
-  expect listed(tab)[0] == "JAGUAR +81" and tab.texts(css(".picked button")) == ["Watch"]
+  expect report_rows(tab)[0] == "JAGUAR +81" and tab.texts(css(".picked button")) == ["Watch"]
   tab.click("Hide a name of your own")
   expect tab.is_visible("Begin")
 }
@@ -123,7 +123,7 @@ test "Change doesn't undo what another tab did, or bring back a design that it r
   second = open_tab("/")
   is_removed = each(false, true)
   if is_removed {
-    for button in ["Remove ARJUN", "Remove"] { second.click(button) }
+    remove(second, "ARJUN")
   } else {
     second.click("Carry on with ARJUN")
     plant(second, "Thumb", "mint")
@@ -189,11 +189,9 @@ fn is_in_view(tab: BrowserTab, target: Str) -> Bool {
 // MAMMAL is as wide as a word gets.
 test "on a phone, the report fits, and the hand comes into view whenever it changes" {
   set_time_limit(120s)
-  tab = open_blank_tab()
-  tab.add_touch_screen()
-  tab.resize(each(320, 360), 640)
+  tab = open_phone(each(320, 360), 640)
   tab.visit("/?henna={code.encode(sample.arjun.design).replace("MAROON", "MAMMAL")}")
-  for button in ["Show me where", "Watch the groom search", "Skip to the end"] { tab.click(button) }
+  watch_link_to_end(tab)
   for target in [offer, css(".costs .word", text: "JUNGLE"), css(".costs .word", text: "MAMMAL")] {
     wait(1s)
     tab.tap(target)

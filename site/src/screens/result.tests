@@ -2,7 +2,10 @@ import random
 import test_tabs { BrowserTab, css, wait }
 import ../code
 import ../design { Design }
-import ../player { begin, open_design, open_sample, plant, score, see_result, words_planted }
+import ../player {
+  begin, fill_bare_vines, line_shown, open_design, open_sample, plant, score, see_result,
+  words_planted,
+}
 import ../puzzles { read_design }
 import ../sample
 import ../words
@@ -22,7 +25,7 @@ test "Auntie's score for a name is always the same" with test_tabs {
   (name, hers) = each(("Sam", 363), ("Anna", 217), ("Muralidharan", 299))
   tab = begin(name)
   tab.click("Choose for me")
-  tab.click(css("footer > button"))
+  fill_bare_vines(tab)
   see_result(tab)
   wait(1s)
   expect tab.has_text(css(".rival"), "Auntie’s design costs him {hers}.")
@@ -62,7 +65,7 @@ test "a design is called the best just when it's the saved one, and otherwise th
     if entry.score > best.score { best = entry }
     open_sample().close()
     plant(tab, entry.vine, entry.word)
-    line = "ARJUN-" + words_planted(tab).join("-")
+    line = line_shown(tab)
     see_result(tab)
     expect score(tab) == "{entry.score}"
     is_saved = tab.stored(:local, "records")?.contains(line) == true

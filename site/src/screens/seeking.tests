@@ -1,6 +1,6 @@
 import test_tabs { BrowserTab, css, open_tab }
 import ../code
-import ../player { letters_marked, plant_sam, score, see_result }
+import ../player { letters_marked, plant_sam, score, see_result, watch_link_to_end }
 import ../sample
 
 with test_tabs
@@ -56,9 +56,7 @@ test "a copied link lets a friend search the same design, which doesn't give the
   expect friend.is_visible("Can you find SAM?")
   expect friend.texts(css(".bead")) == tab.texts(css(".bead"))
   expect friend.count(css(".bead.is-plain")) == 97
-  friend.click("Show me where")
-  friend.click("Watch the groom search")
-  friend.click("Skip to the end")
+  watch_link_to_end(friend)
   expect score(friend) == score(tab)
 }
 

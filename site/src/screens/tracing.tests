@@ -1,5 +1,5 @@
-import test_tabs { BrowserTab, css, open_blank_tab, wait }
-import ../player { beads_marked, begin, open_design, words_planted }
+import test_tabs { BrowserTab, css, wait }
+import ../player { begin, enter_name, open_design, open_phone, places_marked, words_planted }
 
 with test_tabs
 
@@ -16,8 +16,7 @@ fn dot_on(bead: Bead) -> Text {
 test "the glowing beads and a path's words are the quick search's, which may miss a bead" {
   tab = begin("Dev")
   for bead in ["Swirl 2, bead 3", "Swirl 2, bead 2"] { tab.click(bead) }
-  expect beads_marked(tab, "offered").map(bead => hand.bead_label(Size(bead)))
-    == ["Swirl 1, bead 3", "Swirl 3, bead 1"]
+  expect places_marked(tab, "offered") == ["Swirl 1, bead 3", "Swirl 3, bead 1"]
   tab.click("Swirl 1, bead 3")
   expect words_planted(tab)[5..7] == ["LOVERS", "MEDLEY"]
   expect words_planted(tab).count(word => word == "bare") == 16
@@ -25,8 +24,7 @@ test "the glowing beads and a path's words are the quick search's, which may mis
   // Swirl 1's fourth bead didn't glow for the V, although these words put it there.
   missed = open_design("DEV------CANVAS-MEDIAN-----------")
   expect missed.is_visible("DEV appears exactly once.")
-  expect beads_marked(missed, "name").map(bead => hand.bead_label(Size(bead)))
-    == ["Swirl 1, bead 4", "Swirl 2, bead 2", "Swirl 2, bead 3"]
+  expect places_marked(missed, "name") == ["Swirl 1, bead 4", "Swirl 2, bead 2", "Swirl 2, bead 3"]
 }
 
 test "each glowing bead is shaded by how late he gets to it, with a key" {
@@ -70,12 +68,9 @@ test "the first bead's figure stays once it's picked, until it's taken back" {
 }
 
 test "a phone shows the figure of the bead that's tapped, without scrolling" {
-  tab = open_blank_tab()
-  tab.add_touch_screen()
-  tab.resize(360, 740)
+  tab = open_phone(360, 740)
   tab.visit("/")
-  tab.type("Whose name will you hide?", "Sam")
-  tab.click("Begin")
+  enter_name(tab, "Sam")
   wait(1s)
   expect not tab.overflows_horizontally(css("html, .panel"))
   tab.tap("Left of the ring, bead 5")

@@ -1,6 +1,6 @@
-import test_tabs { BrowserTab, css, open_blank_tab, wait }
+import test_tabs { BrowserTab, css, wait }
 import ../code
-import ../player { beads_marked, open_design, plant, select }
+import ../player { beads_marked, open_design, open_phone, plant, select }
 import ../puzzles { hannah }
 import ../sample
 import ../shapes
@@ -56,9 +56,7 @@ test "two copies on the same beads are told apart by the numbers beside them" {
 }
 
 test "a tap picks out a copy on a phone" {
-  tab = open_blank_tab()
-  tab.add_touch_screen()
-  tab.resize(360, 740)
+  tab = open_phone(360, 740)
   tab.store(:local, "design", "\"{hannah}\"")
   tab.visit("/")
   tab.tap("Carry on with HANNAH")

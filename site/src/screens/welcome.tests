@@ -1,5 +1,5 @@
 import test_tabs { css, open_tab }
-import ../player { trace_sam }
+import ../player { hide_anywhere, name_field, trace_sam }
 
 with test_tabs
 
@@ -8,8 +8,8 @@ const warning = "That link doesn’t hold a finished design. Part of it may be m
 test "a broken link's warning is gone after hiding a name, and after a reload" {
   tab = open_tab("/?henna=ARJUN-DEAR")
   expect tab.is_visible(warning)
-  tab.type("Whose name will you hide?", "Sam")
-  for button in ["Begin", "Choose for me", "Another name"] { tab.click(button) }
+  hide_anywhere(tab, "Sam")
+  tab.click("Another name")
   expect tab.is_visible("Begin") and not tab.is_visible(warning)
   tab.reload()
   expect not tab.is_visible(warning)
@@ -23,8 +23,8 @@ test "a broken link's warning lasts just until the first screen is left, by any 
   tab.reload()
   for position in 1..=tab.count(css(".welcome button")) {
     tab.visit("/?henna=ARJUN-DEAR")
-    tab.type("Whose name will you hide?", typed)
-    tab.focus("Whose name will you hide?")
+    tab.type(name_field, typed)
+    tab.focus(name_field)
     for _ in 0..position { tab.press("tab") }
     tab.press("enter")
     has_left = tab.count(css(".welcome")) == 0

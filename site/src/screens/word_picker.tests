@@ -6,12 +6,12 @@ import ../player { plant, select, trace_sam, words_planted }
 
 with test_tabs
 
-fn listed(word: Str) -> Text { css(".word", text: word) }
+fn row_of(word: Str) -> Text { css(".word", text: word) }
 
 test "a double click plants one word, in one step of Undo" {
   tab = trace_sam()
   expect tab.texts(css(".word"))[..4] == ["ASSIST", "BASALT", "QUASAR", "WASABI"]
-  tab.double_click(listed("QUASAR"))
+  tab.double_click(row_of("QUASAR"))
   expect tab.is_visible("Index finger: QUASAR") and tab.is_visible("Middle finger: bare")
   expect tab.texts(css(".picker h2")) == ["Middle finger"]
   expect tab.is_visible("Fill 15 bare vines at random")
@@ -116,7 +116,7 @@ test "Enter plants the word that the mouse is on, or that an arrow has moved to 
   (has_moved_down, word) = each((false, "QUASAR"), (true, "WASABI"))
   tab = trace_sam()
   tab.focus("Search the words")
-  tab.hover(listed("QUASAR"))
+  tab.hover(row_of("QUASAR"))
   if has_moved_down { tab.press("down") }
   expect highlighted(tab) == [word] and on_the_hand(tab, 1) == word
   tab.press("enter")
@@ -140,7 +140,7 @@ test "whatever moved last, a word on trial is the highlighted one, and Enter pla
     match move {
       :point => {
         word = words[rng.below(words.size)]
-        tab.hover(listed(word))
+        tab.hover(row_of(word))
         expect highlighted(tab) == [word]
       }
       :up | :down | :escape => tab.press(move.name)
