@@ -1,29 +1,16 @@
-// These fill Chromium's real storage, which refuses a write only if that makes it too full.
+// What's saved, and what's warned of, when the browser has little or no room.
 import json { Json }
 import random
 import test_tabs { BrowserTab, css, open_tab }
 import ./player {
-  carry_on_with, enter_name, fill_bare_vines, line_shown, name_shown, names_listed, open_sample,
-  plant, remove, score, see_result, trace_sam, turn_to, words_planted,
+  carry_on_with, fill_bare_vines, line_shown, name_shown, names_listed, open_sample, plant, remove,
+  score, see_result, trace_sam, turn_to, words_planted,
 }
 import ./puzzles
+import ./quota { fill_storage, make_room }
+import ./sessions { Act, Turn, draw_turn, is_designing, play }
 
 with test_tabs
-
-// In characters, of keys and values.
-const quota = 5 * 1024 * 1024
-
-const filler = "other data"
-
-fn make_room(tab: BrowserTab) { tab.store(:local, filler, none) }
-
-// Do this before any best is saved, since Stet then adds a key of its own that a test can't list.
-fn fill_storage(tab: BrowserTab, free: Int) {
-  used = tab.stored_keys(:local)
-    .filter(key => key != filler)
-    .sum(key => key.size + (tab.stored(:local, key) else "").size)
-  tab.store(:local, filler, "x".repeat(Size(quota - used - filler.size - free)))
-}
 
 fn is_warned(tab: BrowserTab) -> Bool {
   tab.has_text(css("body"), "Your changes couldn't be saved on this device.")
@@ -225,33 +212,15 @@ fn saved_lines(tab: BrowserTab) -> Map<Text, Text> {
   lines
 }
 
-type Act = turn | fill | plant | undo | redo | remove | reload | squeeze | make_room
-
 const grooms: List<Text> = ["ARJUN", "SAM", "OMAR", "RAJ"]
-const acts: List<Act> = Act.all.list() + [:turn, :turn, :turn, :plant, :squeeze, :squeeze]
 
-// Does what it can of this act, from whichever screen the tab is on.
-fn perform(tab: BrowserTab, act: Act, name: Str) {
-  is_designing = tab.is_visible("Undo")
-  if is_designing and act is :turn | :remove { tab.click("Another name") }
-  match act {
-    :turn => {
-      enter_name(tab, name)
-      if tab.is_visible("Choose for me") { tab.click("Choose for me") }
-    }
-    :remove => if names_listed(tab).has(name) { remove(tab, name) }
-    :reload => tab.reload()
-    _ if not is_designing => {}
-    :fill => if not tab.is_visible("Send in the groom") { fill_bare_vines(tab) }
-    :plant => tab.press_in("Search the words", "enter")
-    :undo => if tab.is_enabled("Undo") { tab.click("Undo") }
-    :redo => if tab.is_enabled("Redo") { tab.click("Redo") }
-    :squeeze | :make_room => {}
-  }
-}
+const acts: List<Act> = [
+  :begin, :fill, :plant, :undo, :redo, :remove, :reload, :squeeze, :make_room, :begin, :begin,
+  :begin, :plant, :squeeze, :squeeze,
+]
 
 fn line_if_designing(tab: BrowserTab) -> Text? {
-  if tab.is_visible("Undo") { line_shown(tab) } else { none }
+  if is_designing(tab) { line_shown(tab) } else { none }
 }
 
 // A session takes a while, so a few long ones are drawn.
@@ -266,13 +235,12 @@ test "however full the storage is, no saved design is lost, and unsaved work is 
   // For each tab, how it last showed each design that the other hasn't changed since.
   var work = List.filled(2, Map<Text, Text>())
   for _ in 0..40 {
-    (at, act) = (rng.below(tab_count), acts[rng.below(acts.size)])
-    (tab, name) = (tabs[at], grooms[rng.below(grooms.size)])
+    turn = draw_turn(edit rng, Size(tab_count), acts, grooms)
+    Turn { at, act, name } = turn
+    tab = tabs[at]
     (before, was_shown) = (saved_lines(tab), line_if_designing(tab))
     if act is :squeeze | :make_room { has_room = act == :make_room }
-    if act == :squeeze { fill_storage(tab, [0, 3, 50, 100, 160][rng.below(5)]) }
-    if act == :make_room { make_room(tab) }
-    perform(tab, act, name)
+    play(tab, turn, edit rng)
 
     (after, shown) = (saved_lines(tab), line_if_designing(tab))
     if act == :reload { work[at] = Map() }
@@ -281,7 +249,7 @@ test "however full the storage is, no saved design is lost, and unsaved work is 
       _ = work[at].swap_remove(name)
     }
 
-    if act == :turn and (work[at].get(name) else before.get(name)) is some(left) {
+    if act == :begin and (work[at].get(name) else before.get(name)) is some(left) {
       expect shown == left
     }
 

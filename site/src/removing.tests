@@ -7,6 +7,7 @@ import ./player {
   words_planted,
 }
 import ./sample
+import ./sessions { Act, draw_turn, is_designing, play }
 
 with test_tabs
 
@@ -175,10 +176,11 @@ test "a removal spares a design that this tab hasn't yet heard of" {
   expect names_listed(tab) == ["ARJUN"]
 }
 
-type Act = hide | plant | undo | redo | reload | remove | cancel
-
 const grooms: List<Text> = ["SAM", "OMAR", "RAJ"]
-const acts: List<Act> = Act.all.list() + [:hide, :hide, :undo]
+
+const acts: List<Act> = [
+  :begin, :begin, :begin, :plant, :undo, :undo, :redo, :reload, :remove, :cancel_removal,
+]
 
 // A session takes several seconds, so a few long ones are drawn.
 test "whatever is done in two tabs, just the designs whose removal was confirmed are gone" {
@@ -192,34 +194,23 @@ test "whatever is done in two tabs, just the designs whose removal was confirmed
   var left = Map<Text, List<Text>>()
   left["ARJUN"] = words_planted(tabs[0])
   for _ in 0..30 {
-    (tab, act) = (tabs[rng.below(2)], acts[rng.below(acts.size)])
-    was_shown = if tab.is_visible("Undo") { name_shown(tab) } else { "" }
-    if was_shown != "" and act is :hide | :remove | :cancel { tab.click("Another name") }
-    match act {
-      :hide => {
-        name = grooms[rng.below(grooms.size)]
-        enter_name(tab, name)
-        expect tab.is_visible("Choose for me") == not left.has(name)
-        if not left.has(name) {
-          tab.click("Choose for me")
-          left[name] = words_planted(tab)
-        }
-      }
-      :plant => if was_shown != "" { tab.press_in("Search the words", "enter") }
-      :undo => if was_shown != "" and tab.is_enabled("Undo") { tab.click("Undo") }
-      :redo => if was_shown != "" and tab.is_enabled("Redo") { tab.click("Redo") }
-      :reload => tab.reload()
-      :remove | :cancel => {
-        name = rng.choice(left.keys()) else continue
-        tab.click("Remove {name}")
-        tab.click(if act == :remove { "Remove" } else { "Cancel" })
-        if act == :remove { _ = left.swap_remove(name) }
-      }
+    var turn = draw_turn(edit rng, 2, acts, grooms)
+    is_asked_to_remove = turn.act is :remove | :cancel_removal
+    if is_asked_to_remove { turn.name = rng.choice(left.keys()) else continue }
+    tab = tabs[turn.at]
+    was_shown = if is_designing(tab) { some(name_shown(tab)) } else { none }
+    outcome = play(tab, turn, edit rng)
+
+    if is_asked_to_remove { expect outcome == :done }
+    if turn.act == :remove { _ = left.swap_remove(turn.name) }
+    if turn.act == :begin {
+      expect (outcome == :asked_for_hiding_place) == not left.has(turn.name)
+      if not left.has(turn.name) { left[turn.name] = words_planted(tab) }
     }
 
-    if tab.is_visible("Undo") {
+    if is_designing(tab) {
       now = name_shown(tab)
-      is_edit = now == was_shown and act is :plant | :undo | :redo
+      is_edit = was_shown == now and turn.act is :plant | :undo | :redo
       if is_edit { left[now] = words_planted(tab) }
       expect left.get(now) == words_planted(tab)
     }

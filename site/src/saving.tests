@@ -1,10 +1,11 @@
 import random
-import test_tabs { BrowserTab, css, open_tab }
+import test_tabs { BrowserTab, css }
 import ./player {
   begin, carry_on_with, enter_name, hide_anywhere, name_shown, names_listed, open_sample,
   pick_sams_beads, plant, plant_sam, score, see_result, trace_sam, turn_to,
 }
 import ./puzzles
+import ./sessions { Act, Turn, draw_turn, is_designing, play }
 
 with test_tabs
 
@@ -214,35 +215,26 @@ test "a tab that's showing a result hears of a better design from another" {
   expect score(first) == "510" and first.has_text(css(".record"), "ARJUN is 528.")
 }
 
-type Act = hide(Text) | plant | undo | redo | reload
+const grooms: List<Text> = ["Sam", "Omar", "Raj"]
+const acts: List<Act> = [:begin, :begin, :begin, :plant, :plant, :undo, :redo, :reload]
 
-const turns: List<Act> = [:hide("Sam"), :hide("Omar"), :hide("Raj")]
-const acts: List<Act> = turns + [:plant, :plant, :undo, :redo, :reload]
-
-// A session takes several seconds, so a few long ones are drawn.
+// A session takes several seconds, so a few long ones are drawn. Each ends by visiting every name.
 test "whatever is done in two tabs, each name's design comes back as it was left" {
   set_time_limit(120s)
   var rng = random.new(each(1..=4))
-  session = List.filled_by(20, _ => acts[rng.below(acts.size)]) + turns
-  tabs = [plant_sam(), open_tab("/")]
-  tabs[1].click("Carry on with SAM")
+  session = List.filled_by(20, _ => draw_turn(edit rng, 2, acts, grooms))
+    + grooms.map(groom => Turn { at: rng.below(2), act: :begin, name: groom })
+  tabs = [plant_sam(), carry_on_with("SAM")]
   var name = "SAM", left = Map<Text, List<Text>>()
   left[name] = tabs[0].texts(css(".bead"))
-  for act in session {
-    tab = tabs[rng.below(2)]
-    match act {
-      :hide(other) => turn_to(tab, other)
-      :plant => tab.press_in("Search the words", "enter")
-      :undo => if tab.is_enabled("Undo") { tab.click("Undo") }
-      :redo => if tab.is_enabled("Redo") { tab.click("Redo") }
-      :reload => {
-        tab.reload()
-        tab.click("Carry on with {name}")
-      }
-    }
+  for turn in session {
+    tab = tabs[turn.at]
+    expect is_designing(tab)
+    play(tab, turn, edit rng)
+    if turn.act == :reload { tab.click("Carry on with {name}") }
 
     (now, letters) = (name_shown(tab), tab.texts(css(".bead")))
-    is_edit = now == name and act is :plant | :undo | :redo
+    is_edit = now == name and turn.act is :plant | :undo | :redo
     if not is_edit and left.get(now) is some(before) { expect letters == before }
     name = now
     left[name] = letters
