@@ -1,5 +1,5 @@
 import test_tabs { css, open_tab, wait }
-import ./player {
+import ./test_helpers/player {
   begin, fill_bare_vines, letters_marked, name_field, open_sample, pick_sams_beads, plant,
   plant_sam, trace_sam,
 }

@@ -5,7 +5,7 @@ import sha256
 import test_tabs { css, open_blank_tab, open_tab }
 import ./code
 import ./hand
-import ./player { line_shown, plant, score, see_result, watch_link_to_end }
+import ./test_helpers/player { line_shown, plant, score, see_result, watch_link_to_end }
 
 // The words that designs may have. Add new ones at the end, once they're in words.txt.
 const promised: Str = embed "promised_words.txt"

@@ -1,7 +1,7 @@
 import random
-import ./plain_groom { plain_detours }
-import ./puzzles { anna, random_puzzle, read_puzzle, sam }
 import ./sample
+import ./test_helpers/designs { anna, random_puzzle, read_puzzle, sam }
+import ./test_helpers/plain_groom { plain_detours }
 
 fn ranked_costs(puzzle: Puzzle) -> List<Text> {
   ranked(by_vine(puzzle)).map(row => "{row.word} {signed(row.cost)}")

@@ -1,5 +1,5 @@
-import ./ladder { Letter, ladder, spell }
-import ./plain_groom { plain_detours }
+import ./test_helpers/ladder { Letter, ladder, spell }
+import ./test_helpers/plain_groom { plain_detours }
 
 const downward: List<Bead> = [0, 1, 2, 3, 4, 5, 6, 7, 8, 9, 10, 11]
 

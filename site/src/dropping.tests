@@ -8,13 +8,13 @@ import ./hand
 import ./hiding
 import ./name { Name }
 import ./pattern { Bead }
-import ./player {
+import ./puzzle
+import ./sample
+import ./test_helpers/designs { aunties_design, read_design }
+import ./test_helpers/player {
   beads_marked, begin, hide_on_swirls, open_design, open_sample, places_marked, plant, select,
   words_planted,
 }
-import ./puzzle
-import ./puzzles { aunties_design, read_design }
-import ./sample
 import ./words
 
 with test_tabs

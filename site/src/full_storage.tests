@@ -2,13 +2,13 @@
 import json { Json }
 import random
 import test_tabs { BrowserTab, css, open_tab }
-import ./player {
+import ./test_helpers/designs
+import ./test_helpers/player {
   carry_on_with, fill_bare_vines, line_shown, name_shown, names_listed, open_sample, plant, remove,
   score, see_result, trace_sam, turn_to, words_planted,
 }
-import ./puzzles
-import ./quota { fill_storage, make_room }
-import ./sessions { Act, Turn, draw_turn, is_designing, play }
+import ./test_helpers/quota { fill_storage, make_room }
+import ./test_helpers/sessions { Act, Turn, draw_turn, is_designing, play }
 
 with test_tabs
 
@@ -181,11 +181,11 @@ test "a best that there was no room for never overwrites another tab's" {
   fill_storage(tab, 50)
   see_result(tab)
   make_room(tab)
-  tab.store(:local, "records", `{"best_by_name":{"SAM":"` + puzzles.sam + `"}}`)
+  tab.store(:local, "records", `{"best_by_name":{"SAM":"` + designs.sam + `"}}`)
   tab.click("Back to the design")
   plant(tab, "Little finger", "arena")
   see_result(tab)
-  expect tab.stored(:local, "records")?.contains(puzzles.sam) == true
+  expect tab.stored(:local, "records")?.contains(designs.sam) == true
 }
 
 test "a removal that there was no room to count is warned of, and counted once there is some" {

@@ -1,7 +1,7 @@
 import ./design { Design }
 import ./hiding { hide_along }
 import ./name { read_name }
-import ./puzzles { read_design }
+import ./test_helpers/designs { read_design }
 
 test "taking any bead that's offered always leads to a hidden name" {
   name = read_name(each("Jo", "Anna", "Qasim", "Siddharth"))

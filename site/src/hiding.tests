@@ -2,8 +2,8 @@ import random
 import ./filling { fill_bare_vines }
 import ./glowing { next_beads, random_path }
 import ./name { Name, read_name }
-import ./plain_move { could_have_stayed }
-import ./puzzles { aunties_design, read_design }
+import ./test_helpers/designs { aunties_design, read_design }
+import ./test_helpers/plain_move { could_have_stayed }
 import ./trails { Trail }
 
 const names = [

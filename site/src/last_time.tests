@@ -1,11 +1,11 @@
 import test_tabs { BrowserTab, css, open_tab }
 import ./code
 import ./hand
-import ./player {
+import ./sample
+import ./test_helpers/player {
   fill_bare_vines, hide_anywhere, open_sample, pick, plant, remove, score, see_report, see_result,
   select, trace_sam, turn_to, watch_link_to_end,
 }
-import ./sample
 
 with test_tabs
 

@@ -1,6 +1,6 @@
 // Moving the name, as the player does it. hiding.tests draws many more moves.
 import test_tabs { BrowserTab, css }
-import ./player { hide_on_swirls, line_shown, open_design, swirls, words_planted }
+import ./test_helpers/player { hide_on_swirls, line_shown, open_design, swirls, words_planted }
 
 with test_tabs
 

@@ -1,8 +1,8 @@
 // The groom and the score, on the whole hand and from all six starts.
 import random { Rng }
-import ./plain_groom { plain_steps }
-import ./puzzles { random_puzzle }
 import ./sample
+import ./test_helpers/designs { random_puzzle }
+import ./test_helpers/plain_groom { plain_steps }
 
 type NameSize = Size where 2 <= it <= 12
 

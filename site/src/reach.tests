@@ -1,5 +1,5 @@
 import random
-import ./puzzles { random_puzzle }
+import ./test_helpers/designs { random_puzzle }
 
 test "he reaches the vines that his round comes to before it comes to the name" (seed: u32) {
   var rng = random.new(seed)

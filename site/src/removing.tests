@@ -1,13 +1,13 @@
 import random
 import test_tabs { BrowserTab, css, open_tab, role, wait }
 import ./code
-import ./player {
+import ./sample
+import ./test_helpers/player {
   begin, enter_name, fill_bare_vines, hide_anywhere, name_shown, names_listed, open_phone,
   open_sample, pick_sams_beads, plant, plant_sam, remove, score, see_result, trace_sam, turn_to,
   words_planted,
 }
-import ./sample
-import ./sessions { Act, draw_turn, is_designing, play }
+import ./test_helpers/sessions { Act, draw_turn, is_designing, play }
 
 with test_tabs
 

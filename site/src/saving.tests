@@ -1,11 +1,11 @@
 import random
 import test_tabs { BrowserTab, css }
-import ./player {
+import ./test_helpers/designs
+import ./test_helpers/player {
   begin, carry_on_with, enter_name, hide_anywhere, name_shown, names_listed, open_sample,
   pick_sams_beads, plant, plant_sam, score, see_result, trace_sam, turn_to,
 }
-import ./puzzles
-import ./sessions { Act, Turn, draw_turn, is_designing, play }
+import ./test_helpers/sessions { Act, Turn, draw_turn, is_designing, play }
 
 with test_tabs
 
@@ -132,7 +132,7 @@ test "the game can still be played when nothing can be saved" {
 
 test "a design that this tab hasn't yet heard of is set aside, and not overwritten" {
   tab = plant_sam()
-  tab.store(:local, "design", "\"{puzzles.anna}\"", is_heard: false)
+  tab.store(:local, "design", "\"{designs.anna}\"", is_heard: false)
   plant(tab, "Index finger", "garden")
   tab.reload()
   expect names_listed(tab) == ["SAM", "ANNA"]

@@ -1,4 +1,4 @@
-import ./ladder { ladder }
+import ./test_helpers/ladder { ladder }
 
 test "a name is traced in any direction, across vines" {
   expect spelling(ladder(), "TRAP" + "ODJN" + "....", "RAJ") == [[1, 2, 6]]

@@ -1,4 +1,4 @@
-import ./ladder { Letter, ladder, spell }
+import ./test_helpers/ladder { Letter, ladder, spell }
 
 test "each verdict" {
   expect judge(ladder(), "RA.." + "...." + "J...", "RAJ") == :missing

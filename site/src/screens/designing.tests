@@ -1,5 +1,7 @@
 import test_tabs { css }
-import ../player { beads_marked, letters_marked, open_sample, plant, plant_sam, select }
+import ../test_helpers/player {
+  beads_marked, letters_marked, open_sample, plant, plant_sam, select,
+}
 
 with test_tabs
 

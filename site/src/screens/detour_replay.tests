@@ -1,6 +1,6 @@
 import test_tabs { BrowserTab, css, wait }
 import ../pattern { Bead }
-import ../player { letters_marked, open_sample, pick, score, see_report }
+import ../test_helpers/player { letters_marked, open_sample, pick, score, see_report }
 
 with test_tabs
 

@@ -1,5 +1,5 @@
 import test_tabs { BrowserTab, css, open_tab, wait }
-import ../player { letters_marked, plant, plant_sam, score }
+import ../test_helpers/player { letters_marked, plant, plant_sam, score }
 
 with test_tabs
 

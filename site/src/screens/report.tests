@@ -1,11 +1,11 @@
 import test_tabs { BrowserTab, css, open_tab, role, wait }
 import ../code
-import ../player {
+import ../sample
+import ../test_helpers/designs { anna, sam }
+import ../test_helpers/player {
   beads_marked, letters_marked, open_design, open_phone, open_sample, pick, plant, remove, score,
   see_report, see_result, select, watch_link_to_end, words_planted,
 }
-import ../puzzles { anna, sam }
-import ../sample
 
 with test_tabs
 

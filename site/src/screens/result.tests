@@ -2,12 +2,12 @@ import random
 import test_tabs { BrowserTab, css, wait }
 import ../code
 import ../design { Design }
-import ../player {
+import ../sample
+import ../test_helpers/designs { read_design }
+import ../test_helpers/player {
   begin, fill_bare_vines, line_shown, open_design, open_sample, plant, score, see_result,
   words_planted,
 }
-import ../puzzles { read_design }
-import ../sample
 import ../words
 
 test "Auntie's score arrives after a moment, even if the player leaves and comes back"

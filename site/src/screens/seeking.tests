@@ -1,7 +1,7 @@
 import test_tabs { BrowserTab, css, open_tab }
 import ../code
-import ../player { letters_marked, plant_sam, score, see_result, watch_link_to_end }
 import ../sample
+import ../test_helpers/player { letters_marked, plant_sam, score, see_result, watch_link_to_end }
 
 with test_tabs
 

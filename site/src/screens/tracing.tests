@@ -1,5 +1,7 @@
 import test_tabs { BrowserTab, css, wait }
-import ../player { begin, enter_name, open_design, open_phone, places_marked, words_planted }
+import ../test_helpers/player {
+  begin, enter_name, open_design, open_phone, places_marked, words_planted,
+}
 
 with test_tabs
 

@@ -1,9 +1,9 @@
 import test_tabs { BrowserTab, css, wait }
 import ../code
-import ../player { beads_marked, open_design, open_phone, plant, select }
-import ../puzzles { hannah }
 import ../sample
 import ../shapes
+import ../test_helpers/designs { hannah }
+import ../test_helpers/player { beads_marked, open_design, open_phone, plant, select }
 
 with test_tabs
 

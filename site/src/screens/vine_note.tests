@@ -1,6 +1,6 @@
 import test_tabs { BrowserTab, css }
-import ../player { open_design, plant, plant_sam, select, trace_sam }
-import ../puzzles { anna, hannah }
+import ../test_helpers/designs { anna, hannah }
+import ../test_helpers/player { open_design, plant, plant_sam, select, trace_sam }
 
 with test_tabs
 

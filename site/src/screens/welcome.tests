@@ -1,5 +1,5 @@
 import test_tabs { css, open_tab }
-import ../player { hide_anywhere, name_field, trace_sam }
+import ../test_helpers/player { hide_anywhere, name_field, trace_sam }
 
 with test_tabs
 

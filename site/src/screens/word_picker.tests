@@ -2,7 +2,7 @@ import random
 import test_tabs { BrowserTab, css, open_tab, wait }
 import ../hand
 import ../pattern { Vine }
-import ../player { plant, select, trace_sam, words_planted }
+import ../test_helpers/player { plant, select, trace_sam, words_planted }
 
 with test_tabs
 

@@ -1,7 +1,7 @@
 // The groom's search written the obvious way, by recursion, for tests to compare the real one with.
-import ./detours { Detour }
-import ./groom { Move, Step }
-import ./pattern { Bead, Pattern }
+import ../detours { Detour }
+import ../groom { Move, Step }
+import ../pattern { Bead, Pattern }
 
 type PlainGroom {
   pattern: Pattern,

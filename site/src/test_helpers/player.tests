@@ -1,8 +1,8 @@
 // Steps and questions that the page tests share.
 import test_tabs { BrowserTab, css, open_blank_tab, open_tab }
-import ./code
-import ./hand
-import ./sample
+import ../code
+import ../hand
+import ../sample
 
 // Its page isn't loaded yet, so that its storage can be set up first.
 pub fn open_phone(width: Int, height: Int) -> BrowserTab {

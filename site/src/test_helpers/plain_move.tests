@@ -1,9 +1,9 @@
 // A slow, plain answer to whether a move could have kept a word. It shares no search with the page.
-import ./design { Design }
-import ./hand
-import ./pattern { Bead, Vine }
-import ./verdict { judge }
-import ./words
+import ../design { Design }
+import ../hand
+import ../pattern { Bead, Vine }
+import ../verdict { judge }
+import ../words
 
 // Whether any words for the path would let this vine keep its word, along with those that stayed.
 pub fn could_have_stayed(before: Design, after: Design, path: [Bead], lost: Vine) -> Bool {

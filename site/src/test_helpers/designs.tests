@@ -1,14 +1,14 @@
 // Designs that several modules' tests share.
 import random { Rng }
-import ./auntie
-import ./code
-import ./design { Design }
-import ./hand
-import ./filling
-import ./glowing
-import ./hiding
-import ./name { Name }
-import ./puzzle { Puzzle }
+import ../auntie
+import ../code
+import ../design { Design }
+import ../filling
+import ../glowing
+import ../hand
+import ../hiding
+import ../name { Name }
+import ../puzzle { Puzzle }
 
 // QUASAR teaches him a letter beside the name, and so saves him a step.
 pub const sam = "SAM-SASH-ASSIST-BASALT-SALSA-ASSET-QUASAR-MOSAIC-WASABI-CANVAS-GRASSY-FIESTA-"

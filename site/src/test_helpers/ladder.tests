@@ -4,7 +4,7 @@
 //     0  1  2  3
 //     4  5  6  7
 //     8  9 10 11
-import ./pattern { Pattern, Touch }
+import ../pattern { Pattern, Touch }
 
 pub fn ladder() -> Pattern {
   Pattern([4, 4, 4], List.filled_by(8, bead => Touch { from: bead, to: bead + 4 }))
