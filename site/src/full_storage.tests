@@ -4,8 +4,8 @@ import random
 import test_tabs { BrowserTab, css, open_tab }
 import ./test_helpers/designs
 import ./test_helpers/player {
-  carry_on_with, fill_bare_vines, line_shown, name_shown, names_listed, open_sample, plant, remove,
-  score, see_result, trace_sam, turn_to, words_planted,
+  carry_on_with, fill_bare_vines, line_shown, name_shown, names_listed, open_sample, plant,
+  plant_sam, remove, score, see_result, trace_sam, turn_to, words_planted,
 }
 import ./test_helpers/quota { fill_storage, make_room }
 import ./test_helpers/sessions { Act, Turn, draw_turn, is_designing, play }
@@ -24,6 +24,13 @@ fn begin_unsaved_sam() -> BrowserTab {
   turn_to(tab, "Sam")
   expect is_warned(tab) and tab.is_visible("SAM appears exactly once.")
   tab
+}
+
+test "the game can still be played when nothing can be saved" {
+  tab = plant_sam()
+  tab.set_storage_full(true)
+  plant(tab, "Index finger", "garden")
+  expect tab.is_visible("Index finger: GARDEN")
 }
 
 test "beginning a name that there's no room for leaves the saved design as it was" {

@@ -1,12 +1,33 @@
 // Moving the name, as the player does it. hiding.tests draws many more moves.
 import test_tabs { BrowserTab, css }
-import ./test_helpers/player { hide_on_swirls, line_shown, open_design, swirls, words_planted }
+import ./test_helpers/player {
+  hide_on_swirls, line_shown, open_design, pick_sams_beads, plant, plant_sam, swirls, trace_sam,
+  words_planted,
+}
 
 with test_tabs
 
 fn move_to(tab: BrowserTab, beads: [Str]) {
   tab.click("Move the name")
   for bead in beads { tab.click(bead) }
+}
+
+test "giving up halfway through a move leaves the design as it was" {
+  tab = trace_sam()
+  before = tab.texts(css(".bead"))
+  tab.click("Move the name")
+  tab.click("Upper wrist, bead 1")
+  tab.click("Cancel")
+  expect tab.texts(css(".bead")) == before
+}
+
+test "moving the name to where it already is leaves every word in place" {
+  tab = plant_sam()
+  plant(tab, "Ring finger", "rings")
+  before = tab.texts(css(".bead"))
+  tab.click("Move the name")
+  pick_sams_beads(tab)
+  expect tab.texts(css(".bead")) == before
 }
 
 test "the name can be turned round on its own beads, in one step of Undo" {

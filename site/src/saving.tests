@@ -1,9 +1,11 @@
+// Designs that are saved, in one tab and in two. Bests are in records.tests, removals are in
+// removing.tests, and a browser with no room is in full_storage.tests.
 import random
 import test_tabs { BrowserTab, css }
 import ./test_helpers/designs
 import ./test_helpers/player {
   begin, carry_on_with, enter_name, hide_anywhere, name_shown, names_listed, open_sample,
-  pick_sams_beads, plant, plant_sam, score, see_result, trace_sam, turn_to,
+  pick_sams_beads, plant, plant_sam, see_result, turn_to,
 }
 import ./test_helpers/sessions { Act, Turn, draw_turn, is_designing, play }
 
@@ -46,19 +48,6 @@ test "the first screen offers each name's design once, with the open one first" 
     == ["OMAR", "SAM", "RAJ"].map(name => "Carry on with {name}")
   tab.click("Carry on with SAM")
   expect tab.is_visible("Thumb: PUMA")
-}
-
-test "bringing the best back can be undone, even if another tab has turned to another name" {
-  first = open_sample()
-  see_result(first)
-  first.click("Back to the design")
-  plant(first, "Thumb", "mint")
-  see_result(first)
-  _ = trace_sam()
-  first.click("Bring it back")
-  expect first.is_visible("Thumb: DEAR")
-  first.click("Undo")
-  expect first.is_visible("Thumb: MINT")
 }
 
 test "two tabs work on the same design, and neither can undo the other's word" {
@@ -123,13 +112,6 @@ test "a saved design that can't be read is ignored" {
   expect tab.is_visible("Begin") and not tab.is_visible("Carry on with ARJUN")
 }
 
-test "the game can still be played when nothing can be saved" {
-  tab = plant_sam()
-  tab.set_storage_full(true)
-  plant(tab, "Index finger", "garden")
-  expect tab.is_visible("Index finger: GARDEN")
-}
-
 test "a design that this tab hasn't yet heard of is set aside, and not overwritten" {
   tab = plant_sam()
   tab.store(:local, "design", "\"{designs.anna}\"", is_heard: false)
@@ -143,76 +125,6 @@ test "saved text that can't be read is copied before it's overwritten" {
   tab.store(:local, "drafts", "damaged")
   turn_to(tab, "Omar")
   expect tab.stored(:local, "drafts.unread") == "damaged"
-}
-
-test "a worse design doesn't replace the best, which can be brought back" {
-  tab = open_sample()
-  see_result(tab)
-  expect tab.texts(css(".record")) == ["That’s your best for ARJUN."]
-  tab.click("Back to the design")
-  plant(tab, "Thumb", "mint")
-  see_result(tab)
-  expect score(tab) == "510"
-  expect tab.is_visible("Bring it back") and tab.has_text(css(".record"), "ARJUN is 528.")
-  tab.click("Bring it back")
-  expect tab.is_visible("Thumb: DEAR")
-}
-
-test "a better design becomes the best" {
-  tab = open_sample()
-  plant(tab, "Thumb", "mint")
-  see_result(tab)
-  tab.click("Back to the design")
-  tab.click("Undo")
-  see_result(tab)
-  tab.reload()
-  tab.click("Carry on with ARJUN")
-  plant(tab, "Thumb", "mint")
-  see_result(tab)
-  expect tab.has_text(css(".record"), "ARJUN is 528.")
-}
-
-test "one more step is enough to become the best, but a tie isn't" {
-  (vine, word, best, kept) = each(
-    ("Little finger", "arena", 529, "Little finger: ARENA"),
-    ("Thumb", "pear", 528, "Thumb: DEAR"),
-  )
-  tab = open_sample()
-  see_result(tab)
-  tab.click("Back to the design")
-  plant(tab, vine, word)
-  see_result(tab)
-  expect score(tab) == "{best}"
-  tab.click("Back to the design")
-  plant(tab, "Thumb", "mint")
-  see_result(tab)
-  expect tab.has_text(css(".record"), "ARJUN is {best}.")
-  tab.click("Bring it back")
-  expect tab.is_visible(kept)
-}
-
-test "each name has a best of its own, which another tab's designs don't disturb" {
-  first = open_sample()
-  see_result(first)
-  second = plant_sam()
-  second.click("Fill 16 bare vines at random")
-  see_result(second)
-  expect second.texts(css(".record")) == ["That’s your best for SAM."]
-  expect first.texts(css(".record")) == ["That’s your best for ARJUN."]
-
-  third = open_sample()
-  plant(third, "Thumb", "mint")
-  see_result(third)
-  expect third.has_text(css(".record"), "ARJUN is 528.")
-}
-
-test "a tab that's showing a result hears of a better design from another" {
-  first = open_sample()
-  plant(first, "Thumb", "mint")
-  see_result(first)
-  expect first.texts(css(".record")) == ["That’s your best for ARJUN."]
-  see_result(open_sample())
-  expect score(first) == "510" and first.has_text(css(".record"), "ARJUN is 528.")
 }
 
 const grooms: List<Text> = ["Sam", "Omar", "Raj"]

@@ -1,5 +1,5 @@
 import test_tabs { BrowserTab, css, open_tab, wait }
-import ../test_helpers/player { letters_marked, plant, plant_sam, score }
+import ../test_helpers/player { letters_marked, score }
 
 with test_tabs
 
@@ -87,20 +87,6 @@ test "leaving in the middle stops him, and he starts from nothing the next time"
   wait(3s)
   tab.click("Watch the groom search")
   expect tab.count(css(".bead.is-unread")) == 97
-}
-
-test "he can't be sent in until every vine is filled and the name appears just once" {
-  tab = plant_sam()
-  expect not tab.is_visible("Send in the groom")
-  tab.click("Fill 16 bare vines at random")
-  plant(tab, "Index finger", "samosa")
-  expect tab.is_disabled("Send in the groom")
-  tab.click("Undo")
-  tab.click("Send in the groom")
-  tab.click("Skip to the end")
-  expect tab.is_visible("He found SAM")
-  tab.click("Back to the design")
-  expect tab.is_visible("Thumb: PUMA")
 }
 
 test "the groom, the name's line and the touches are drawn on the right beads" {

@@ -1,17 +1,9 @@
-import random
-import test_tabs { BrowserTab, css, wait }
-import ../code
-import ../design { Design }
-import ../sample
-import ../test_helpers/designs { read_design }
-import ../test_helpers/player {
-  begin, fill_bare_vines, line_shown, open_design, open_sample, plant, score, see_result,
-  words_planted,
-}
-import ../words
+import test_tabs { css, wait }
+import ../test_helpers/player { begin, fill_bare_vines, open_sample, see_result }
 
-test "Auntie's score arrives after a moment, even if the player leaves and comes back"
-    with test_tabs {
+with test_tabs
+
+test "Auntie's score arrives after a moment, even if the player leaves and comes back" {
   tab = open_sample()
   see_result(tab)
   expect tab.is_visible("Auntie is drawing a design of her own…")
@@ -21,7 +13,7 @@ test "Auntie's score arrives after a moment, even if the player leaves and comes
   expect tab.has_text(css(".rival"), "Auntie’s design costs him 403. You beat her by 125!")
 }
 
-test "Auntie's score for a name is always the same" with test_tabs {
+test "Auntie's score for a name is always the same" {
   (name, hers) = each(("Sam", 363), ("Anna", 217), ("Muralidharan", 299))
   tab = begin(name)
   tab.click("Choose for me")
@@ -29,107 +21,4 @@ test "Auntie's score for a name is always the same" with test_tabs {
   see_result(tab)
   wait(1s)
   expect tab.has_text(css(".rival"), "Auntie’s design costs him {hers}.")
-}
-
-test "a tie isn't called the best, and the earlier design can be brought back" with test_tabs {
-  tab = open_sample()
-  see_result(tab)
-  expect score(tab) == "528" and tab.texts(css(".record")) == ["That’s your best for ARJUN."]
-  tab.click("Back to the design")
-  plant(tab, "Thumb", "pear")
-  see_result(tab)
-  expect score(tab) == "528"
-  expect tab.texts(css(".record"))
-    == ["That ties your best for ARJUN. The earlier design is the one that’s saved. Bring it back"]
-  tab.click("Bring it back")
-  expect tab.is_visible("Thumb: DEAR")
-  see_result(tab)
-  expect tab.texts(css(".record")) == ["That’s your best for ARJUN."]
-}
-
-// The sample, with one word changed. Two of these tie.
-table Entry | vine: Str       | word: Str | score: Int {
-  lower     | "Thumb"         | "mint"    | 510
-  sample    | "Thumb"         | "dear"    | 528
-  tied      | "Thumb"         | "pear"    | 528
-  higher    | "Little finger" | "arena"   | 529
-}
-
-test "a design is called the best just when it's the saved one, and otherwise that's offered"
-    with test_tabs {
-  set_time_limit(120s)
-  first = each(Entry.all)
-  tab = open_sample()
-  var best = first
-  for entry in [first] + Entry.all.list() {
-    if entry.score > best.score { best = entry }
-    open_sample().close()
-    plant(tab, entry.vine, entry.word)
-    line = line_shown(tab)
-    see_result(tab)
-    expect score(tab) == "{entry.score}"
-    is_saved = tab.stored(:local, "records")?.contains(line) == true
-    expect is_saved == (entry == best)
-    expect tab.is_visible("That’s your best for ARJUN.") == is_saved
-    expect tab.has_text(css(".record"), "ties") == (not is_saved and entry.score == best.score)
-    tab.click(if is_saved { "Back to the design" } else { "Bring it back" })
-    expect tab.is_visible("{best.vine}: {best.word.upper_ascii()}")
-  }
-}
-
-// Opens a design that's also the best for its name, as it might be in an old save.
-fn open_best(best: Design) -> BrowserTab {
-  tab = open_design(code.encode(best))
-  see_result(tab)
-  expect tab.texts(css(".record")) == ["That’s your best for {best.name}."]
-  tab.click("Back to the design")
-  tab
-}
-
-test "a tied best that has a dropped word says so, and comes back whole" with test_tabs {
-  tab = open_best(sample.arjun.design.with_word(0, "BEEF"))
-  plant(tab, "Thumb", "bees")
-  see_result(tab)
-  told = "That ties your best for ARJUN. The earlier design is the one that’s saved. "
-    + "It has BEEF, which is no longer on the word list."
-  expect tab.texts(css(".record")) == ["{told} Bring it back"]
-  tab.click("Bring it back")
-  expect tab.is_visible("Thumb: BEEF")
-  see_result(tab)
-  expect score(tab) == "510"
-}
-
-test "a higher best lists its dropped words in the order of Next vine" with test_tabs {
-  tab = open_best(sample.arjun.design.with_word(0, "WINE").with_word(13, "BEEF"))
-  plant(tab, "Middle finger", "violet")
-  see_result(tab)
-  told = "Your best for ARJUN is 438. It has WINE and BEEF, which are no longer on the word list."
-  expect score(tab) == "406" and tab.texts(css(".record")) == ["{told} Bring it back"]
-}
-
-// Any of these can take the place of the sample's word, and all of them together score badly.
-const old_words = "ARJUN-JINX--JINXED-LAGER-TIPSY---AFFAIR------BEEF-FEUD--UNWED-LONELY"
-
-fn sample_with_old_words(vines: [Int]) -> Design {
-  var changed = sample.arjun.design
-  for vine in vines {
-    _ = changed.plant(Size(vine), read_design(old_words).planted[vine] else "")
-  }
-
-  changed
-}
-
-test "the offer names just the dropped words that pressing it puts on the hand" with test_tabs {
-  set_time_limit(120s)
-  count = each(0..=5)
-  var vines = [0, 2, 3, 4, 7, 13, 14, 16, 17].list(), rng = random.new(count)
-  rng.shuffle(edit vines)
-  open_best(sample_with_old_words(vines[..count])).close()
-  tab = open_design(code.encode(sample_with_old_words(vines)))
-  see_result(tab)
-  told = tab.texts(css(".record"))[0].replace(",", "").words().list().map(word => Text(word))
-  tab.click("Bring it back")
-  returned = words_planted(tab).filter(word => words.dropped.has(word))
-  expect returned.size == count and told.filter(word => words.dropped.has(word)) == returned
-  expect told.has("longer") == (count > 0)
 }

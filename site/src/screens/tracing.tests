@@ -1,6 +1,7 @@
 import test_tabs { BrowserTab, css, wait }
 import ../test_helpers/player {
-  begin, enter_name, open_design, open_phone, places_marked, words_planted,
+  begin, enter_name, letters_marked, open_design, open_phone, places_marked, trace_sam,
+  words_planted,
 }
 
 with test_tabs
@@ -13,6 +14,48 @@ const hint = "The bigger and darker a bead’s dot, the more beads he reads befo
 
 fn dot_on(bead: Bead) -> Text {
   css("[transform='translate({hand.points[bead].svg()})'] > .dot")
+}
+
+test "the name is hidden along the beads that were picked" {
+  tab = trace_sam()
+  expect tab.is_visible("Plant the decoys")
+  beads = tab.texts(css(".bead"))
+  expect [beads[85], beads[3], beads[2]] == ["S", "A", "M"]
+  expect letters_marked(tab, "name") == "AMS"
+}
+
+test "only the beads beside the last one are offered, and a letter can be taken back" {
+  tab = begin("Sam")
+  expect tab.is_disabled("Take one back")
+  tab.click("Left of the ring, bead 5")
+  expect tab.is_visible("Now pick a glowing bead beside it for the A.")
+  expect tab.count(css(".bead-button")) == 3
+  tab.click("Take one back")
+  expect tab.is_visible("Pick a glowing bead for the S.")
+  expect letters_marked(tab, "name") == ""
+}
+
+test "the page can choose the hiding place" {
+  tab = begin("Zoë")
+  tab.click("Choose for me")
+  expect letters_marked(tab, "name") == "EOZ"
+}
+
+test "a name can be traced with the keyboard" {
+  tab = begin("Sam")
+  tab.press_in("Left of the ring, bead 5", "enter")
+  tab.press_in("Thumb, bead 4", "space")
+  tab.press_in("Thumb, bead 3", "enter")
+  expect tab.is_visible("SAM appears exactly once.")
+}
+
+test "reading the rules doesn't disturb a half-traced name" {
+  tab = begin("Sam")
+  tab.click("Left of the ring, bead 5")
+  tab.click("How he searches")
+  expect tab.is_visible("Your score")
+  tab.click("Got it")
+  expect not tab.is_visible("Your score") and letters_marked(tab, "name") == "S"
 }
 
 test "the glowing beads and a path's words are the quick search's, which may miss a bead" {

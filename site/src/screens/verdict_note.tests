@@ -3,7 +3,9 @@ import ../code
 import ../sample
 import ../shapes
 import ../test_helpers/designs { hannah }
-import ../test_helpers/player { beads_marked, open_design, open_phone, plant, select }
+import ../test_helpers/player {
+  beads_marked, letters_marked, open_design, open_phone, plant, plant_sam, select,
+}
 
 with test_tabs
 
@@ -24,6 +26,40 @@ fn shows_picked(tab: BrowserTab, number: Int) -> Bool {
 
 fn shows_none_picked(tab: BrowserTab) -> Bool {
   tab.count(css(".is-picked_copy, .has-picked-copy, .place, .copy-number[aria-pressed=true]")) == 0
+}
+
+test "an extra copy is pointed out, on the hand and by its words" {
+  tab = plant_sam()
+  plant(tab, "Lower wrist", "samosa")
+  expect tab.is_visible("SAM appears 2 times.")
+  expect tab.texts(css(".verdict li .link")) == ["ROSES", "PUMA", "SAMOSA"]
+  expect letters_marked(tab, "repeat") == "AAMMSS" and letters_marked(tab, "name") == ""
+  tab.click(css(".verdict button", text: "SAMOSA"))
+  tab.click("Remove SAMOSA")
+  expect tab.is_visible("SAM appears exactly once.") and letters_marked(tab, "repeat") == ""
+}
+
+test "copies that share beads are each drawn and listed, and marked over any false start" {
+  tab = plant_sam()
+
+  // Both of the last two beads of DRESS touch the A of PUMA.
+  plant(tab, "Left of the ring", "dress")
+  expect tab.is_visible("SAM appears 2 times.")
+  expect beads_marked(tab, "repeat") == [2, 3, 84, 85] and beads_marked(tab, "decoy").is_empty()
+  expect tab.count(css(".trail.is-repeat")) == 2
+  expect tab.texts(css(".verdict li .link")) == ["DRESS", "PUMA", "DRESS", "PUMA"]
+}
+
+test "a third copy is warned of, counted and listed too" {
+  tab = plant_sam()
+  plant(tab, "Lower wrist", "samosa")
+  select(tab, "Index finger")
+  tab.type("Search the words", "masque")
+  expect tab.texts(css(".harm")) == ["3 copies"]
+  tab.press_in("Search the words", "enter")
+  expect tab.is_visible("SAM appears 3 times.")
+  expect tab.texts(css(".verdict li .link")) == ["MASQUE", "ROSES", "PUMA", "SAMOSA"]
+  expect beads_marked(tab, "repeat") == [2, 3, 4, 5, 6, 85, 91, 92, 93]
 }
 
 test "the lines are numbered, and pointing at a number or focusing it picks out that copy" {

@@ -1,7 +1,26 @@
 import test_tabs { css, open_tab }
-import ../test_helpers/player { hide_anywhere, name_field, trace_sam }
+import ../test_helpers/player { hide_anywhere, letters_marked, name_field, trace_sam }
 
 with test_tabs
+
+test "the first screen has a finished hand, and can point out its name" {
+  tab = open_tab("/")
+  expect tab.texts(css(".bead")).join("").size == 97
+  expect letters_marked(tab, "name") == ""
+  tab.click("Find it yourself")
+  tab.click("Show me where")
+  expect letters_marked(tab, "name") == "AJNRU"
+}
+
+test "a name that can't be used is explained, until it's retyped" {
+  tab = open_tab("/")
+  tab.click("Begin")
+  expect tab.is_visible("A name needs at least two letters.")
+  tab.type(name_field, "q".repeat(12))
+  expect not tab.is_visible("A name needs at least two letters.")
+  tab.click("Begin")
+  expect tab.is_visible("The built-in words can’t hide QQQQQQQQQQQQ. Try another spelling.")
+}
 
 const warning = "That link doesn’t hold a finished design. Part of it may be missing."
 

@@ -2,9 +2,58 @@ import random
 import test_tabs { BrowserTab, css, open_tab, wait }
 import ../hand
 import ../pattern { Vine }
-import ../test_helpers/player { plant, select, trace_sam, words_planted }
+import ../test_helpers/player { open_sample, plant, plant_sam, select, trace_sam, words_planted }
 
 with test_tabs
+
+test "the list says what each word would do" {
+  tab = plant_sam()
+  select(tab, "Index finger")
+  tab.type("Search the words", "seesaw")
+  expect tab.texts(css(".lure")) == ["SA…", "S…"]
+  tab.type("Search the words", "samosa")
+  expect tab.texts(css(".harm")) == ["2 copies"]
+  tab.type("Search the words", "zzzz")
+  expect tab.is_visible("No built-in word for this vine has those letters.")
+  select(tab, "Thumb")
+  tab.type("Search the words", "lace")
+  expect tab.texts(css(".harm")) == ["no SAM"]
+}
+
+test "a word's three longest false starts are shown, and the rest are counted" {
+  tab = open_sample()
+  select(tab, "Swirl 3")
+  tab.type("Search the words", "jasper")
+  expect tab.texts(css(".lure")) == ["ARJ…", "ARJ…", "ARJ…"] and tab.texts(css(".more")) == ["+2"]
+}
+
+test "a word that's pointed at is tried on the hand, but isn't kept" {
+  tab = plant_sam()
+  select(tab, "Index finger")
+  tab.type("Search the words", "garden")
+  tab.hover(css(".choice"))
+  expect tab.texts(css(".bead"))[4..10].join("") == "GARDEN"
+  tab.hover("Another name")
+  expect tab.texts(css(".bead"))[4..10].join("") == ""
+}
+
+test "the arrow keys try words on the hand, until the search is left" {
+  tab = plant_sam()
+  select(tab, "Index finger")
+  tab.press_in("Search the words", "down")
+  expect tab.texts(css(".bead"))[4..10].join("") == tab.texts(css(".word"))[1]
+  tab.focus("Another name")
+  expect tab.texts(css(".bead"))[4..10].join("") == ""
+}
+
+test "the arrows go round the vines in both directions" {
+  tab = plant_sam()
+  select(tab, "Thumb")
+  tab.click("Previous vine")
+  expect tab.texts(css(".picker h2")) == ["Lower wrist"]
+  tab.click("Next vine")
+  expect tab.texts(css(".picker h2")) == ["Thumb"]
+}
 
 fn row_of(word: Str) -> Text { css(".word", text: word) }
 
