@@ -1,6 +1,8 @@
 import ./sample
 
-test "a design reads back, whichever of its vines are bare" (is_bare: [Bool; 18]) {
+test "a design reads back from its line of text, whichever of its vines are bare" (
+  is_bare: [Bool; 18],
+) {
   var design = sample.arjun.design
   for vine in 0..18 {
     if is_bare[vine] { design.clear(vine) }
@@ -9,7 +11,7 @@ test "a design reads back, whichever of its vines are bare" (is_bare: [Bool; 18]
   expect decode(encode(design)) == design
 }
 
-test "a line that breaks a rule is refused" {
+test "a design's line that breaks a rule is refused" {
   line = encode(sample.arjun.design)
   expect decode("") is none
   expect decode(line + "-ROSE") is none

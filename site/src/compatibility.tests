@@ -43,7 +43,7 @@ test "a link that was sent in January 2027 opens, with the same score" with test
   expect score(tab) == "515"
 }
 
-test "so do a design, a draft and a best that were saved then" with test_tabs {
+test "a design, a draft and a best from January 2027 open, with the same score" with test_tabs {
   tab = open_blank_tab()
   tab.store(:local, "design", `"SAM-PUMA---------------ROSES--"`)
   tab.store(:local, "drafts", `{"by_name":{"ARJUN":"` + arjun + `"}}`)
@@ -74,7 +74,7 @@ test "a link with words that have since been dropped opens, with the same score"
   expect score(tab) == scored
 }
 
-test "so do a design, a draft and a best with those words" with test_tabs {
+test "a design, a draft and a best with dropped words open, with the same scores" with test_tabs {
   tab = open_blank_tab()
   tab.store(:local, "design", `"SAM-PUMA-AFFAIR--------------ROSES--"`)
   tab.store(:local, "drafts", `{"by_name":{"ARJUN":"` + with_eight_dropped + `"}}`)

@@ -14,7 +14,7 @@ test "the costliest vine comes first, and ties go in the order of the vines" {
       + "JUNGLE 0, JOYFUL 0"
 }
 
-test "a vine can save him steps" {
+test "a vine can save the groom steps, and then costs less than nothing" {
   expect ranked_costs(read_puzzle(sam))[14..] == ["BASALT +6", "ASSET +6", "FIESTA +6", "QUASAR −1"]
   expect by_vine(read_puzzle(sam)).sum(row => row.cost) == 363
 }

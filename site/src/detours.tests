@@ -11,7 +11,7 @@ test "a detour is his steps after the first letter, until he backs out or finish
   ]
 }
 
-test "his detours are those of a recursive model" (grid: [Letter; 12], typed: [Letter; 4]) {
+test "the groom's detours are those of a recursive model" (grid: [Letter; 12], typed: [Letter; 4]) {
   (letters, name) = (spell(grid), spell(typed))
   upward = downward.reversed()
   searches = [downward, upward].map(round => search.search(ladder(), letters, name, round).steps)

@@ -69,7 +69,7 @@ test "a dropped word can't be found or planted, but one that has it inside can" 
   expect tab.is_visible("Ring finger: TWINE")
 }
 
-test "typing finds none of the twelve" {
+test "typing in the search box finds none of the twelve dropped words" {
   tab = open_sample()
   for word in twelve {
     select(tab, ["Thumb", "Ring finger", "Index finger"][word.size - 4])

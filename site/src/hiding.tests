@@ -57,7 +57,7 @@ test "a move loses no word that the page could have made room for" (seed: u32) {
 }
 
 // Few moves need more than one of the path's words changed, so this draws many, bead by bead.
-test "nor does any of hundreds of moves, of names whose letters are everywhere" {
+test "hundreds of moves of names whose letters are everywhere lose no word that could have stayed" {
   set_time_limit(120s)
   name = read_name(each("Aaron", "Anna", "Renee", "Tess", "Ererer"))
   design = aunties_design(name)

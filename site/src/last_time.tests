@@ -28,7 +28,7 @@ fn search_with_afar() -> BrowserTab {
   tab
 }
 
-test "a vine gives the word and cost that it had last time, until he's sent in again" {
+test "a vine gives the word and cost that it had last time, until the groom is sent in again" {
   tab = open_sample()
   expect last_time(tab) == ""
   order = tab.texts(css(".word"))
@@ -50,7 +50,7 @@ test "a vine gives the word and cost that it had last time, until he's sent in a
   expect last_time(tab) == "Last time: JUNGLE, 0"
 }
 
-test "it's there if he wasn't watched to the end, and while the name is lost" {
+test "Last time shows even if the groom wasn't watched to the end, and while the name is lost" {
   tab = open_sample()
   for button in ["Send in the groom", "Back to the design"] { tab.click(button) }
   select(tab, "Index finger")
@@ -58,7 +58,7 @@ test "it's there if he wasn't watched to the end, and while the name is lost" {
   expect tab.texts(css(".vine-note p")) == ["Last time: BAZAAR, +16"]
 }
 
-test "it's kept for each name, and never comes from the sample" {
+test "Last time is kept for each name, and never comes from the sample" {
   set_time_limit(120s)
   tab = search_with_afar()
   turn_to(tab, "Omar")
@@ -77,7 +77,7 @@ test "it's kept for each name, and never comes from the sample" {
   expect last_time(tab) == "Last time: AFAR, +12"
 }
 
-test "it never comes from a link, or from another tab" {
+test "Last time never comes from a link, or from another tab" {
   first = search_with_afar()
   second = open_tab("/?henna={code.encode(sample.arjun.design)}")
   watch_link_to_end(second)
@@ -88,7 +88,7 @@ test "it never comes from a link, or from another tab" {
   expect first.is_visible("Thumb: MINT") and last_time(first) == "Last time: AFAR, +12"
 }
 
-test "a reload forgets it" {
+test "a reload forgets Last time" {
   set_time_limit(120s)
   tab = search_with_afar()
   tab.reload()
@@ -96,7 +96,7 @@ test "a reload forgets it" {
   expect no_vine_has_one(tab)
 }
 
-test "removing the design in any tab forgets it, until he's sent in again" {
+test "removing the design in any tab forgets Last time, until the groom is sent in again" {
   set_time_limit(120s)
   tab = search_with_afar()
   if each(false, true) { turn_to(tab, "Omar") }
@@ -111,7 +111,7 @@ test "removing the design in any tab forgets it, until he's sent in again" {
 }
 
 // The other browser stands for a tab whose writes this one hears of only afterward, all at once.
-test "a tab that slept while the design was removed and hidden afresh forgets it too" {
+test "a tab that slept while the design was removed and hidden afresh forgets Last time" {
   sleeper = search_with_afar()
   other = open_tab("/", browser: "other")
   for key in sleeper.stored_keys(:local) { other.store(:local, key, sleeper.stored(:local, key)) }
@@ -121,7 +121,7 @@ test "a tab that slept while the design was removed and hidden afresh forgets it
   expect sleeper.texts(css(".bead")) == other.texts(css(".bead")) and last_time(sleeper) == ""
 }
 
-test "a removed name that he was never sent after leaves no trace" {
+test "a removed name that the groom was never sent after leaves no trace in storage" {
   tab = trace_sam()
   tab.click("Another name")
   remove(tab, "SAM")

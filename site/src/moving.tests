@@ -70,7 +70,7 @@ const dev = "DEV-DEED-WEDDED-BEADED-EDGED-JADED-FOLDED-DEDUCE-DECADE-GILDED-INDE
 
 const devs_new_path = ["Swirl 3, bead 6", "Swirl 3, bead 5", "Lower right of the ring, bead 3"]
 
-test "a word stays if two of the path's vines can take other words" {
+test "a move keeps a word if two of the path's vines can take other words" {
   lost = lost_in_move(dev, devs_new_path)
   expect ["INDEED", "DRIVER"].any(either => lost.join(" ") == "DECADE GILDED {either} DEEP")
 }
@@ -84,7 +84,7 @@ test "the same move always picks the same words, and gives up the same ones" {
   expect tab.texts(css(".verdict p")) == ["DEV appears exactly once.", "44 false starts"]
 }
 
-test "no vine is left bare for the sake of words that the page picked" {
+test "a move leaves no vine bare for the sake of words that the page picked" {
   lost = lost_in_move(
     "OMAR-AFAR-UPROAR-ABOARD-AROMA-MANOR-MAROON-MARINA-POTATO-MARMOT-FARMER-MADRAS-MARROW-ARDOR-"
       + "MORE-MAMA-RADAR-RAZOR-HOORAY",
@@ -98,7 +98,7 @@ test "no vine is left bare for the sake of words that the page picked" {
   expect lost == ["ABOARD", "MADRAS", "MARROW"]
 }
 
-test "a word on the path that already has the right letter stays" {
+test "a move keeps a word on the path that already has the right letter" {
   lost = lost_in_move(
     "AARON-NAAN-MARINA-INDOOR-BROWN-APRON-LAGOON-NARROW-BONBON-MAROON-RUNNER-HANGAR-NATION-SONAR-"
       + "RANK-AFAR-ROWAN-ACORN-ORATOR",

@@ -21,7 +21,7 @@ fn plain_costs(letters: [u8], name: [u8], path: Trail) -> List<Int> {
 }
 
 // With only three letters, the hand is thick with false starts. A long name is often not there.
-test "on any letters, he searches from each start as a recursive model does" (
+test "on any letters, the groom searches from each start as a recursive model does" (
   seed: u32,
   size: NameSize,
 ) {

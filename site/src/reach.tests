@@ -1,7 +1,7 @@
 import random
 import ./test_helpers/designs { random_puzzle }
 
-test "he reaches the vines that his round comes to before it comes to the name" (seed: u32) {
+test "the groom reaches the vines that his round comes to before it comes to the name" (seed: u32) {
   var rng = random.new(seed)
   puzzle = random_puzzle(edit rng)
   (name, path) = (puzzle.design.name, puzzle.path)

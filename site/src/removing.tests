@@ -47,7 +47,7 @@ test "a mistyped name is removed once that's confirmed, and the others are as th
   expect words_planted(tab) == sams
 }
 
-test "canceling leaves Undo as it was" {
+test "canceling a removal leaves Undo as it was" {
   tab = plant_sam()
   turn_to(tab, "Omar")
   tab.click("Another name")
@@ -140,7 +140,7 @@ test "another tab's Undo or Redo can't bring back a design that was set aside an
   expect names_in_history(first) == [kept] and names_listed(second) == [kept]
 }
 
-test "a tab that was moving the name or sending in the groom doesn't bring the design back" {
+test "a tab that was moving the name or sending in the groom doesn't bring a removed design back" {
   first = trace_sam()
   fresh = words_planted(first)
   first.click("Fill 16 bare vines at random")

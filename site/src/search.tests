@@ -9,7 +9,7 @@ const example = "RAMP" + "OWRA" + "BOXJ"
 
 fn describe(steps: [Step]) -> Text { steps.map(step => "{step.move.name} {step.bead}").join(", ") }
 
-test "he follows a false start, backs out of it, and goes on with his round" {
+test "the groom follows a false start, backs out of it, and goes on with his round" {
   found = search(ladder(), example, "RAJ", downward)
   expect found.found == [6, 7, 11]
   expect describe(found.steps)
@@ -25,7 +25,7 @@ test "the score is what the decoys cost him, added up over his starting points" 
   expect score(tries) == 6
 }
 
-test "he gives up at the end of his round if the name isn't there" {
+test "the groom gives up at the end of his round if the name isn't there" {
   found = search(ladder(), "...." + "...." + "...R", "RAJ", downward)
   expect found.found is none
   expect describe(found.steps[11..]) == "scan 11, back_out 11"
@@ -33,7 +33,7 @@ test "he gives up at the end of his round if the name isn't there" {
 
 type Start = Int where 0 <= it < 12
 
-test "he searches as a recursive model does" (
+test "the groom searches as a recursive model does" (
   grid: [Letter; 12],
   typed: [Letter; 5],
   first: Start,
@@ -43,7 +43,7 @@ test "he searches as a recursive model does" (
   expect search(ladder(), letters, name, round).steps == plain_steps(ladder(), letters, name, round)
 }
 
-test "letters that he hasn't inspected make no difference to him" (
+test "letters that the groom hasn't inspected make no difference to him" (
   grid: [Letter; 12],
   other: [Letter; 12],
   typed: [Letter; 3],
@@ -59,7 +59,7 @@ test "letters that he hasn't inspected make no difference to him" (
   }
 }
 
-test "decoys never save him steps" (grid: [Letter; 12], typed: [Letter; 4]) {
+test "decoys never save the groom steps" (grid: [Letter; 12], typed: [Letter; 4]) {
   (letters, name) = (spell(grid), spell(typed))
   if judge(ladder(), letters, name) is :hidden(path) {
     tries = attempts(ladder(), letters, name, path, [downward, downward.reversed()])

@@ -1,6 +1,6 @@
 import ./test_helpers/ladder { Letter, ladder, spell }
 
-test "each verdict" {
+test "a name is judged to be missing, in plain sight, hidden or repeated" {
   expect judge(ladder(), "RA.." + "...." + "J...", "RAJ") == :missing
   expect judge(ladder(), "RAJA" + "...." + "....", "RAJ") == :in_plain_sight([0, 1, 2])
   expect judge(ladder(), "RA.." + ".J.." + "....", "RAJ") == :hidden([0, 1, 5])

@@ -19,7 +19,7 @@ test "filling a bare vine moves on to the next, with an empty search" {
   expect tab.value("Search the words") == "" and tab.is_focused("Search the words")
 }
 
-test "he can't be sent in until every vine is filled and the name appears just once" {
+test "the groom can't be sent in until every vine is filled and the name appears just once" {
   tab = plant_sam()
   expect not tab.is_visible("Send in the groom")
   tab.click("Fill 16 bare vines at random")

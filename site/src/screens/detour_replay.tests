@@ -28,7 +28,7 @@ test "Watch starts on the step that reads the first letter of the longest detour
   expect letters_marked(tab, "decoy") == "A" and tab.value("Steps played") == "243"
 }
 
-test "it plays each step of the detour, and the report returns with the vine still picked" {
+test "Watch plays each step of the detour, and the report returns with the vine still picked" {
   tab = watch("JAGUAR")
   var shown = List<Text>()
   for _ in 0..100 {
@@ -60,7 +60,7 @@ test "Watch keeps the pace that was chosen, and lingers on a detour's first and 
   expect picked(tab) == ["JAGUAR +81"]
 }
 
-test "it waits while paused, can be skipped, and starts over the next time" {
+test "Watch waits while paused, can be skipped, and starts over the next time" {
   tab = watch("JAGUAR")
   tab.type("Steps played", "258")
   wait(1m)

@@ -28,7 +28,7 @@ test "the sample's steps and costs are shown for each start, and add up to the s
   expect tab.attribute(css("{bar} .is-cost"), "style")?.contains("59.2%") == true
 }
 
-test "the hand shows just what he has inspected, and the trail that he's on" {
+test "the hand shows just what the groom has inspected, and the trail that he's on" {
   tab = watch_sample()
 
   // He reads the D, E and A of DEAR, and follows the A to the R.
@@ -44,7 +44,7 @@ test "the hand shows just what he has inspected, and the trail that he's on" {
   expect letters_marked(tab, "plain") == "ADEMR" and letters_marked(tab, "decoy") == "A"
 }
 
-test "he forgets everything between starts, but the henna goes on darkening" {
+test "the groom forgets everything between starts, but the henna goes on darkening" {
   tab = watch_sample()
   tab.type("Steps played", "124")
   expect score(tab) == "66" and letters_marked(tab, "name") == "AJNRU"
@@ -68,7 +68,7 @@ test "a search adds nothing to the score, and isn't shown as the name, until its
   expect stain(tab).contains("0.773")
 }
 
-test "he plays by himself, and waits while paused" {
+test "the groom plays by himself, and waits while paused" {
   tab = watch_sample()
   wait(1s)
   tab.click("Pause")
@@ -80,7 +80,7 @@ test "he plays by himself, and waits while paused" {
   expect tab.is_visible("He found ARJUN") and score(tab) == "528"
 }
 
-test "leaving in the middle stops him, and he starts from nothing the next time" {
+test "leaving in the middle of a search stops the groom, and he starts from nothing the next time" {
   tab = watch_sample()
   wait(3s)
   tab.click("Hide a name of your own")

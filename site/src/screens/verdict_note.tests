@@ -50,7 +50,7 @@ test "copies that share beads are each drawn and listed, and marked over any fal
   expect tab.texts(css(".verdict li .link")) == ["DRESS", "PUMA", "DRESS", "PUMA"]
 }
 
-test "a third copy is warned of, counted and listed too" {
+test "a third copy of the name is warned of, counted and listed" {
   tab = plant_sam()
   plant(tab, "Lower wrist", "samosa")
   select(tab, "Index finger")
@@ -62,7 +62,7 @@ test "a third copy is warned of, counted and listed too" {
   expect beads_marked(tab, "repeat") == [2, 3, 4, 5, 6, 85, 91, 92, 93]
 }
 
-test "the lines are numbered, and pointing at a number or focusing it picks out that copy" {
+test "extra copies are numbered, and pointing at a number or focusing it picks out that copy" {
   tab = open_design(hannah)
   expect tab.texts(css(".copy-number")) == ["1", "2", "3"] and shows_none_picked(tab)
   expect hand.bead_label(75) == "Lower right of the ring, bead 3"
@@ -128,7 +128,7 @@ fn is_cut_off(tab: BrowserTab) -> Bool {
   last.y + last.height > list.y + list.height + 1.0
 }
 
-test "the page says so when there are more lines than fit, and only then" {
+test "the list of copies says to scroll when there are more than fit, and only then" {
   width = each(320, 1280)
   few = open_design(hannah)
   few.resize(width, 700)

@@ -17,7 +17,7 @@ test "the selected vine says how often he reaches it, even with bare vines" {
   }
 }
 
-test "he reaches fewer vines if he can finish the name from either end" {
+test "the groom reaches fewer vines if he can finish the name from either end" {
   tab = open_design(anna)
   for (vine, count) in [("Swirl 1", 5), ("Swirl 3", 1)] {
     select(tab, vine)
@@ -25,7 +25,7 @@ test "he reaches fewer vines if he can finish the name from either end" {
   }
 }
 
-test "that isn't said while the name is repeated, in plain sight or lost" {
+test "no vine says how often he reaches it while the name is repeated, in plain sight or lost" {
   tab = plant_sam()
   for (vine, word, verdict) in [
     ("Index finger", "samosa", "SAM appears 2 times."),
@@ -37,7 +37,7 @@ test "that isn't said while the name is repeated, in plain sight or lost" {
   }
 }
 
-test "no vine says it while a full hand has three copies" {
+test "no vine says how often he reaches it while a full hand has three copies" {
   set_time_limit(120s)
   tab = open_design(hannah)
   for _ in hand.curves {

@@ -6,7 +6,7 @@ import ../test_helpers/player { open_sample, plant, plant_sam, select, trace_sam
 
 with test_tabs
 
-test "the list says what each word would do" {
+test "the word list says what each word would do" {
   tab = plant_sam()
   select(tab, "Index finger")
   tab.type("Search the words", "seesaw")
